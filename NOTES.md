@@ -1,0 +1,19 @@
+# Notes
+
+## Open questions about the spec
+- **How large is a count?** The spec doesn't say. Counts are 16 bits, as most detectors give them.
+  Deeper counts would need a new version of the format.
+- **What shape is the beam?** A ray is only measured again exactly half a turn later if the rays
+  are parallel, so that's assumed. A fan-beam scan is restored exactly too, but gains less.
+- **Who knows how long a turn is?** The caller says how many views make a turn. Only the center of
+  rotation is estimated.
+
+## Rules that must always hold
+1. I get every count back exactly, whether the center was right, wrong or never found.
+2. However long my scan is, packing or unpacking it keeps only about half a turn in memory.
+3. The opposite view is used only in regions where it has recently predicted better than the
+   neighboring views.
+4. A scan of less than half a turn, even one with no views, packs and unpacks like any other.
+5. A file that's damaged or cut short is refused. It never gives me wrong counts, or crashes my
+   program.
+6. A scan that I pack today unpacks the same on any machine, and with any later release.

@@ -1,0 +1,3 @@
+// A lossless coder for the raw counts of a rotating X-ray scanner.
+
+pub module
