@@ -1,0 +1,54 @@
+// The streams that a run of views is coded into.
+//
+// Detectors take turns among four range coders, called lanes. Decoding a token has to wait for the
+// one before it in its lane, so this lets the processor work on four at once. A payload has each
+// lane's size (4 bytes, lowest first) and message, and then the bits that aren't range-coded.
+
+import ./bits { BitReader, BitWriter }
+import ./range_coder { RangeDecoder, RangeEncoder }
+
+pub const lane_count = 4
+
+pub data Writer { lanes: [RangeEncoder; lane_count], bits: BitWriter }
+
+pub fn Writer.new() -> Writer {
+  Writer {
+    lanes: [RangeEncoder.new(), RangeEncoder.new(), RangeEncoder.new(), RangeEncoder.new()],
+    bits: BitWriter.new(),
+  }
+}
+
+// Returns the payload.
+pub fn Writer.finish(take self) -> List<u8> {
+  var payload = List<u8>()
+  for edit lane in @lanes {
+    message = replace(edit lane, RangeEncoder.new()).finish()
+    payload.put_le32(u32(message.size))
+    payload.extend(message)
+  }
+
+  payload.extend(@bits.finish())
+  payload
+}
+
+pub data Reader { lanes: [RangeDecoder; lane_count], bits: BitReader }
+
+// Returns none if the payload doesn't have four messages.
+pub fn Reader.open(payload: [u8]) -> Reader? {
+  (first, after_first) = try open_lane(payload)
+  (second, after_second) = try open_lane(after_first)
+  (third, after_third) = try open_lane(after_second)
+  (fourth, rest) = try open_lane(after_third)
+  Reader { lanes: [first, second, third, fourth], bits: BitReader.new(rest) }
+}
+
+// Also returns the bytes after the lane.
+fn open_lane(bytes: [u8]) -> (RangeDecoder, [u8])? {
+  end = 4 + Int(try bytes.le32(0))
+  (try RangeDecoder.open(try bytes.slice(4, end)), bytes[end..])
+}
+
+// Whether all of the payload has been read, and no more.
+pub fn Reader.is_finished(self) -> Bool {
+  @lanes.all(lane => lane.is_finished()) and @bits.is_finished()
+}
