@@ -1,0 +1,159 @@
+// The frame around a packed scan. Every number is written with its lowest byte first.
+//
+//   header  "RAYS", the version (1 byte), detectors (2), views per turn (4), checksum (4)
+//   blocks  how many views (4), the payload's size (4), the payload, checksum (4)
+//
+// The last block has no views and no payload. A checksum is the CRC-32 of all the bytes before it,
+// apart from other checksums, so it also shows a block that was lost, repeated or moved.
+
+import crc
+
+const magic = "RAYS"
+const version: u8 = 1
+const header_size = 11
+const block_header_size = 8
+const checksum_size = 4
+
+// A block has at most this many counts.
+const block_counts = 1 << 16
+
+// These limits are the sizes of the header's fields.
+pub type Detectors = Int where 1 <= it <= 65_535
+pub type ViewsPerTurn = Int where 1 <= it <= 4_294_967_295
+
+// The shape of a scan. Its views are evenly spaced, and there may be any number of them.
+pub data Geometry { detectors: Detectors, views_per_turn: ViewsPerTurn }
+
+// A number is the offset of the header or block that's corrupt, or of the first extra byte.
+pub type Damaged =
+  | not_a_scan
+  | unknown_version(u8)
+  | truncated
+  | corrupt(Size)
+  | trailing_bytes(Size)
+
+Damaged is Shown {
+  fn text(self) -> Text {
+    match self {
+      :not_a_scan => "this isn't a packed scan"
+      :unknown_version(number) => "the scan is in version {number} of the format, which is unknown"
+      :truncated => "the scan is cut short"
+      :corrupt(offset) => "the part of the scan that starts at byte {offset} is corrupt"
+      :trailing_bytes(offset) => "there's more data after the scan, at byte {offset}"
+    }
+  }
+}
+
+pub fn views_per_block(geometry: Geometry) -> Int { block_counts / geometry.detectors }
+
+// A count takes at most 31 bits and a view 25 more, and the lanes start with 44 bytes. A reader
+// refuses a larger size at once, so that a damaged one can't make it hoard input.
+fn max_payload_size(geometry: Geometry, views: u32) -> Int {
+  4 * Int(views) * (geometry.detectors + 1) + 64
+}
+
+// The header is written along with the first block.
+pub type BlockWriter { geometry: Geometry, has_started: Bool = false, checksum: u32 = 0 }
+
+pub fn BlockWriter.new(geometry: Geometry) -> BlockWriter { BlockWriter { geometry } }
+
+pub fn BlockWriter.add(edit self, views: u32, payload: [u8], edit output: List<u8>) {
+  if not @has_started { @start(edit output) }
+
+  from = output.size
+  output.put_le32(views)
+  output.put_le32(u32(payload.size))
+  output.extend(payload)
+  @seal(from, edit output)
+}
+
+pub fn BlockWriter.finish(edit self, edit output: List<u8>) { @add(0, [], edit output) }
+
+fn BlockWriter.start(edit self, edit output: List<u8>) {
+  from = output.size
+  output.extend(magic)
+  output.push(version)
+  output.put_le16(u16(@geometry.detectors))
+  output.put_le32(u32(@geometry.views_per_turn))
+  @seal(from, edit output)
+  @has_started = true
+}
+
+fn BlockWriter.seal(edit self, from: Size, edit output: List<u8>) {
+  @checksum = crc.crc32(@checksum, output[from..])
+  output.put_le32(@checksum)
+}
+
+pub data Block { geometry: Geometry, views: u32, payload: List<u8>, offset: Size }
+
+// `input[used..]` is yet to be read, and starts at `offset` in the scan.
+pub type BlockReader {
+  pub readonly geometry: Geometry? = none,
+  pub readonly has_ended: Bool = false,
+  input: List<u8> = [],
+  used: Size = 0,
+  offset: Size = 0,
+  checksum: u32 = 0,
+} where used <= input.size
+
+pub fn BlockReader.new() -> BlockReader { BlockReader {} }
+
+pub fn BlockReader.push(edit self, bytes: [u8]) {
+  if @used >= @input.size / 2 {
+    used = replace(edit @used, 0)
+    @input.remove_range(0, used)
+  }
+
+  @input.extend(bytes)
+}
+
+// Returns the next block that has views, or none if more input is needed or the scan has ended.
+pub fn BlockReader.next(edit self) -> Block? fails Damaged {
+  geometry = @geometry else try @read_header()
+  if not @has_ended {
+    views = try @input.le32(@used)
+    size = Int(try @input.le32(@used + 4))
+    if views > views_per_block(geometry) or size > max_payload_size(geometry, views) {
+      fail :corrupt(@offset)
+    }
+
+    offset = @offset
+    start = block_header_size + try @take_sealed(block_header_size + size)
+    if views > 0 {
+      return Block { geometry, views, payload: @input[start..start + size], offset }
+    }
+
+    if size > 0 { fail :corrupt(offset) }
+    @has_ended = true
+  }
+
+  if @used < @input.size { fail :trailing_bytes(@offset) }
+  none
+}
+
+fn BlockReader.read_header(edit self) -> Geometry? fails Damaged {
+  if not magic.bytes.starts_with(@input.first_items(magic.size)) { fail :not_a_scan }
+  found = try @input.get(magic.size)
+  if found != version { fail :unknown_version(found) }
+
+  start = try @take_sealed(header_size)
+  @geometry = Geometry {
+    detectors: Detectors.of(@input.load_le16(start + 5)) else fail :corrupt(0),
+    views_per_turn: ViewsPerTurn.of(@input.load_le32(start + 7)) else fail :corrupt(0),
+  }
+
+  @geometry
+}
+
+// Moves past this many bytes and their checksum, and returns where they start in `input`. Returns
+// none if they haven't all arrived.
+fn BlockReader.take_sealed(edit self, size: Size) -> Size? fails Damaged {
+  start = @used
+  checksum = try @input.le32(start + size)
+  if checksum != crc.crc32(@checksum, @input[start..start + size]) { fail :corrupt(@offset) }
+
+  @checksum = checksum
+  @used += size + checksum_size
+  @offset += size + checksum_size
+  start
+}
