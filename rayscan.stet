@@ -1,3 +1,160 @@
 // A lossless coder for the raw counts of a rotating X-ray scanner.
+//
+// A scan is a series of views, and a view has one count for each detector. `Encoder` and `Decoder`
+// work a view at a time, and `encode` and `decode` on a whole scan that's in memory.
 
 pub module
+
+import system
+import ./coding/streams { Reader, Writer }
+import ./container { Block, BlockReader, BlockWriter }
+import ./views { ViewCoder }
+
+pub type Geometry = container.Geometry
+pub type Detectors = container.Detectors
+pub type ViewsPerTurn = container.ViewsPerTurn
+pub type Damaged = container.Damaged
+
+// A view didn't have one count for each detector.
+pub data WrongWidth { counts: Size, detectors: Detectors }
+
+WrongWidth is Shown {
+  fn text(self) -> Text {
+    "a view has {@counts} counts, but there are {@detectors} detectors"
+  }
+}
+
+// The counts of a scan would take more memory than the caller allowed.
+pub data TooLarge { max_bytes: Size }
+
+TooLarge is Shown {
+  fn text(self) -> Text {
+    "the scan's counts take more than max_bytes, which is {@max_bytes}"
+  }
+}
+
+pub unique type Encoder {
+  geometry: Geometry,
+  coder: ViewCoder,
+  blocks: BlockWriter,
+
+  // The block that's being filled.
+  writer: Writer,
+  views_in_block: u32,
+}
+
+pub fn Encoder.new(geometry: Geometry) -> Encoder {
+  Encoder {
+    geometry,
+    coder: ViewCoder.new(geometry),
+    blocks: BlockWriter.new(geometry),
+    writer: Writer.new(),
+    views_in_block: 0,
+  }
+}
+
+// Packs the next view, and appends any bytes that are ready to `output`. You may save and clear
+// those between calls. A view that's refused changes nothing.
+pub fn Encoder.add(edit self, view: [u16], edit output: List<u8>) fails WrongWidth {
+  if view.size != @geometry.detectors {
+    fail WrongWidth { counts: view.size, detectors: @geometry.detectors }
+  }
+
+  @coder.write(view, edit @writer)
+  @views_in_block += 1
+  if @views_in_block == container.views_per_block(@geometry) { @end_block(edit output) }
+}
+
+// Appends the rest of the packed scan to `output`. Without that, the scan counts as cut short.
+pub fn Encoder.finish(take self, edit output: List<u8>) {
+  if @views_in_block > 0 { @end_block(edit output) }
+  @blocks.finish(edit output)
+}
+
+fn Encoder.end_block(edit self, edit output: List<u8>) {
+  payload = replace(edit @writer, Writer.new()).finish()
+  @blocks.add(@views_in_block, payload, edit output)
+  @views_in_block = 0
+}
+
+pub type Decoder {
+  blocks: BlockReader,
+  coder: ViewCoder? = none,
+
+  // The views of the latest block that haven't been handed out.
+  ready: Deque<List<u16>> = Deque(),
+  damage: Damaged? = none,
+}
+
+pub fn Decoder.new() -> Decoder { Decoder { blocks: BlockReader.new() } }
+
+// Takes the next piece of a packed scan, of any size. It's kept until `next` has used it.
+pub fn Decoder.push(edit self, bytes: [u8]) { @blocks.push(bytes) }
+
+// Returns the next view, or none if more input is needed or the scan has ended. A view is only
+// returned once its whole block has passed its checks. After one failure, every call fails.
+pub fn Decoder.next(edit self) -> List<u16>? fails Damaged {
+  if @damage is some(damage) { fail damage }
+  if @ready.is_empty() {
+    @read_block() catch damage {
+      @damage = damage
+      fail damage
+    }
+  }
+
+  @ready.pop_front()
+}
+
+// Returns the scan's shape, once `next` has read its header.
+pub fn Decoder.geometry(self) -> Geometry? { @blocks.geometry }
+
+// Call this when the input has run out. It fails unless that was one whole scan. Any views that you
+// haven't taken are checked and dropped.
+pub fn Decoder.finish(edit self) -> ignorable Geometry fails Damaged {
+  while @next() is not none {}
+  if @blocks.has_ended and @blocks.geometry is some(geometry) { return geometry }
+  fail :truncated
+}
+
+fn Decoder.read_block(edit self) fails Damaged {
+  block = @blocks.next() else return
+  var coder = @coder.take() else ViewCoder.new(block.geometry)
+  @ready = views_of(block, edit coder) else fail :corrupt(block.offset)
+  @coder = coder
+}
+
+fn views_of(block: Block, edit coder: ViewCoder) -> Deque<List<u16>>? {
+  var reader = try Reader.open(block.payload)
+  var decoded = Deque<List<u16>>()
+  for _ in 0..block.views { decoded.push_back(try coder.read(edit reader)) }
+  if reader.is_finished() { decoded } else { none }
+}
+
+// `counts` has one view after another.
+pub data Scan { geometry: Geometry, counts: List<u16> }
+
+// Packs a scan whose views are one after another in `counts`.
+pub fn encode(geometry: Geometry, counts: [u16]) -> List<u8> fails WrongWidth {
+  var encoder = Encoder.new(geometry), output = List<u8>()
+  for view in counts.chunks(geometry.detectors) { encoder.add(view, edit output) }
+  encoder.finish(edit output)
+  output
+}
+
+// Unpacks a whole scan. A small input can stand for a huge scan, so if you don't trust it, say how
+// much memory the counts may take, at two bytes each.
+pub fn decode(packed: [u8], max_bytes: Size = system.default_decode_limit) -> Scan
+    fails Damaged | TooLarge {
+  var decoder = Decoder.new(), counts = List<u16>()
+
+  // The decoder copies what it's given, so it gets a piece at a time.
+  for piece in packed.chunks(1 << 16) {
+    decoder.push(piece)
+    while decoder.next() is some(view) {
+      if 2 * (counts.size + view.size) > max_bytes { fail TooLarge { max_bytes } }
+      counts.extend(view)
+    }
+  }
+
+  Scan { geometry: decoder.finish(), counts }
+}
