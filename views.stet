@@ -13,14 +13,16 @@ pub fn ViewCoder.new(geometry: Geometry) -> ViewCoder {
 }
 
 pub fn ViewCoder.write(edit self, view: [u16], edit writer: Writer) {
-  @errors.write(view, @predictor.prediction, edit writer)
+  @predictor.predict()
+  @errors.write(view, @predictor.prediction(), edit writer)
   @predictor.learn(view)
 }
 
 // Returns none if no encoder wrote these streams. The coder is of no more use after that.
 pub fn ViewCoder.read(edit self, edit reader: Reader) -> List<u16>? {
-  var view = List.filled(@predictor.prediction.size, u16(0))
-  if not @errors.read(edit view, @predictor.prediction, edit reader) { return none }
+  @predictor.predict()
+  var view = List.filled(@predictor.prediction().size, u16(0))
+  if not @errors.read(edit view, @predictor.prediction(), edit reader) { return none }
   @predictor.learn(view)
   view
 }
