@@ -8,12 +8,20 @@ pub module
 import system
 import ./coding/streams { Reader, Writer }
 import ./container { Block, BlockReader, BlockWriter }
+import ./prediction/mirror { Center }
+import ./prediction/rows
 import ./views { ViewCoder }
 
 pub type Geometry = container.Geometry
 pub type Detectors = container.Detectors
 pub type ViewsPerTurn = container.ViewsPerTurn
 pub type Damaged = container.Damaged
+
+// A place on the detector row. The middle of the first detector is 0.0, and of the second 1.0.
+pub type Position = F64 where 0.0 <= it <= 65_535.0
+
+// Detectors are predicted in regions of this many.
+pub const region_size = rows.region_size
 
 // A view didn't have one count for each detector.
 pub data WrongWidth { counts: Size, detectors: Detectors }
@@ -35,6 +43,7 @@ TooLarge is Shown {
 
 pub unique type Encoder {
   geometry: Geometry,
+  center: Center,
   coder: ViewCoder,
   blocks: BlockWriter,
 
@@ -43,14 +52,21 @@ pub unique type Encoder {
   views_in_block: u32,
 }
 
-pub fn Encoder.new(geometry: Geometry) -> Encoder {
+// The center of rotation is the middle of the row unless you give one. A wrong one only costs
+// space.
+pub fn Encoder.new(geometry: Geometry, center: Position? = none) -> Encoder {
   Encoder {
     geometry,
+    center: center.map(position => in_steps(position)) else mirror.middle(geometry.detectors),
     coder: ViewCoder.new(geometry),
     blocks: BlockWriter.new(geometry),
     writer: Writer.new(),
     views_in_block: 0,
   }
+}
+
+fn in_steps(position: Position) -> Center {
+  (position * F64(mirror.steps_per_detector)).round().to_int() else panic("a position is finite")
 }
 
 // Packs the next view, and appends any bytes that are ready to `output`. You may save and clear
@@ -60,10 +76,13 @@ pub fn Encoder.add(edit self, view: [u16], edit output: List<u8>) fails WrongWid
     fail WrongWidth { counts: view.size, detectors: @geometry.detectors }
   }
 
-  @coder.write(view, edit @writer)
+  @coder.write(view, @center, edit @writer)
   @views_in_block += 1
   if @views_in_block == container.views_per_block(@geometry) { @end_block(edit output) }
 }
+
+// Says for each region of detectors whether the opposite view helped to predict the latest view.
+pub fn Encoder.opposite_use(self) -> List<Bool> { @coder.predictor.opposite_use() }
 
 // Appends the rest of the packed scan to `output`. Without that, the scan counts as cut short.
 pub fn Encoder.finish(take self, edit output: List<u8>) {
@@ -134,8 +153,9 @@ fn views_of(block: Block, edit coder: ViewCoder) -> Deque<List<u16>>? {
 pub data Scan { geometry: Geometry, counts: List<u16> }
 
 // Packs a scan whose views are one after another in `counts`.
-pub fn encode(geometry: Geometry, counts: [u16]) -> List<u8> fails WrongWidth {
-  var encoder = Encoder.new(geometry), output = List<u8>()
+pub fn encode(geometry: Geometry, counts: [u16], center: Position? = none) -> List<u8>
+    fails WrongWidth {
+  var encoder = Encoder.new(geometry, center), output = List<u8>()
   for view in counts.chunks(geometry.detectors) { encoder.add(view, edit output) }
   encoder.finish(edit output)
   output

@@ -8,10 +8,15 @@ fn noise(size: Size, seed: Int = 1) -> List<u16> {
   List.filled_by(size, _ => u16(rng.below(65_536)))
 }
 
-test "any counts come back" (detectors: FewDetectors, views_per_turn: FewViews, values: List<u16>) {
+test "any counts come back" (
+  detectors: FewDetectors,
+  views_per_turn: FewViews,
+  values: List<u16>,
+  center: Position?,
+) {
   geometry = Geometry { detectors, views_per_turn }
   counts = values.repeat(detectors)
-  expect decode(encode(geometry, counts)) == Scan { geometry, counts }
+  expect decode(encode(geometry, counts, center)) == Scan { geometry, counts }
 }
 
 test "a scan of any length comes back, from no views to over two turns" {

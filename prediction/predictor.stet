@@ -1,14 +1,20 @@
-// Predicts each view from the ones before it. The encoder and the decoder each run one of these on
-// the same views, and it only uses integers, so they make the same predictions on any machine.
+// Predicts each view from its neighbors, which are the two views before it, and from the opposite
+// view. The encoder and the decoder each run one of these on the same views and centers, and it
+// only uses integers, so they make the same predictions on any machine.
 //
 // No prediction depends on the view that's being coded, so a whole region is worked out at once.
 
 import ../container { Detectors, Geometry }
-import ./mixer { Mixer }
+import ./blend
+import ./history { History }
+import ./mirror { Center }
+import ./mixer { Mixer, Weight }
 import ./motion { Speed }
+import ./opposite { Opposite }
 import ./rows { Row, region_size }
 
-type RegionState { speed: Speed, neighbors: Mixer }
+// The weight is the one that the opposite view had in the latest prediction.
+type RegionState { speed: Speed, neighbors: Mixer, opposite: Mixer, weight: Weight }
 
 pub type Predictor {
   detectors: Detectors,
@@ -18,6 +24,8 @@ pub type Predictor {
   // The latest view, and the one before it.
   last: Row,
   before: Row,
+  pub readonly history: History,
+  opposite: Opposite,
 
   // This runs on to the end of the last region.
   predicted: List<u16>,
@@ -26,25 +34,37 @@ pub type Predictor {
 pub fn Predictor.new(geometry: Geometry) -> Predictor {
   detectors = geometry.detectors
   count = rows.region_count(detectors)
+  region = RegionState { speed: 0, neighbors: Mixer.new(), opposite: Mixer.new(), weight: 0 }
   Predictor {
     detectors,
-    regions: List.filled(count, RegionState { speed: 0, neighbors: Mixer.new() }),
+    regions: List.filled(count, region),
     has_started: false,
     last: Row.new(detectors),
     before: Row.new(detectors),
+    history: History.new(geometry),
+    opposite: Opposite.new(detectors),
     predicted: List.filled(count * region_size, 0),
   }
 }
 
 // Works out `prediction()` for the next view. For the first one that's all zeros.
-pub simd fn Predictor.predict(edit self) {
+pub simd fn Predictor.predict(edit self, center: Center) {
+  has_opposite = @history.has_opposite()
+  if has_opposite { @opposite.advance(@history, center) }
+
   for number, edit region in @regions {
     region.neighbors.mix(motion.guesses(@last, @before, number, region.speed))
-    @predicted.chunk(number, region_size).copy_from(region.neighbors.mixed)
+    if has_opposite { region.opposite.mix(@opposite.guesses(@last, number)) }
+    region.weight = blend.opposite_weight(region.neighbors.error, region.opposite.error)
+    blended = blend.blend(region.neighbors.mixed, region.opposite.mixed, region.weight)
+    @predicted.chunk(number, region_size).copy_from(blended)
   }
 }
 
 pub fn Predictor.prediction(self) -> [u16] { @predicted[..@detectors] }
+
+// Says for each region whether the latest prediction used the opposite view.
+pub fn Predictor.opposite_use(self) -> List<Bool> { @regions.map(region => region.weight > 0) }
 
 // Takes the view that was predicted.
 pub fn Predictor.learn(edit self, view: [u16]) {
@@ -56,14 +76,25 @@ pub fn Predictor.learn(edit self, view: [u16]) {
     @before.set(view)
     @has_started = true
   }
+
+  @history.push(view)
 }
 
 simd fn Predictor.score_regions(edit self) {
+  had_opposite = @history.has_opposite()
   for number in 0..@regions.size {
     left = @regions[max(number - 1, 0)].speed
     right = @regions[min(number + 1, @regions.size - 1)].speed
     edit region = @regions[number]
     region.speed = motion.best_speed(@last, @before, number, region.speed, left, right)
-    region.neighbors.learn(@last.region(number))
+
+    actual = @last.region(number)
+    region.neighbors.learn(actual)
+    if had_opposite {
+      region.opposite.learn(actual)
+    } else {
+      // Until there's an opposite view the two are tied, so it has to earn its place.
+      region.opposite.error = region.neighbors.error
+    }
   }
 }

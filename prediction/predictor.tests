@@ -10,13 +10,13 @@ test "it finds the speed of a sliding pattern, and predicts it" {
   speed = each(-21, -4, 0, 1, 6, 32)
   var predictor = Predictor.new(Geometry { detectors: 160, views_per_turn: 1000 })
   for number in 0..60 {
-    predictor.predict()
+    predictor.predict(0)
     predictor.learn(ripples(number, speed))
   }
 
   // Standing still would miss by up to 200 for each quarter of speed. The outer regions are left
   // out, since nothing shows what's about to slide into them.
-  predictor.predict()
+  predictor.predict(0)
   expect predictor.regions[1..4].all(region => region.speed == speed)
   for x in 32..128 {
     expect (Int(predictor.prediction()[x]) - ripples(60, speed)[x]).abs() <= 10
@@ -28,7 +28,7 @@ test "the fastest motion stays inside the margins" {
   speed = each(-128, 128)
   for edit region in predictor.regions { region.speed = speed }
   for number in 0..4 {
-    predictor.predict()
+    predictor.predict(0)
     predictor.learn(ripples(number, speed + speed.sign()))
   }
 
