@@ -8,6 +8,7 @@ pub module
 import system
 import ./coding/streams { Reader, Writer }
 import ./container { Block, BlockReader, BlockWriter }
+import ./prediction/center { CenterFinder }
 import ./prediction/mirror { Center }
 import ./prediction/rows
 import ./views { ViewCoder }
@@ -43,7 +44,8 @@ TooLarge is Shown {
 
 pub unique type Encoder {
   geometry: Geometry,
-  center: Center,
+  given_center: Center?,
+  finder: CenterFinder,
   coder: ViewCoder,
   blocks: BlockWriter,
 
@@ -52,12 +54,12 @@ pub unique type Encoder {
   views_in_block: u32,
 }
 
-// The center of rotation is the middle of the row unless you give one. A wrong one only costs
-// space.
+// The center of rotation is estimated unless you give one. A wrong one only costs space.
 pub fn Encoder.new(geometry: Geometry, center: Position? = none) -> Encoder {
   Encoder {
     geometry,
-    center: center.map(position => in_steps(position)) else mirror.middle(geometry.detectors),
+    given_center: center.map(position => in_steps(position)),
+    finder: CenterFinder.new(),
     coder: ViewCoder.new(geometry),
     blocks: BlockWriter.new(geometry),
     writer: Writer.new(),
@@ -76,10 +78,19 @@ pub fn Encoder.add(edit self, view: [u16], edit output: List<u8>) fails WrongWid
     fail WrongWidth { counts: view.size, detectors: @geometry.detectors }
   }
 
-  @coder.write(view, @center, edit @writer)
+  if @given_center is none { @finder.observe(view, @coder.predictor.history) }
+  @coder.write(view, @known_center() else mirror.middle(view.size), edit @writer)
   @views_in_block += 1
   if @views_in_block == container.views_per_block(@geometry) { @end_block(edit output) }
 }
+
+// Returns the center of rotation that you gave, or the latest estimate. There's no estimate until
+// just after half a turn, or while the views are blank.
+pub fn Encoder.center(self) -> F64? {
+  @known_center().map(steps => F64(steps) / F64(mirror.steps_per_detector))
+}
+
+fn Encoder.known_center(self) -> Center? { @given_center else @finder.estimate }
 
 // Says for each region of detectors whether the opposite view helped to predict the latest view.
 pub fn Encoder.opposite_use(self) -> List<Bool> { @coder.predictor.opposite_use() }

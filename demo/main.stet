@@ -9,6 +9,10 @@ const scanner = Scanner { geometry, center: 259.3 }
 fn pack() -> List<u8> {
   var encoder = Encoder.new(geometry), packed = List<u8>()
   for number in 0..geometry.views_per_turn { encoder.add(scanner.view(number), edit packed) }
+  if encoder.center() is some(center) {
+    Console.print("the center is at about {center.to_fixed(1)}, and was set to {scanner.center}")
+  }
+
   encoder.finish(edit packed)
   packed
 }
