@@ -1,0 +1,139 @@
+// A decoder for version 1 of the format, written the slow and obvious way. It shares no code with
+// the package, and trusts its input.
+
+import arrays
+import ./plain_model { Model }
+
+// Reads a number whose lowest bit is first.
+fn read_bits(bytes: [u8], edit at: Int, width: Int) -> Int {
+  var number = 0
+  for i in 0..width {
+    number += Int((bytes[(at + i) / 8] >> ((at + i) % 8)) & 1) << i
+  }
+
+  at += width
+  number
+}
+
+type Odds { tallies: List<Int>, starts: List<Int> = [], seen: Int = 0, period: Int = 8 }
+
+fn Odds.new() -> Odds {
+  var odds = Odds { tallies: List.filled_by(32, token => max(17 - token, 1)) }
+  odds.share()
+  odds
+}
+
+fn Odds.share(edit self) {
+  total = @tallies.sum()
+  scale = (32_768 - 32) * 65_536 / total
+  @starts = List.filled_by(32, token => token + @tallies[..token].sum() * scale / 65_536) + [32_768]
+  if total > 32_768 { @tallies = @tallies.map(tally => tally / 2) }
+}
+
+fn Odds.learn(edit self, token: Int) {
+  @tallies[token] += 4
+  @seen += 1
+  if @seen == @period {
+    @share()
+    (@seen, @period) = (0, min(2 * @period, 512))
+  }
+}
+
+// `at` is the position in the file of the lane's next byte.
+type Lane { at: Int, offset: Int = 0, range: Int = 1 << 56 }
+
+fn Lane.take_bytes(edit self, file: [u8], count: Int) {
+  for byte in file[@at..@at + count] { @offset = 256 * @offset + byte }
+  @at += count
+}
+
+fn Lane.token(edit self, file: [u8], starts: [Int]) -> Int {
+  step = @range / 32_768
+  var token = 0
+  while step * starts[token + 1] <= @offset { token += 1 }
+  @offset -= step * starts[token]
+  @range = step * (starts[token + 1] - starts[token])
+  if @range < 1 << 24 {
+    @take_bytes(file, 4)
+    @range <<= 32
+  }
+
+  token
+}
+
+// `bit` is the position in the file of the next bit that isn't range-coded.
+type Streams { lanes: List<Lane>, bit: Int }
+
+fn Streams.open(file: [u8], payload_at: Int) -> Streams {
+  var lanes = List<Lane>(), at = payload_at
+  for _ in 0..4 {
+    var lane = Lane { at: at + 4 }
+    lane.take_bytes(file, 7)
+    lanes.push(lane)
+    at += 4 + Int(file.load_le32(at))
+  }
+
+  Streams { lanes, bit: 8 * at }
+}
+
+fn half_octaves(n: Int) -> Int {
+  octave = n.bit_width() - 1
+  2 * octave + Int(2 * n >= 3 * (1 << octave))
+}
+
+type State { model: Model, center: Int, spreads: List<Int>, odds: Map<(Int, Int), Odds> = Map() }
+
+fn State.read_code(edit self, file: [u8], edit streams: Streams, x: Int, predicted: Int) -> Int {
+  spread = half_octaves(@spreads[x] + 1)
+  edit odds = @odds.get_or_insert_by((half_octaves(predicted + 1) / 2, spread), () => Odds.new())
+  token = streams.lanes[x % 4].token(file, odds.starts)
+  odds.learn(token)
+
+  shift = max(spread / 2 - 3, 0)
+  (first, width) = if token < 16 { (token, 0) } else { (15 + (1 << (token - 16)), token - 16) }
+  (first << shift) + read_bits(file, edit streams.bit, shift + width)
+}
+
+fn State.read_view(edit self, file: [u8], edit streams: Streams, is_first: Bool) -> List<Int> {
+  if read_bits(file, edit streams.bit, 1) == 1 { @center = read_bits(file, edit streams.bit, 24) }
+
+  var view = List<Int>(), rough = List<Int>()
+  for x in 0..@spreads.size {
+    predicted = @model.predict(x, @center)
+    code = @read_code(file, edit streams, x, predicted)
+    view.push(
+      (predicted + if code % 2 == 0 { code / 2 } else { -(code + 1) / 2 }).floor_mod(65_536)
+    )
+    rough.push(@spreads[x] / 2 + code)
+  }
+
+  for x in 0..view.size {
+    [a, b, c, d, e] =
+      arrays.map([-2, -1, 0, 1, 2], side => rough[(x + side).clamp(0, view.size - 1)])
+    @spreads[x] = if is_first { 4 * view[x].isqrt() } else { (a + 2 * (b + c + d) + e) / 8 }
+  }
+
+  @model.learn(view, @center)
+  view
+}
+
+pub fn decode(file: [u8]) -> List<u16> {
+  (width, turn) = (Int(file.load_le16(5)), Int(file.load_le32(7)))
+  var state = State {
+    model: Model.new(width, turn),
+    center: 128 * (width - 1),
+    spreads: List.filled(width, 32_768),
+  }
+
+  var counts = List<u16>(), at = 15
+  while file.load_le32(at) > 0 {
+    var streams = Streams.open(file, at + 8)
+    for _ in 0..file.load_le32(at) {
+      counts.extend(state.read_view(file, edit streams, counts.is_empty()).map(count => u16(count)))
+    }
+
+    at += 12 + Int(file.load_le32(at + 4))
+  }
+
+  counts
+}
