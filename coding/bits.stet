@@ -1,30 +1,37 @@
 // Writes and reads numbers of any width up to 32 bits, lowest bit first.
 
-pub type Width = Int where 0 <= it <= 32
+pub type Width = u8 where it <= 32
 
+// The bits that don't fill a byte yet are pending.
 pub type BitWriter { bytes: List<u8> = [], pending: u64 = 0, pending_bits: Size = 0 }
-  where pending_bits < 32
+  where pending_bits < 8
 
 pub fn BitWriter.new() -> BitWriter { BitWriter {} }
 
-pub inline fn BitWriter.put(edit self, number: u32, width: Width) {
-  require u64(number) >> width == 0
+pub fn BitWriter.put(edit self, number: u32, width: Width) { @put_all([number], [width]) }
 
-  pending = @pending | (u64(number) << @pending_bits)
-  pending_bits = @pending_bits + width
-  if pending_bits >= 32 {
-    @bytes.put_le32(u32.wrap(pending))
-    @pending = pending >> 32
-    @pending_bits = pending_bits - 32
-  } else {
-    @pending = pending
-    @pending_bits = pending_bits
+// Each number has to fit in its width. A whole word is stored for each one, which saves a branch.
+pub simd fn BitWriter.put_all(edit self, numbers: [u32], widths: [Width]) {
+  require numbers.size == widths.size
+
+  var pending = @pending, pending_bits = @pending_bits, end = @bytes.size
+  @bytes.grow_by(4 * numbers.size + 8, 0)
+  for i, number in numbers {
+    pending |= u64(number) << pending_bits
+    @bytes.store_le64(end, pending)
+    bits = pending_bits + widths[i]
+    end += bits >> 3
+    pending >>= bits & ~7
+    pending_bits = bits & 7
   }
+
+  @bytes.truncate(end)
+  (@pending, @pending_bits) = (pending, pending_bits)
 }
 
 // Returns the bits, padded with zeros to a whole byte.
 pub fn BitWriter.finish(take self) -> List<u8> {
-  @bytes.extend(@pending.le_bytes()[..@pending_bits.ceil_div(8)])
+  if @pending_bits > 0 { @bytes.push(u8(@pending)) }
   @bytes
 }
 
@@ -32,13 +39,25 @@ pub type BitReader { bytes: [u8], position: Size }
 
 pub fn BitReader.new(bytes: [u8]) -> BitReader { BitReader { bytes, position: 0 } }
 
+pub fn BitReader.next(edit self, width: Width) -> u32 {
+  var number = [u32(0)]
+  @next_all([width], edit number)
+  number[0]
+}
+
 // Past the end it reads zeros, and `is_finished` is false from then on.
-pub inline fn BitReader.next(edit self, width: Width) -> u32 {
-  at = @position / 8
-  word = @bytes.le64(at) else @bytes[min(at, @bytes.size)..].load_le64_padded()
-  number = (word >> (@position % 8)) & ((u64(1) << width) - 1)
-  @position += width
-  u32(number)
+pub simd fn BitReader.next_all(edit self, widths: [Width], edit numbers: [u32]) {
+  require numbers.size == widths.size
+
+  var position = @position
+  for i, width in widths {
+    at = position / 8
+    word = @bytes.le64(at) else @bytes[min(at, @bytes.size)..].load_le64_padded()
+    numbers[i] = u32((word >> (position % 8)) & ((u64(1) << width) - 1))
+    position += width
+  }
+
+  @position = position
 }
 
 // Whether the last bit that was read is in the last byte.

@@ -4,9 +4,11 @@
 // larger near an edge, so those are divided again by the spread: how large the errors have lately
 // been around the detector. Each pair of a brightness and a spread is a context.
 
-import ./odds { Odds }
+import ./bits { Width }
+import ./odds { Odds, Part }
+import ./range_coder { RangeDecoder }
 import ./streams { Reader, Writer, lane_count }
-import ./tokens { Shift }
+import ./tokens { Shift, Token }
 
 // A level of brightness is an octave, and a level of spread is half of one.
 const brightness_levels = 17
@@ -31,6 +33,10 @@ pub type ErrorCoder {
 
   // Scratch space for one view. `unsmoothed` also has `reach` items past each end.
   contexts: List<Context>,
+  tokens: List<Token>,
+  parts: List<Part>,
+  extras: List<u32>,
+  widths: List<Width>,
   unsmoothed: List<Spread>,
 }
 
@@ -39,50 +45,108 @@ pub fn ErrorCoder.new(detectors: Size) -> ErrorCoder {
     odds: List.filled(context_count, Odds.new()),
     spreads: List.filled(detectors, first_spread),
     contexts: List.filled(detectors, 0),
+    tokens: List.filled(detectors, 0),
+    parts: List.filled(detectors, Part { start: 0, end: 1 }),
+    extras: List.filled(detectors, 0),
+    widths: List.filled(detectors, 0),
     unsmoothed: List.filled(detectors + 2 * reach, 0),
   }
 }
 
-pub simd fn ErrorCoder.write(edit self, view: [u16], predicted: [u16], edit writer: Writer) {
-  require view.size == predicted.size
-
+// Each step is a pass of its own, so that only the range coder and the bits go a count at a time.
+pub fn ErrorCoder.write(edit self, view: [u16], predicted: [u16], edit writer: Writer) {
   choose_contexts(predicted, @spreads, edit @contexts)
-  for x, context in @contexts {
-    shift = shift_of(context)
-    parts = tokens.split(tokens.to_code(view[x], predicted[x]), shift)
-    edit odds = @odds[context]
-    writer.lanes[x % lane_count].put(odds.part(parts.token))
-    writer.bits.put(parts.extra, tokens.extra_width(parts.token, shift))
-    odds.learn(parts.token)
-  }
-
+  split_errors(view, predicted, @contexts, edit @tokens, edit @extras)
+  find_widths(@contexts, @tokens, edit @widths)
+  find_parts(@contexts, @tokens, edit @odds, edit @parts)
+  for first, edit lane in writer.lanes { lane.put_every(lane_count, @parts, first) }
+  writer.bits.put_all(@extras, @widths)
   @learn(view, predicted)
 }
 
 // Returns false if no encoder wrote these streams. The coder is of no more use after that.
-pub simd fn ErrorCoder.read(
-  edit self,
-  edit view: [u16],
-  predicted: [u16],
-  edit reader: Reader,
-) -> Bool {
-  require view.size == predicted.size
-
+pub fn ErrorCoder.read(edit self, edit view: [u16], predicted: [u16], edit reader: Reader) -> Bool {
   choose_contexts(predicted, @spreads, edit @contexts)
-  for x, context in @contexts {
-    edit odds = @odds[context]
-    edit lane = reader.lanes[x % lane_count]
-    token = odds.token_at(lane.slot() else return false)
-    if not lane.skip(odds.part(token)) { return false }
-    odds.learn(token)
+  if not read_tokens(@contexts, edit @odds, edit reader.lanes, edit @tokens) { return false }
+  find_widths(@contexts, @tokens, edit @widths)
+  reader.bits.next_all(@widths, edit @extras)
+  if not join_errors(@tokens, @extras, @contexts, predicted, edit view) { return false }
+  @learn(view, predicted)
+  true
+}
 
-    shift = shift_of(context)
-    extra = reader.bits.next(tokens.extra_width(token, shift))
-    code = u16.of(tokens.join(token, extra, shift)) else return false
-    view[x] = tokens.from_code(code, predicted[x])
+simd fn split_errors(
+  view: [u16],
+  predicted: [u16],
+  contexts: [Context],
+  edit out: [Token],
+  edit extras: [u32],
+) {
+  require predicted.size == view.size, contexts.size == view.size
+  require out.size == view.size, extras.size == view.size
+
+  for x in 0..view.size {
+    parts = tokens.split(tokens.to_code(view[x], predicted[x]), shift_of(contexts[x]))
+    (out[x], extras[x]) = (parts.token, parts.extra)
+  }
+}
+
+// Returns false if any code is too large to be an error's.
+simd fn join_errors(
+  found: [Token],
+  extras: [u32],
+  contexts: [Context],
+  predicted: [u16],
+  edit view: [u16],
+) -> Bool {
+  require predicted.size == view.size, contexts.size == view.size
+  require found.size == view.size, extras.size == view.size
+
+  var largest: u32 = 0
+  for x in 0..view.size {
+    code = tokens.join(found[x], extras[x], shift_of(contexts[x]))
+    largest = max(largest, code)
+    view[x] = tokens.from_code(u16.wrap(code), predicted[x])
   }
 
-  @learn(view, predicted)
+  largest <= u16.max_value()
+}
+
+simd fn find_widths(contexts: [Context], found: [Token], edit widths: [Width]) {
+  require found.size == contexts.size, widths.size == contexts.size
+
+  for x in 0..contexts.size {
+    widths[x] = u8(tokens.extra_width(found[x], shift_of(contexts[x])))
+  }
+}
+
+fn find_parts(contexts: [Context], found: [Token], edit all_odds: [Odds], edit parts: [Part]) {
+  require found.size == contexts.size, parts.size == contexts.size, all_odds.size == context_count
+
+  for x, context in contexts {
+    edit odds = all_odds[context]
+    parts[x] = odds.part(found[x])
+    odds.learn(found[x])
+  }
+}
+
+simd fn read_tokens(
+  contexts: [Context],
+  edit all_odds: [Odds],
+  edit lanes: [RangeDecoder; lane_count],
+  edit out: [Token],
+) -> Bool {
+  require out.size == contexts.size, all_odds.size == context_count
+
+  for x, context in contexts {
+    edit odds = all_odds[context]
+    edit lane = lanes[x % lane_count]
+    token = odds.token_at(lane.slot() else return false)
+    lane.skip(odds.part(token))
+    odds.learn(token)
+    out[x] = token
+  }
+
   true
 }
 
@@ -111,11 +175,11 @@ simd fn choose_contexts(predicted: [u16], spreads: [Spread], edit contexts: [Con
 inline fn half_octaves(n: u32) -> u32 {
   require 1 <= n <= 1 << 17
 
-  (F32(n).bits() >> 22) - 2 * 127
+  (F32(i32(n)).bits() >> 22) - 2 * 127
 }
 
 // Leaves enough bits out of a code that the mean token is from 4 to 8.
-inline fn shift_of(context: Context) -> Shift { max(Int(context) / (2 * brightness_levels) - 3, 0) }
+inline fn shift_of(context: Context) -> Shift { u32(max(context / (2 * brightness_levels), 3) - 3) }
 
 // Moves each spread halfway to the latest error, and then smooths it with its neighbors.
 simd fn update_spreads(

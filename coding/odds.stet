@@ -1,16 +1,17 @@
 // Learns how often each token comes up, and gives each a part of the range coder's interval.
 
 import hint
+import masks
 import ./tokens { Token, token_count }
 
 // The parts are measured in slots, of which there are 2^15.
 pub const slot_bits = 15
 pub const slot_count = 1 << slot_bits
 
-pub type Slot = Int where 0 <= it < slot_count
+pub type Slot = u16 where it < slot_count
 
 // The slots from `start` up to `end`. Every token has at least one, however rare it has been.
-pub data Part { start: Int, end: Int } where 0 <= start < end <= slot_count
+pub data Part { start: u16, end: u16 } where start < end <= slot_count
 
 // What one sighting adds to a token's tally. The first tallies are worth a few sightings each.
 const sighting = 4
@@ -49,12 +50,7 @@ pub inline fn Odds.part(self, token: Token) -> Part {
 
 // Returns the token whose part has this slot. In a `simd fn` it compares all of them at once.
 pub inline fn Odds.token_at(self, slot: Slot) -> Token {
-  var passed: u32 = 0
-  for k in 0..token_count {
-    passed |= if @starts[k + 1] <= u16(slot) { u32(1) << k } else { 0 }
-  }
-
-  passed.count_ones()
+  u8(masks.bitmask_x32(k => @starts[k + 1] <= slot).count_ones())
 }
 
 pub inline fn Odds.learn(edit self, token: Token) {

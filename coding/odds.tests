@@ -1,6 +1,6 @@
 fn expect_parts_to_tile(odds: Odds) {
   var next = 0
-  for token in 0..token_count {
+  for token in u8(0)..token_count {
     part = odds.part(token)
     expect part.start == next
     expect odds.token_at(part.start) == token and odds.token_at(part.end - 1) == token
@@ -21,7 +21,7 @@ test "every slot belongs to one token, whatever has been seen" (runs: List<(Toke
 
 test "a token that's always seen gets nearly every slot, until another takes over" {
   var odds = Odds.new()
-  for token in [0, 31, 7] {
+  for token in [u8(0), 31, 7] {
     for _ in 0..70_000 { odds.learn(token) }
     expect odds.part(token).end - odds.part(token).start > slot_count * 99 / 100
     expect_parts_to_tile(odds)

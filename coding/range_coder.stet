@@ -11,24 +11,34 @@ const narrowest = 1 << narrowest_bits
 
 type Range = Int where narrowest <= it <= widest
 
+pub type Stride = Int where 1 <= it <= 256
+
 // Each of the words is 32 bits of the number. It may have a carry above those, which `finish` adds
 // to the word before.
 pub type RangeEncoder { low: Int = 0, range: Range = widest, words: List<Int> = [] }
 
 pub fn RangeEncoder.new() -> RangeEncoder { RangeEncoder {} }
 
-pub inline fn RangeEncoder.put(edit self, part: Part) {
-  step = @range >> slot_bits
-  low = @low + step * part.start
-  range = step * (part.end - part.start)
-  if range < narrowest {
-    @words.push(low >> narrowest_bits)
-    @low = (low % narrowest) << 32
-    @range = range << 32
-  } else {
-    @low = low
-    @range = range
+// Codes every `stride`th part, starting at `first`. No processor could guess when the window will
+// move, so there's no branch for that: a word is stored each time, and only kept if it has.
+pub simd fn RangeEncoder.put_every(edit self, stride: Stride, parts: [Part], first: Size) {
+  var low = @low, range = @range, kept = @words.size
+  @words.grow_by(parts.size / stride + 1, 0)
+  for x in first..parts.size by stride {
+    part = parts[x]
+    step = range >> slot_bits
+    low += step * part.start
+    range = step * (part.end - part.start)
+    @words[kept] = low >> narrowest_bits
+
+    moves = Int(range < narrowest)
+    kept += moves
+    low = (low & ~(-moves << narrowest_bits)) << (32 * moves)
+    range <<= 32 * moves
   }
+
+  @words.truncate(kept)
+  (@low, @range) = (low, range)
 }
 
 // Returns the message.
@@ -46,33 +56,37 @@ pub fn RangeEncoder.finish(take self) -> List<u8> {
   bytes
 }
 
-// The offset is how far the message's number is above the start of the interval.
-pub type RangeDecoder { rest: [u8], offset: Int, range: Range } where 0 <= offset < range
+// The offset is how far the message's number is above the start of the interval, and `at` is where
+// its next word is.
+pub type RangeDecoder { message: [u8], at: Size, offset: Int, range: Range }
+  where 0 <= offset < range
 
 // Returns none if the bytes are too few to be a message.
 pub fn RangeDecoder.open(message: [u8]) -> RangeDecoder? {
   var offset = 0
   for byte in try message.slice(0, window_bytes) { offset = offset * 256 + byte }
-  RangeDecoder { rest: message[window_bytes..], offset, range: widest }
+  RangeDecoder { message, at: window_bytes, offset, range: widest }
 }
 
 // Returns the slot that the next token's part has, or none if no encoder wrote this message.
-pub inline fn RangeDecoder.slot(self) -> Slot? { Slot.of(@offset / (@range >> slot_bits)) }
+pub inline fn RangeDecoder.slot(self) -> Slot? {
+  // A plain `/` first tests whether 32 bits would do, which is a branch that can't be guessed.
+  (slot, _) = u64(0).div_wide(u64(@offset), u64(@range >> slot_bits))
+  Slot.of(slot)
+}
 
-// Moves past the token whose part has `slot()`. Returns false if the message ends too soon.
-pub inline fn RangeDecoder.skip(edit self, part: Part) -> Bool {
+// Moves past the token whose part has `slot()`. Past the end of the message it reads zeros, and
+// `is_finished` is false from then on.
+pub inline fn RangeDecoder.skip(edit self, part: Part) {
   step = @range >> slot_bits
   offset = @offset - step * part.start
   range = step * (part.end - part.start)
-  if range < narrowest {
-    word = @rest.be32(0) else return false
-    self = RangeDecoder { rest: @rest[4..], offset: (offset << 32) + word, range: range << 32 }
-  } else {
-    self = RangeDecoder { rest: @rest, offset, range }
-  }
+  word = Int(@message.be32(@at) else 0)
 
-  true
+  moves = Int(range < narrowest)
+  (@offset, @range) = ((offset << (32 * moves)) + (word & -moves), range << (32 * moves))
+  @at += 4 * moves
 }
 
 // Whether the message is exactly what an encoder writes for the tokens that have been read.
-pub fn RangeDecoder.is_finished(self) -> Bool { @rest.is_empty() and @offset == 0 }
+pub fn RangeDecoder.is_finished(self) -> Bool { @at == @message.size and @offset == 0 }

@@ -5,7 +5,7 @@ fn part_between(a: Slot, b: Slot) -> Part { Part { start: min(a, b), end: max(a,
 
 fn message_of(parts: [Part]) -> List<u8> {
   var encoder = RangeEncoder.new()
-  for part in parts { encoder.put(part) }
+  for piece in parts.chunks(7) { encoder.put_every(1, piece, 0) }
   encoder.finish()
 }
 
@@ -13,7 +13,8 @@ fn reads_back(message: [u8], parts: [Part]) -> Bool {
   var decoder = RangeDecoder.open(message) else return false
   for part in parts {
     slot = decoder.slot() else return false
-    if not (part.start <= slot < part.end and decoder.skip(part)) { return false }
+    if slot < part.start or slot >= part.end { return false }
+    decoder.skip(part)
   }
 
   decoder.is_finished()
@@ -34,7 +35,8 @@ test "any parts are read back" (ends: List<(Slot, Slot)>) {
 
 test "a long message is read back" (seed: Int) {
   var rng = random.new(seed)
-  parts = List.filled_by(2000, _ => part_between(rng.below(slot_count), rng.below(slot_count)))
+  parts =
+    List.filled_by(2000, _ => part_between(u16(rng.below(slot_count)), u16(rng.below(slot_count))))
   expect reads_back(message_of(parts), parts)
 }
 
@@ -47,7 +49,7 @@ test "a carry runs back through many words" {
   for _ in 0..40 {
     slot = try decoder.slot()
     part = part_between(max(slot - 1, 0), min(slot + 1, slot_count - 2))
-    expect decoder.skip(part)
+    decoder.skip(part)
     parts.push(part)
   }
 
@@ -58,7 +60,7 @@ test "a carry runs back through many words" {
 }
 
 test "a message that's cut short or has more after it isn't accepted" {
-  parts = List.filled_by(20, i => part_between(1000 * i, 1000 * i + 9))
+  parts = List.filled_by(20, i => part_between(u16(1000 * i), u16(1000 * i + 9)))
   message = message_of(parts)
   for size in 0..message.size { expect not reads_back(message[..size], parts) }
   expect not reads_back(message + [0], parts)

@@ -6,10 +6,10 @@ pub const token_count = 32
 // Codes below this, once their low bits are set aside, have a token each.
 const exact_tokens = 16
 
-pub type Token = Int where 0 <= it < token_count
+pub type Token = u8 where it < token_count
 
 // How many of a code's low bits are left out of its token.
-pub type Shift = Int where 0 <= it < 16
+pub type Shift = u32 where it < 16
 
 pub data Split { token: Token, extra: u32 }
 
@@ -26,21 +26,27 @@ pub fn from_code(code: u16, predicted: u16) -> u16 {
   predicted +% ((code >> 1) ^ (u16(0) -% (code & 1)))
 }
 
-// Past the exact tokens, each one covers twice as many codes as the one before.
-pub fn split(code: u16, shift: Shift) -> Split {
+// Past the exact tokens, each one covers twice as many codes as the one before. This and the
+// functions below keep to 32 bits and have no branches, so that a loop over them is vectorized.
+pub inline fn split(code: u16, shift: Shift) -> Split {
   claim join(result.token, result.extra, shift) == code by bits
   claim result.extra >> extra_width(result.token, shift) == 0 by bits
 
-  high = Int(code) >> shift
-  token = min(high, exact_tokens - 1) + max(high - (exact_tokens - 1), 0).bit_width()
-  Split { token, extra: u32(Int(code) - first_code(token, shift)) }
+  high = u32(code) >> shift
+  exact = min(high, exact_tokens - 1)
+  token = u8(exact + u32((high - exact).bit_width()))
+  Split { token, extra: u32(code) -% first_code(token, shift) }
 }
 
 // The result is above 65,535 for some tokens and extra bits that `split` never gives.
-pub fn join(token: Token, extra: u32, shift: Shift) -> Int { first_code(token, shift) + extra }
+pub inline fn join(token: Token, extra: u32, shift: Shift) -> u32 {
+  first_code(token, shift) +% extra
+}
 
-pub fn extra_width(token: Token, shift: Shift) -> Int { shift + max(token - exact_tokens, 0) }
+pub inline fn extra_width(token: Token, shift: Shift) -> u32 { shift + doublings(token) }
 
-fn first_code(token: Token, shift: Shift) -> Int {
-  (min(token, exact_tokens) - 1 + (1 << max(token - exact_tokens, 0))) << shift
+inline fn doublings(token: Token) -> u32 { u32(token) - min(u32(token), exact_tokens) }
+
+inline fn first_code(token: Token, shift: Shift) -> u32 {
+  (min(u32(token), exact_tokens) + (u32(1) << doublings(token)) - 1) << shift
 }
