@@ -74,6 +74,9 @@ fn in_steps(position: Position) -> Center {
 // Packs the next view, and appends any bytes that are ready to `output`. You may save and clear
 // those between calls. A view that's refused changes nothing.
 pub fn Encoder.add(edit self, view: [u16], edit output: List<u8>) fails WrongWidth {
+  claim fails == (view.size != old @geometry.detectors)
+  claim if fails { identical(self, old self) and output == old output }
+
   if view.size != @geometry.detectors {
     fail WrongWidth { counts: view.size, detectors: @geometry.detectors }
   }

@@ -22,6 +22,8 @@ pub type Mixer {
 pub fn Mixer.new() -> Mixer { Mixer {} }
 
 pub inline fn Mixer.mix(edit self, guesses: [Region; 3]) {
+  claim @error == old @error
+
   (first, second, third) = weights(@guess_errors)
   @guesses = guesses
   for k in 0..region_size {

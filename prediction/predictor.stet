@@ -49,6 +49,13 @@ pub fn Predictor.new(geometry: Geometry) -> Predictor {
 
 // Works out `prediction()` for the next view. For the first one that's all zeros.
 pub simd fn Predictor.predict(edit self, center: Center) {
+  // Where the opposite view hasn't been doing better, the prediction is the neighbors' alone.
+  claim every number, region in @regions {
+    if (old @regions)[number].opposite.error >= (old @regions)[number].neighbors.error {
+      every k in 0..region_size { @predicted[number * region_size + k] == region.neighbors.mixed[k] }
+    }
+  }
+
   has_opposite = @history.has_opposite()
   if has_opposite { @opposite.advance(@history, center) }
 
