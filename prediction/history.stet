@@ -2,10 +2,12 @@
 
 import ../container { Geometry }
 
-// The views are oldest first.
-pub type History { pub readonly geometry: Geometry, views: Deque<List<u16>> }
-  // However long the scan is, this is never two views more than half a turn.
-  claim 2 * @views.size <= @geometry.views_per_turn + 3
+// The views share one list, since an allocation for each would be rounded up by as much as half. It
+// grows until it's full, and is then a ring whose oldest view is at the place `oldest`.
+pub type History { pub readonly geometry: Geometry, counts: List<u16>, views: Size, oldest: Size }
+  // However long the scan is, this is never more than half a turn and a view and a half.
+  claim 2 * @views <= @geometry.views_per_turn + 3
+  claim @counts.size == @views * @geometry.detectors
 
 // The view that's opposite the last one, the one that's about to be coded, or the next one.
 pub table Facing | views_ahead: Int {
@@ -14,20 +16,23 @@ pub table Facing | views_ahead: Int {
   next           | 1
 }
 
-pub fn History.new(geometry: Geometry) -> History { History { geometry, views: Deque() } }
+pub fn History.new(geometry: Geometry) -> History {
+  History { geometry, counts: [], views: 0, oldest: 0 }
+}
 
-// Once it's full, the oldest view's memory is reused.
 pub fn History.push(edit self, view: [u16]) {
-  if @is_full() and @views.pop_front() is some(oldest) {
-    var reused = oldest
-    reused.copy_from(view)
-    @views.push_back(reused)
+  require view.size == @geometry.detectors
+
+  if @is_full() {
+    @counts.chunk(@oldest, view.size).copy_from(view)
+    @oldest = (@oldest + 1) % @views
   } else {
-    @views.push_back(view.list())
+    @counts.extend(view)
+    @views += 1
   }
 }
 
-fn History.is_full(self) -> Bool { @views.size > @geometry.views_per_turn.ceil_div(2) }
+fn History.is_full(self) -> Bool { @views > @geometry.views_per_turn.ceil_div(2) }
 
 // With fewer than four views in a turn, the one that faces the next view isn't in the past.
 pub fn History.has_opposite(self) -> Bool { @is_full() and @geometry.views_per_turn >= 4 }
@@ -35,9 +40,10 @@ pub fn History.has_opposite(self) -> Bool { @is_full() and @geometry.views_per_t
 // Writes the counts that were measured from the other side, which aren't mirrored yet. If a turn
 // has an odd number of views, that angle is between two of them, and this is their mean.
 pub simd fn History.read_opposite(self, facing: Facing, edit out: [u16]) {
-  require @has_opposite()
+  require @has_opposite(), out.size == @geometry.detectors
 
-  earlier = @views[1 + facing.views_ahead][..out.size]
-  later = @views[1 + facing.views_ahead + @geometry.views_per_turn % 2][..out.size]
+  place = @oldest + 1 + facing.views_ahead
+  earlier = @counts.chunk(place % @views, out.size)
+  later = @counts.chunk((place + @geometry.views_per_turn % 2) % @views, out.size)
   for x in 0..out.size { out[x] = u16((u32(earlier[x]) + u32(later[x]) + 1) >> 1) }
 }

@@ -52,7 +52,9 @@ pub simd fn Predictor.predict(edit self, center: Center) {
   // Where the opposite view hasn't been doing better, the prediction is the neighbors' alone.
   claim every number, region in @regions {
     if (old @regions)[number].opposite.error >= (old @regions)[number].neighbors.error {
-      every k in 0..region_size { @predicted[number * region_size + k] == region.neighbors.mixed[k] }
+      every k in 0..region_size {
+        @predicted[number * region_size + k] == region.neighbors.mixed[k]
+      }
     }
   }
 
