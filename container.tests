@@ -73,3 +73,9 @@ test "an impossible size is refused before its payload arrives" {
   input.put_le32(size)
   expect payloads_of(input) fails :corrupt(15)
 }
+
+test "a last block that has a payload is refused" {
+  var writer = BlockWriter.new(geometry), input = List<u8>()
+  writer.add(0, "lost", edit input)
+  expect payloads_of(input) fails :corrupt(15)
+}

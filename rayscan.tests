@@ -118,3 +118,20 @@ test "decode keeps to the caller's limit" {
   expect decode(packed, max_bytes: 100).counts.size == 50
   expect decode(packed, max_bytes: 99) fails TooLarge { max_bytes: 99 }
 }
+
+test "failures say what's wrong in words" {
+  expect "{WrongWidth { counts: 3, detectors: 2 }}"
+    == "a view has 3 counts, but there are 2 detectors"
+  expect "{TooLarge { max_bytes: 99 }}" == "the scan's counts take more than max_bytes, which is 99"
+  expect "{Damaged.corrupt(15)}" == "the part of the scan that starts at byte 15 is corrupt"
+}
+
+// The largest errors come just when the coder has learned to expect none.
+test "counts that defeat the prediction come back" {
+  geometry = Geometry { detectors: each(1, 1000), views_per_turn: 8 }
+  counts = List.filled_by(70 * geometry.detectors, i => {
+    if i / geometry.detectors % 23 == 22 { u16(32_768) } else { 0 }
+  })
+
+  expect decode(encode(geometry, counts)).counts == counts
+}

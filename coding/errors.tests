@@ -56,3 +56,9 @@ test "half octaves agree with counting bits" {
 
   expect half_octaves(1) == 0
 }
+
+test "a code that's too large for any error is refused, and not wrapped" {
+  var view = [u16(0)]
+  expect join_errors([31], [32_752], [0], [0], edit view) and view == [32_768]
+  expect not join_errors([31], [32_753], [0], [0], edit view)
+}
