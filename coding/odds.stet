@@ -1,6 +1,5 @@
 // Learns how often each token comes up, and gives each a part of the range coder's interval.
 
-import hint
 import masks
 import ./tokens { Token, token_count }
 
@@ -60,7 +59,6 @@ pub inline fn Odds.learn(edit self, token: Token) {
 }
 
 fn Odds.update(edit self) {
-  hint.no_inline()
   @share_slots()
   @period = min(2 * @period, longest_period)
   @until_update = @period

@@ -1,7 +1,6 @@
 // A decoder for version 1 of the format, written the slow and obvious way. It shares no code with
 // the package, and trusts its input.
 
-import arrays
 import ./plain_model { Model }
 
 // Reads a number whose lowest bit is first.
@@ -108,9 +107,9 @@ fn State.read_view(edit self, file: [u8], edit streams: Streams, is_first: Bool)
   }
 
   for x in 0..view.size {
-    [a, b, c, d, e] =
-      arrays.map([-2, -1, 0, 1, 2], side => rough[(x + side).clamp(0, view.size - 1)])
-    @spreads[x] = if is_first { 4 * view[x].isqrt() } else { (a + 2 * (b + c + d) + e) / 8 }
+    near = [-2, -1, 0, 1, 2].map(side => rough[(x + side).clamp(0, view.size - 1)])
+    smoothed = (near[0] + 2 * near[1..4].sum() + near[4]) / 8
+    @spreads[x] = if is_first { 4 * view[x].isqrt() } else { smoothed }
   }
 
   @model.learn(view, @center)

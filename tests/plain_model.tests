@@ -1,9 +1,7 @@
 // The prediction of version 1 of the format, written the slow and obvious way. It keeps every view,
 // works on one count at a time, and shares no code with the package.
 
-import arrays
-
-type Guesses { errors: [Int; 3] = [0; 3], mix_error: Int = 0 }
+type Guesses { errors: List<Int> = [0, 0, 0], mix_error: Int = 0 }
 type Region { speed: Int = 0, neighbors: Guesses = Guesses {}, opposite: Guesses = Guesses {} }
 
 pub type Model { width: Int, turn: Int, views: List<List<Int>>, regions: List<Region> }
@@ -23,9 +21,8 @@ fn Model.at(self, age: Int, x: Int) -> Int {
 }
 
 fn Model.moved(self, age: Int, x: Int, speed: Int) -> Int {
-  [a, b, c, d] =
-    arrays.map([0, 1, 2, 3], quarter => @at(age, (4 * x - speed + quarter).floor_div(4)))
-  down(up(a, c), up(b, d))
+  reads = [0, 1, 2, 3].map(quarter => @at(age, (4 * x - speed + quarter).floor_div(4)))
+  down(up(reads[0], reads[2]), up(reads[1], reads[3]))
 }
 
 fn Model.neighbor_guesses(self, x: Int) -> [Int; 3] {
@@ -57,8 +54,8 @@ fn Model.mirrored(self, ahead: Int, x: Int, center: Int) -> Int {
 }
 
 fn Model.opposite_guesses(self, x: Int, center: Int) -> [Int; 3] {
-  last = arrays.map([-1, 0, 1], side => @mirrored(-1, x + side, center))
-  now = arrays.map([-1, 0, 1], side => @mirrored(0, x + side, center))
+  last = [-1, 0, 1].map(side => @mirrored(-1, x + side, center))
+  now = [-1, 0, 1].map(side => @mirrored(0, x + side, center))
   blurred = blur(now[0], now[1], now[2])
   [
     now[1],
@@ -75,7 +72,7 @@ fn merit(error: Int, least: Int) -> Int {
 
 fn Guesses.mix(self, guesses: [Int; 3]) -> Int {
   least = min(@errors[0], min(@errors[1], @errors[2]))
-  [a, b, c] = arrays.map(@errors, error => merit(error, least))
+  (a, b, c) = (merit(@errors[0], least), merit(@errors[1], least), merit(@errors[2], least))
   (first, first_two) = (256 * a / (a + b + c), 256 * (a + b) / (a + b + c))
   (first * guesses[0] + (first_two - first) * guesses[1] + (256 - first_two) * guesses[2] + 128)
     / 256
@@ -94,10 +91,7 @@ pub fn Model.predict(self, x: Int, center: Int) -> Int {
 }
 
 fn Guesses.scored(self, region: Int, view: [Int], guesses_at: fn(Int) -> [Int; 3]) -> Guesses {
-  var next = Guesses {
-    errors: arrays.map(@errors, error => 3 * error / 4),
-    mix_error: 3 * @mix_error / 4,
-  }
+  var next = Guesses { errors: @errors.map(error => 3 * error / 4), mix_error: 3 * @mix_error / 4 }
 
   for x in 32 * region..32 * region + 32 {
     (guesses, actual) = (guesses_at(x), view[min(x, view.size - 1)])
