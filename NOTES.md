@@ -17,3 +17,19 @@
 5. A file that's damaged or cut short is refused. It never gives me wrong counts, or crashes my
    program.
 6. A scan that I pack today unpacks the same on any machine, and with any later release.
+
+## Other rules
+- "Recently" is a running total of a region's absolute errors, in which each view counts for three
+  quarters as much as the next. A tie goes to the neighboring views.
+- The opposite view is first scored one view after half a turn, and can be used from the view after
+  that. It's never used if a turn has fewer than four views.
+- If a turn has an odd number of views, the opposite view is the mean of the two nearest that angle.
+- The center is estimated again at least every 64 views, so it follows a drift. It's kept to a 256th
+  of a detector.
+- Motion is followed up to 32 detectors for each view. Faster motion only costs space.
+- Output comes in blocks of up to 65,536 counts, so a view isn't in the output until its block is
+  full or the scan is finished.
+- A decoder returns the views before the first damaged block, and nothing after it. Bytes after the
+  end of a scan count as damage.
+- A geometry or a center outside its type's range is the caller's mistake, and panics. Check one that
+  comes from outside with `Detectors.of`, `ViewsPerTurn.of` or `Position.of`.
