@@ -33,3 +33,4 @@
   end of a scan count as damage.
 - A geometry or a center outside its type's range is the caller's mistake, and panics. Check one that
   comes from outside with `Detectors.of`, `ViewsPerTurn.of` or `Position.of`.
+- The byte offset in a `Damaged` stops counting at 64 PiB.

@@ -13,6 +13,7 @@ const version: u8 = 1
 const header_size = 11
 const block_header_size = 8
 const checksum_size = 4
+const last_offset = 1 << 56
 
 // A block has at most this many counts.
 const block_counts = 1 << 16
@@ -58,6 +59,8 @@ pub type BlockWriter { geometry: Geometry, has_started: Bool = false, checksum: 
 pub fn BlockWriter.new(geometry: Geometry) -> BlockWriter { BlockWriter { geometry } }
 
 pub fn BlockWriter.add(edit self, views: u32, payload: [u8], edit output: List<u8>) {
+  require payload.size <= u32.max_value()
+
   if not @has_started { @start(edit output) }
 
   from = output.size
@@ -80,6 +83,8 @@ fn BlockWriter.start(edit self, edit output: List<u8>) {
 }
 
 fn BlockWriter.seal(edit self, from: Size, edit output: List<u8>) {
+  require from <= output.size
+
   @checksum = crc.crc32(@checksum, output[from..])
   output.put_le32(@checksum)
 }
@@ -154,6 +159,8 @@ fn BlockReader.take_sealed(edit self, size: Size) -> Size? fails Damaged {
 
   @checksum = checksum
   @used += size + checksum_size
-  @offset += size + checksum_size
+
+  // The offset is only for messages, so a scan that outgrows it, at 64 PiB, isn't stopped.
+  @offset = min(@offset + size + checksum_size, last_offset)
   start
 }

@@ -5,6 +5,7 @@ import ../container { Geometry }
 // The views share one list, since an allocation for each would be rounded up by as much as half. It
 // grows until it's full, and is then a ring whose oldest view is at the place `oldest`.
 pub type History { pub readonly geometry: Geometry, counts: List<u16>, views: Size, oldest: Size }
+  where oldest == 0 or oldest < views
   // However long the scan is, this is never more than half a turn and a view and a half.
   claim 2 * @views <= @geometry.views_per_turn + 3
   claim @counts.size == @views * @geometry.detectors

@@ -1,6 +1,8 @@
 // Reflects a view about the center of rotation. The ray that detector x measures was measured half
 // a turn before at 2 × center - x, which is usually between two detectors.
 
+import ../container { Detectors }
+
 pub const center_bits = 24
 pub const steps_per_detector = 256
 
@@ -8,7 +10,7 @@ pub const steps_per_detector = 256
 // even one that's off the row.
 pub type Center = Int where 0 <= it < 1 << center_bits
 
-pub fn middle(detectors: Size) -> Center { (detectors - 1) * steps_per_detector / 2 }
+pub fn middle(detectors: Detectors) -> Center { (detectors - 1) * steps_per_detector / 2 }
 
 const weight_bits = 12
 

@@ -58,6 +58,7 @@ inline fn weights(errors: [RecentError; 3]) -> (Weight, Weight, Weight) {
 // errors to the eighth power.
 pub inline fn merit(error: RecentError, least: RecentError) -> Weight {
   require least <= error
+  claim if error == least { result == whole }
 
   ratio = whole * (least + 1) / (error + 1)
   squared = ratio * ratio / whole

@@ -11,6 +11,8 @@ pub type Speed = Int where -max_speed <= it <= max_speed
 // Guesses that the last change to a region slides along and happens again, that the region is noisy
 // and slides as a whole, and that it stays where it is, as a flaw in a detector does.
 pub inline fn guesses(last: Row, before: Row, region: Size, speed: Speed) -> [Region; 3] {
+  require region < rows.region_count(last.detectors), before.detectors == last.detectors
+
   carried = moved(last, region, speed)
   [
     rows.with_change(last.region(region), moved(before, region, speed), carried),
@@ -29,6 +31,8 @@ pub inline fn best_speed(
   left: Speed,
   right: Speed,
 ) -> Speed {
+  require region < rows.region_count(last.detectors), before.detectors == last.detectors
+
   actual = last.region(region)
   var best = own, least = rows.distance(moved(before, region, own), actual)
   for speed in [max(own - 1, -max_speed), min(own + 1, max_speed), left, right, 0] {
@@ -43,6 +47,7 @@ pub inline fn best_speed(
 // Returns a region of the row after it has moved right by some quarters of a detector. Each of the
 // four reads rounds to a whole detector at a different point, so their mean interpolates.
 inline fn moved(row: Row, region: Size, quarters: Int) -> Region {
+  require region < rows.region_count(row.detectors)
   require -4 * rows.margin <= quarters <= 4 * rows.margin
 
   rows.mean_down(

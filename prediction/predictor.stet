@@ -4,6 +4,8 @@
 //
 // No prediction depends on the view that's being coded, so a whole region is worked out at once.
 
+must not panic
+
 import ../container { Detectors, Geometry }
 import ./blend
 import ./history { History }
@@ -17,7 +19,7 @@ import ./rows { Row, region_size }
 type RegionState { speed: Speed, neighbors: Mixer, opposite: Mixer, weight: Weight }
 
 pub type Predictor {
-  detectors: Detectors,
+  pub readonly detectors: Detectors,
   regions: List<RegionState>,
   has_started: Bool,
 
@@ -30,6 +32,12 @@ pub type Predictor {
   // This runs on to the end of the last region.
   predicted: List<u16>,
 }
+  where regions.size == rows.region_count(detectors),
+    predicted.size == regions.size * region_size,
+    last.detectors == detectors,
+    before.detectors == detectors,
+    history.geometry.detectors == detectors,
+    opposite.detectors == detectors
 
 pub fn Predictor.new(geometry: Geometry) -> Predictor {
   detectors = geometry.detectors
@@ -77,6 +85,8 @@ pub fn Predictor.opposite_use(self) -> List<Bool> { @regions.map(region => regio
 
 // Takes the view that was predicted.
 pub fn Predictor.learn(edit self, view: [u16]) {
+  require view.size == @detectors
+
   swap(edit @before, edit @last)
   @last.set(view)
   if @has_started {

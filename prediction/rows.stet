@@ -1,6 +1,8 @@
 // A view with room around it, and the arithmetic on one region of it. A region is two vectors of
 // 16-bit lanes, so each loop here becomes a few instructions in a `simd fn`.
 
+import ../container { Detectors }
+
 pub const region_size = 32
 
 pub type Region = [u16; region_size]
@@ -10,16 +12,19 @@ pub const margin = 33
 
 pub type Sideways = Int where -margin <= it <= margin
 
-pub fn region_count(detectors: Size) -> Size { detectors.ceil_div(region_size) }
+pub fn region_count(detectors: Detectors) -> Size { detectors.ceil_div(region_size) }
 
 // The first and last counts are repeated to fill the last region, and a margin on each side.
-pub type Row { detectors: Size, padded: List<u16> }
+pub type Row { pub readonly detectors: Detectors, padded: List<u16> }
+  where padded.size == region_count(detectors) * region_size + 2 * margin
 
-pub fn Row.new(detectors: Size) -> Row {
+pub fn Row.new(detectors: Detectors) -> Row {
   Row { detectors, padded: List.filled(region_count(detectors) * region_size + 2 * margin, 0) }
 }
 
 pub fn Row.set(edit self, view: [u16]) {
+  require view.size == @detectors
+
   end = margin + @detectors
   @padded[..margin].fill(view[0])
   @padded[margin..end].copy_from(view)
@@ -28,6 +33,8 @@ pub fn Row.set(edit self, view: [u16]) {
 
 // Returns the counts that are `sideways` detectors to the right of a region's.
 pub inline fn Row.region(self, number: Size, sideways: Sideways = 0) -> Region {
+  require number < region_count(@detectors)
+
   start = margin + number * region_size + sideways
   counts = @padded[start..start + region_size]
   var out = [u16(0); region_size]
@@ -37,6 +44,8 @@ pub inline fn Row.region(self, number: Size, sideways: Sideways = 0) -> Region {
 
 // Returns a region with each count mixed with its two neighbors, as 1:2:1.
 pub inline fn Row.blurred(self, number: Size) -> Region {
+  require number < region_count(@detectors)
+
   blur(@region(number, -1), @region(number), @region(number, 1))
 }
 
