@@ -1,5 +1,7 @@
 // Learns how often each token comes up, and gives each a part of the range coder's interval.
 
+must not panic
+
 import masks
 import ./tokens { Token, token_count }
 
@@ -28,19 +30,25 @@ pub type Odds {
   tallies: [u16; token_count],
   period: u16,
   until_update: u16,
+} where first_period <= period <= longest_period, 1 <= until_update <= period
+  claim tiles_the_slots(@starts)
+
+  // The tallies have room for every sighting before the next update, and are never all zero.
+  claim 1 <= total_of(@tallies) <= memory + sighting * (longest_period - @until_update)
+
+// Every token has at least one slot, and every slot has a token.
+spec fn tiles_the_slots(starts: [u16; token_count + 1]) -> Bool {
+  starts[0] == 0 and starts[token_count] == slot_count and every j in 0..=token_count {
+    every i in 0..j { starts[i] < starts[j] }
+  }
 }
 
-pub fn Odds.new() -> Odds {
-  var odds = Odds {
-    starts: [0; token_count + 1],
-    tallies: [1; token_count],
-    period: first_period,
-    until_update: first_period,
-  }
+spec fn total_of(tallies: [u16]) -> Int { tallies.sum(tally => Int(tally)) }
 
-  for token in 0..16 { odds.tallies[token] = u16(17 - token) }
-  odds.share_slots()
-  odds
+pub fn Odds.new() -> Odds {
+  var tallies = [u16(1); token_count]
+  for token in 0..16 { tallies[token] = u16(17 - token) }
+  Odds { starts: share_slots(tallies), tallies, period: first_period, until_update: first_period }
 }
 
 pub inline fn Odds.part(self, token: Token) -> Part {
@@ -49,33 +57,55 @@ pub inline fn Odds.part(self, token: Token) -> Part {
 
 // Returns the token whose part has this slot. In a `simd fn` it compares all of them at once.
 pub inline fn Odds.token_at(self, slot: Slot) -> Token {
+  claim @starts[result] <= slot < @starts[result + 1]
+
   u8(masks.bitmask_x32(k => @starts[k + 1] <= slot).count_ones())
 }
 
 pub inline fn Odds.learn(edit self, token: Token) {
   @tallies[token] += sighting
   @until_update -= 1
-  if @until_update == 0 { @update() }
-}
-
-fn Odds.update(edit self) {
-  @share_slots()
-  @period = min(2 * @period, longest_period)
-  @until_update = @period
+  if @until_update == 0 {
+    @starts = share_slots(@tallies)
+    forget(edit @tallies)
+    @period = min(2 * @period, longest_period)
+    @until_update = @period
+  }
 }
 
 // Gives each token one slot, and a share of the rest that follows its tally.
-fn Odds.share_slots(edit self) {
-  total = @tallies.sum(tally => Int(tally))
+fn share_slots(tallies: [u16; token_count]) -> [u16; token_count + 1] {
+  proved require total_of(tallies) >= 1
+  claim tiles_the_slots(result)
+
+  total = tallies.sum(tally => Int(tally))
   slots_per_tally = ((slot_count - token_count) << 16) / total
-  var before = 0
-  for token, tally in @tallies {
-    @starts[token] = u16(token + ((before * slots_per_tally) >> 16))
+  var starts = [u16(slot_count); token_count + 1], before = 0
+  for token, tally in tallies {
+    invariant before == total_of(tallies[..token]) and 0 <= before <= total
+    invariant starts[token_count] == slot_count and (token == 0 or starts[0] == 0)
+    invariant every i in 0..token { starts[i] < token + ((before * slots_per_tally) >> 16) }
+    invariant every j in 0..token {
+      every i in 0..j { starts[i] < starts[j] }
+    }
+
+    prove before * slots_per_tally <= total * slots_per_tally <= (slot_count - token_count) << 16
+    starts[token] = u16(token + ((before * slots_per_tally) >> 16))
     before += tally
   }
 
-  @starts[token_count] = slot_count
-  if total > memory {
-    for edit tally in @tallies { tally /= 2 }
+  starts
+}
+
+fn forget(edit tallies: [u16; token_count]) {
+  proved require 1 <= total_of(tallies) <= 2 * memory
+  claim 1 <= total_of(tallies) <= memory
+
+  if tallies.sum(tally => Int(tally)) <= memory { return }
+  for at, edit tally in tallies {
+    invariant tallies[at..] == (old tallies)[at..]
+    invariant 0 <= total_of((old tallies)[..at]) - 2 * total_of(tallies[..at]) <= at
+
+    tally /= 2
   }
 }
