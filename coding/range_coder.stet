@@ -2,7 +2,9 @@
 // in. The coder sees 56 bits of that number at a time, and moves on by 32 whenever the interval is
 // narrower than 2^24. The number is written with its highest byte first.
 
-import ./odds { Part, Slot, slot_bits }
+must not panic
+
+import ./odds { Part, Slot, slot_bits, slot_count }
 
 const window_bytes = 7
 const widest = 1 << 56
@@ -15,16 +17,43 @@ pub type Stride = Int where 1 <= it <= 256
 
 // Each of the words is 32 bits of the number. It may have a carry above those, which `finish` adds
 // to the word before.
-pub type RangeEncoder { low: Int = 0, range: Range = widest, words: List<Int> = [] }
+type Word = Int where 0 <= it < 1 << 33
 
-pub fn RangeEncoder.new() -> RangeEncoder { RangeEncoder {} }
+pub type RangeEncoder { low: Int = 0, range: Range = widest, words: List<Word> = [] }
+  where 0 <= low, low + range <= 2 * widest
+
+pub fn RangeEncoder.new() -> RangeEncoder {
+  claim result.bits_used() == 0
+
+  RangeEncoder {}
+}
+
+// A bound on the message's bits after its first window. A move leaves the range so wide that the
+// next part can't cause another, so a word counts as half used once the range is narrower than
+// that.
+pub spec fn RangeEncoder.bits_used(self) -> Int { bits_for(@words.size, @range) }
+
+spec fn bits_for(words: Int, range: Int) -> Int {
+  32 * words + if range < narrowest << slot_bits { 16 } else { 0 }
+}
 
 // Codes every `stride`th part, starting at `first`. No processor could guess when the window will
 // move, so there's no branch for that: a word is stored each time, and only kept if it has.
 pub simd fn RangeEncoder.put_every(edit self, stride: Stride, parts: [Part], first: Size) {
-  var low = @low, range = @range, kept = @words.size
+  require first < stride
+
+  // However unlikely a part is, it takes at most 16 bits.
+  claim @bits_used() <= (old self).bits_used() + 16 * (parts.size - first).ceil_div(stride)
+
+  spec var done = 0
+  var low = @low, range: Int = @range, kept = @words.size
   @words.grow_by(parts.size / stride + 1, 0)
   for x in first..parts.size by stride {
+    invariant 0 <= low and narrowest <= range <= widest and low + range <= 2 * widest
+    invariant x == first + done * stride and done >= 0 and 0 <= kept <= old @words.size + done
+    invariant bits_for(kept, range) <= (old self).bits_used() + 16 * done
+
+    spec done += 1
     part = parts[x]
     step = range >> slot_bits
     low += step * part.start
@@ -43,12 +72,16 @@ pub simd fn RangeEncoder.put_every(edit self, stride: Stride, parts: [Part], fir
 
 // Returns the message.
 pub fn RangeEncoder.finish(take self) -> List<u8> {
+  claim result.size <= window_bytes + @bits_used() / 8
+
   end = 4 * @words.size
   var bytes = List.filled(end + window_bytes, u8(0))
   bytes[end..].copy_from(u64(@low).be_bytes()[1..])
 
   var carry = @low / widest
   for at, word in reverse @words {
+    invariant 0 <= carry <= 2
+
     bytes.store_be32(4 * at, u32.wrap(word + carry))
     carry = (word + carry) >> 32
   }
@@ -58,8 +91,8 @@ pub fn RangeEncoder.finish(take self) -> List<u8> {
 
 // The offset is how far the message's number is above the start of the interval, and `at` is where
 // its next word is.
-pub type RangeDecoder { message: [u8], at: Size, offset: Int, range: Range }
-  where 0 <= offset < range
+pub type RangeDecoder { message: [u8], at: Int, offset: Int, range: Range }
+  where 0 <= offset < range, 0 <= at <= message.size + 1
 
 // Returns none if the bytes are too few to be a message.
 pub fn RangeDecoder.open(message: [u8]) -> RangeDecoder? {
@@ -70,6 +103,8 @@ pub fn RangeDecoder.open(message: [u8]) -> RangeDecoder? {
 
 // Returns the slot that the next token's part has, or none if no encoder wrote this message.
 pub inline fn RangeDecoder.slot(self) -> Slot? {
+  claim if result is some(slot) { slot == @offset / (@range >> slot_bits) }
+
   // A plain `/` first tests whether 32 bits would do, which is a branch that can't be guessed.
   (slot, _) = u64(0).div_wide(u64(@offset), u64(@range >> slot_bits))
   Slot.of(slot)
@@ -78,6 +113,8 @@ pub inline fn RangeDecoder.slot(self) -> Slot? {
 // Moves past the token whose part has `slot()`. Past the end of the message it reads zeros, and
 // `is_finished` is false from then on.
 pub inline fn RangeDecoder.skip(edit self, part: Part) {
+  proved require @slot() is some(slot) and part.start <= slot < part.end
+
   step = @range >> slot_bits
   offset = @offset - step * part.start
   range = step * (part.end - part.start)
@@ -85,7 +122,7 @@ pub inline fn RangeDecoder.skip(edit self, part: Part) {
 
   moves = Int(range < narrowest)
   (@offset, @range) = ((offset << (32 * moves)) + (word & -moves), range << (32 * moves))
-  @at += 4 * moves
+  @at = min(@at + 4 * moves, @message.size + 1)
 }
 
 // Whether the message is exactly what an encoder writes for the tokens that have been read.
