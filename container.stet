@@ -47,19 +47,24 @@ Damaged is Shown {
 
 pub fn views_per_block(geometry: Geometry) -> Int { block_counts / geometry.detectors }
 
-// A count takes at most 31 bits and a view 25 more, and the lanes start with 44 bytes. A reader
-// refuses a larger size at once, so that a damaged one can't make it hoard input.
-fn max_payload_size(geometry: Geometry, views: u32) -> Int {
+// A reader refuses a larger size at once, so that a damaged one can't make it hoard input. Whoever
+// writes a block has to prove that it's within this, so the limit can't refuse a good one.
+pub fn max_payload_size(geometry: Geometry, views: u32) -> Int {
   4 * Int(views) * (geometry.detectors + 1) + 64
 }
 
 // The header is written along with the first block.
-pub type BlockWriter { geometry: Geometry, has_started: Bool = false, checksum: u32 = 0 }
+pub type BlockWriter {
+  pub readonly geometry: Geometry,
+  has_started: Bool = false,
+  checksum: u32 = 0,
+}
 
 pub fn BlockWriter.new(geometry: Geometry) -> BlockWriter { BlockWriter { geometry } }
 
 pub fn BlockWriter.add(edit self, views: u32, payload: [u8], edit output: List<u8>) {
-  require payload.size <= u32.max_value()
+  proved require views <= views_per_block(@geometry)
+  proved require payload.size <= max_payload_size(@geometry, views)
 
   if not @has_started { @start(edit output) }
 

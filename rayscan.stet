@@ -11,7 +11,7 @@ import ./container { Block, BlockReader, BlockWriter }
 import ./prediction/center { CenterFinder }
 import ./prediction/mirror { Center }
 import ./prediction/rows
-import ./views { ViewCoder }
+import ./views { ViewCoder, max_view_bits }
 
 pub type Geometry = container.Geometry
 pub type Detectors = container.Detectors
@@ -52,7 +52,10 @@ pub unique type Encoder {
   // The block that's being filled.
   writer: Writer,
   views_in_block: u32,
-}
+} where coder.predictor.detectors == geometry.detectors
+  claim @blocks.geometry == @geometry
+  claim @views_in_block < container.views_per_block(@geometry)
+  claim @writer.bits_used() <= @views_in_block * max_view_bits(@geometry.detectors)
 
 // The center of rotation is estimated unless you give one. A wrong one only costs space.
 pub fn Encoder.new(geometry: Geometry, center: Position? = none) -> Encoder {
@@ -84,7 +87,9 @@ pub fn Encoder.add(edit self, view: [u16], edit output: List<u8>) fails WrongWid
   if @given_center is none { @finder.observe(view, @coder.predictor.history) }
   @coder.write(view, @known_center() else mirror.middle(view.size), edit @writer)
   @views_in_block += 1
-  if @views_in_block == container.views_per_block(@geometry) { @end_block(edit output) }
+  if @views_in_block == container.views_per_block(@geometry) {
+    end_block(edit @views_in_block, edit @writer, edit @blocks, edit output)
+  }
 }
 
 // Returns the center of rotation that you gave, or the latest estimate. There's no estimate until
@@ -100,14 +105,26 @@ pub fn Encoder.opposite_use(self) -> List<Bool> { @coder.predictor.opposite_use(
 
 // Appends the rest of the packed scan to `output`. Without that, the scan counts as cut short.
 pub fn Encoder.finish(take self, edit output: List<u8>) {
-  if @views_in_block > 0 { @end_block(edit output) }
+  if @views_in_block > 0 {
+    end_block(edit @views_in_block, edit @writer, edit @blocks, edit output)
+  }
+
   @blocks.finish(edit output)
 }
 
-fn Encoder.end_block(edit self, edit output: List<u8>) {
-  payload = replace(edit @writer, Writer.new()).finish()
-  @blocks.add(@views_in_block, payload, edit output)
-  @views_in_block = 0
+fn end_block(
+  edit views_in_block: u32,
+  edit writer: Writer,
+  edit blocks: BlockWriter,
+  edit output: List<u8>,
+) {
+  proved require views_in_block <= container.views_per_block(blocks.geometry)
+  proved require writer.bits_used() <= views_in_block * max_view_bits(blocks.geometry.detectors)
+  claim views_in_block == 0 and writer.bits_used() == 0
+
+  payload = replace(edit writer, Writer.new()).finish()
+  blocks.add(views_in_block, payload, edit output)
+  views_in_block = 0
 }
 
 pub type Decoder {

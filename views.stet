@@ -11,8 +11,11 @@ import ./prediction/mirror { Center, center_bits }
 import ./prediction/predictor { Predictor }
 
 pub type ViewCoder { pub readonly predictor: Predictor, errors: ErrorCoder, center: Center }
+  where errors.detectors == predictor.detectors
 
 pub fn ViewCoder.new(geometry: Geometry) -> ViewCoder {
+  claim result.predictor.history.geometry == geometry
+
   ViewCoder {
     predictor: Predictor.new(geometry),
     errors: ErrorCoder.new(geometry.detectors),
@@ -20,7 +23,12 @@ pub fn ViewCoder.new(geometry: Geometry) -> ViewCoder {
   }
 }
 
+pub spec fn max_view_bits(detectors: Int) -> Int { 1 + center_bits + 31 * detectors }
+
 pub fn ViewCoder.write(edit self, view: [u16], center: Center, edit writer: Writer) {
+  require view.size == @predictor.detectors
+  claim writer.bits_used() <= (old writer).bits_used() + max_view_bits(view.size)
+
   has_moved = center != @center
   writer.bits.put(u32(Int(has_moved)), 1)
   if has_moved { writer.bits.put(u32(center), center_bits) }

@@ -1,22 +1,44 @@
 // Writes and reads numbers of any width up to 32 bits, lowest bit first.
 
+must not panic
+
 pub type Width = u8 where it <= 32
 
 // The bits that don't fill a byte yet are pending.
 pub type BitWriter { bytes: List<u8> = [], pending: u64 = 0, pending_bits: Size = 0 }
   where pending_bits < 8
+  claim @pending >> @pending_bits == 0
 
-pub fn BitWriter.new() -> BitWriter { BitWriter {} }
+pub spec fn BitWriter.bits_used(self) -> Int { 8 * @bytes.size + @pending_bits }
 
-pub fn BitWriter.put(edit self, number: u32, width: Width) { @put_all([number], [width]) }
+pub spec fn fits(number: u32, width: Width) -> Bool { u64(number) >> width == 0 }
 
-// Each number has to fit in its width. A whole word is stored for each one, which saves a branch.
+pub fn BitWriter.new() -> BitWriter {
+  claim result.bits_used() == 0
+
+  BitWriter {}
+}
+
+pub fn BitWriter.put(edit self, number: u32, width: Width) {
+  proved require fits(number, width)
+  claim @bits_used() == (old self).bits_used() + width
+
+  @put_all([number], [width])
+}
+
+// A whole word is stored for each one, which saves a branch.
 pub simd fn BitWriter.put_all(edit self, numbers: [u32], widths: [Width]) {
   require numbers.size == widths.size
+  proved require every i, number in numbers { fits(number, widths[i]) }
+  claim @bits_used() == (old self).bits_used() + widths.sum(width => Int(width))
 
   var pending = @pending, pending_bits = @pending_bits, end = @bytes.size
   @bytes.grow_by(4 * numbers.size + 8, 0)
   for i, number in numbers {
+    invariant pending_bits < 8 and pending >> pending_bits == 0
+    invariant 8 * end + pending_bits
+      == (old self).bits_used() + widths[..i].sum(width => Int(width))
+
     pending |= u64(number) << pending_bits
     @bytes.store_le64(end, pending)
     bits = pending_bits + widths[i]
@@ -31,15 +53,19 @@ pub simd fn BitWriter.put_all(edit self, numbers: [u32], widths: [Width]) {
 
 // Returns the bits, padded with zeros to a whole byte.
 pub fn BitWriter.finish(take self) -> List<u8> {
+  claim result.size == @bits_used().ceil_div(8)
+
   if @pending_bits > 0 { @bytes.push(u8(@pending)) }
   @bytes
 }
 
-pub type BitReader { bytes: [u8], position: Size }
+pub type BitReader { bytes: [u8], position: Int } where 0 <= position <= 8 * bytes.size + 1
 
 pub fn BitReader.new(bytes: [u8]) -> BitReader { BitReader { bytes, position: 0 } }
 
 pub fn BitReader.next(edit self, width: Width) -> u32 {
+  claim fits(result, width)
+
   var number = [u32(0)]
   @next_all([width], edit number)
   number[0]
@@ -48,6 +74,7 @@ pub fn BitReader.next(edit self, width: Width) -> u32 {
 // Past the end it reads zeros, and `is_finished` is false from then on.
 pub simd fn BitReader.next_all(edit self, widths: [Width], edit numbers: [u32]) {
   require numbers.size == widths.size
+  claim every i, number in numbers { fits(number, widths[i]) }
 
   var position = @position
   for i, width in widths {
@@ -57,7 +84,7 @@ pub simd fn BitReader.next_all(edit self, widths: [Width], edit numbers: [u32]) 
     position += width
   }
 
-  @position = position
+  @position = min(position, 8 * @bytes.size + 1)
 }
 
 // Whether the last bit that was read is in the last byte.

@@ -4,7 +4,8 @@
 // larger near an edge, so those are divided again by the spread: how large the errors have lately
 // been around the detector. Each pair of a brightness and a spread is a context.
 
-import ./bits { Width }
+import ../container { Detectors }
+import ./bits { Width, fits }
 import ./odds { Odds, Part }
 import ./range_coder { RangeDecoder }
 import ./streams { Reader, Writer, lane_count }
@@ -27,6 +28,7 @@ const first_spread = 1 << 15
 const reach = 2
 
 pub type ErrorCoder {
+  pub readonly detectors: Detectors,
   odds: List<Odds>,
   spreads: List<Spread>,
   is_first_view: Bool = true,
@@ -39,9 +41,18 @@ pub type ErrorCoder {
   widths: List<Width>,
   unsmoothed: List<Spread>,
 }
+  where odds.size == context_count,
+    spreads.size == detectors,
+    contexts.size == detectors,
+    tokens.size == detectors,
+    parts.size == detectors,
+    extras.size == detectors,
+    widths.size == detectors,
+    unsmoothed.size == detectors + 2 * reach
 
-pub fn ErrorCoder.new(detectors: Size) -> ErrorCoder {
+pub fn ErrorCoder.new(detectors: Detectors) -> ErrorCoder {
   ErrorCoder {
+    detectors,
     odds: List.filled(context_count, Odds.new()),
     spreads: List.filled(detectors, first_spread),
     contexts: List.filled(detectors, 0),
@@ -55,17 +66,25 @@ pub fn ErrorCoder.new(detectors: Size) -> ErrorCoder {
 
 // Each step is a pass of its own, so that only the range coder and the bits go a count at a time.
 pub fn ErrorCoder.write(edit self, view: [u16], predicted: [u16], edit writer: Writer) {
+  require view.size == @detectors, predicted.size == @detectors
+
+  // A token takes at most 16 bits, and its extra bits at most 15.
+  claim writer.bits_used() <= (old writer).bits_used() + 31 * view.size
+
   choose_contexts(predicted, @spreads, edit @contexts)
   split_errors(view, predicted, @contexts, edit @tokens, edit @extras)
   find_widths(@contexts, @tokens, edit @widths)
   find_parts(@contexts, @tokens, edit @odds, edit @parts)
-  for first, edit lane in writer.lanes { lane.put_every(lane_count, @parts, first) }
+  writer.put_parts(@parts)
+  proof sum_bounds(@widths, width => Int(width), 0, 15)
   writer.bits.put_all(@extras, @widths)
   @learn(view, predicted)
 }
 
 // Returns false if no encoder wrote these streams. The coder is of no more use after that.
 pub fn ErrorCoder.read(edit self, edit view: [u16], predicted: [u16], edit reader: Reader) -> Bool {
+  require view.size == @detectors, predicted.size == @detectors
+
   choose_contexts(predicted, @spreads, edit @contexts)
   if not read_tokens(@contexts, edit @odds, edit reader.lanes, edit @tokens) { return false }
   find_widths(@contexts, @tokens, edit @widths)
@@ -84,6 +103,10 @@ simd fn split_errors(
 ) {
   require predicted.size == view.size, contexts.size == view.size
   require out.size == view.size, extras.size == view.size
+  claim every x in 0..view.size {
+    parts = tokens.split(tokens.to_code(view[x], predicted[x]), shift_of(contexts[x]))
+    out[x] == parts.token and extras[x] == parts.extra
+  }
 
   for x in 0..view.size {
     parts = tokens.split(tokens.to_code(view[x], predicted[x]), shift_of(contexts[x]))
@@ -114,6 +137,9 @@ simd fn join_errors(
 
 simd fn find_widths(contexts: [Context], found: [Token], edit widths: [Width]) {
   require found.size == contexts.size, widths.size == contexts.size
+  claim every x in 0..contexts.size {
+    widths[x] == tokens.extra_width(found[x], shift_of(contexts[x]))
+  }
 
   for x in 0..contexts.size {
     widths[x] = u8(tokens.extra_width(found[x], shift_of(contexts[x])))
@@ -153,6 +179,8 @@ simd fn read_tokens(
 // The first view had nothing to be predicted from, so its errors say nothing about the next view's.
 // Photon noise, which is the square root of the count, is a better start.
 fn ErrorCoder.learn(edit self, view: [u16], predicted: [u16]) {
+  require view.size == @detectors, predicted.size == @detectors
+
   if @is_first_view {
     for x, count in view { @spreads[x] = 4 * u32(count.isqrt()) }
     @is_first_view = false

@@ -5,23 +5,47 @@
 // lane's size (4 bytes, lowest first) and message, and then the bits that aren't range-coded.
 
 import ./bits { BitReader, BitWriter }
+import ./odds { Part }
 import ./range_coder { RangeDecoder, RangeEncoder }
 
 pub const lane_count = 4
 
 pub data Writer { lanes: [RangeEncoder; lane_count], bits: BitWriter }
 
+pub spec fn Writer.bits_used(self) -> Int {
+  @lanes[0].bits_used()
+    + @lanes[1].bits_used()
+    + @lanes[2].bits_used()
+    + @lanes[3].bits_used()
+    + @bits.bits_used()
+}
+
 pub fn Writer.new() -> Writer {
+  claim result.bits_used() == 0
+
   Writer {
     lanes: [RangeEncoder.new(), RangeEncoder.new(), RangeEncoder.new(), RangeEncoder.new()],
     bits: BitWriter.new(),
   }
 }
 
+// Deals a view's parts out to the lanes.
+pub fn Writer.put_parts(edit self, parts: [Part]) {
+  claim @bits_used() <= (old self).bits_used() + 16 * parts.size
+
+  for first, edit lane in @lanes { lane.put_every(lane_count, parts, first) }
+}
+
 // Returns the payload.
 pub fn Writer.finish(take self) -> List<u8> {
+  proved require @bits_used() <= u32.max_value()
+  claim result.size <= 44 + @bits_used().ceil_div(8)
+
   var payload = List<u8>()
-  for edit lane in @lanes {
+  for number, edit lane in @lanes {
+    invariant identical(@lanes[number..], (old @lanes)[number..])
+    invariant 8 * payload.size <= (old @lanes)[..number].sum(done => 88 + done.bits_used())
+
     message = replace(edit lane, RangeEncoder.new()).finish()
     payload.put_le32(u32(message.size))
     payload.extend(message)

@@ -31,6 +31,7 @@ pub fn from_code(code: u16, predicted: u16) -> u16 {
 pub inline fn split(code: u16, shift: Shift) -> Split {
   claim join(result.token, result.extra, shift) == code by bits
   claim result.extra >> extra_width(result.token, shift) == 0 by bits
+  claim extra_width(result.token, shift) <= 15 by bits
 
   high = u32(code) >> shift
   exact = min(high, exact_tokens - 1)
