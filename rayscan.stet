@@ -5,6 +5,9 @@
 
 pub module
 
+// This covers every module of the package, so no scan or file can crash its caller.
+must not panic
+
 import system
 import ./coding/streams { Reader, Writer }
 import ./container { Block, BlockReader, BlockWriter }
@@ -71,7 +74,9 @@ pub fn Encoder.new(geometry: Geometry, center: Position? = none) -> Encoder {
 }
 
 fn in_steps(position: Position) -> Center {
-  (position * F64(mirror.steps_per_detector)).round().to_int() else panic("a position is finite")
+  steps = (position * F64(mirror.steps_per_detector)).round()
+  prove 0.0 <= steps <= 16_777_000.0
+  steps.to_int() else never
 }
 
 // Packs the next view, and appends any bytes that are ready to `output`. You may save and clear

@@ -103,6 +103,29 @@ test "a forged block can't crash the decoder" (seed: Int, changes: List<(u16, u8
   expect scan.counts.size == 70
 }
 
+// These are wide and long enough to have several regions, and to mirror about a forged center.
+test "a forged block of a wider scan gives all of its views or none" (
+  detectors: FewDetectors,
+  views_per_turn: FewViews,
+  changes: List<(u16, u8)>,
+) {
+  geometry = Geometry { detectors, views_per_turn }
+  packed = encode(geometry, noise(20 * detectors))
+  var payload = copy packed[23..packed.size - 16]
+  for (at, byte) in changes { payload[at % payload.size] = byte }
+
+  var decoder = Decoder.new(), views = 0
+  decoder.push(sealed(geometry, 20, payload))
+  {
+    while decoder.next() is not none { views += 1 }
+  } catch damage {
+    expect damage == :corrupt(15) and views == 0
+    return
+  }
+
+  expect views == 20
+}
+
 test "a block with too few or too many views for its payload gives none of them, ever" {
   geometry = Geometry { detectors: 7, views_per_turn: 6 }
   packed = encode(geometry, noise(70))

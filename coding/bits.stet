@@ -1,7 +1,5 @@
 // Writes and reads numbers of any width up to 32 bits, lowest bit first.
 
-must not panic
-
 pub type Width = u8 where it <= 32
 
 // The bits that don't fill a byte yet are pending.

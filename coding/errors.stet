@@ -198,12 +198,13 @@ simd fn choose_contexts(predicted: [u16], spreads: [Spread], edit contexts: [Con
   }
 }
 
-// Returns twice the position of the highest bit, plus the bit below it. That's the exponent of a
-// float and its first digit, which vector instructions can find. The conversion is exact.
+// Returns twice the position of the highest bit, plus the bit below it.
 inline fn half_octaves(n: u32) -> u32 {
   require 1 <= n <= 1 << 17
+  claim result <= 34 and (n > 1 << 16 or result <= 32)
 
-  (F32(i32(n)).bits() >> 22) - 2 * 127
+  top = u32(n.bit_width() - 1)
+  2 * top + (((2 * n) >> top) & 1)
 }
 
 // Leaves enough bits out of a code that the mean token is from 4 to 8.

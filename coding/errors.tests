@@ -48,13 +48,11 @@ test "a dark ray's error costs less than a bright one's" {
   expect F64(8 * later_bytes) / 20_000.0 < 6.75
 }
 
-test "half octaves agree with counting bits" {
-  for n in 2..=1 << 17 {
-    top = n.bit_width() - 1
-    expect half_octaves(u32(n)) == 2 * top + ((n >> (top - 1)) & 1)
+// The first release found them that way.
+test "half octaves are the exponent of a float and its first digit" {
+  for n in 1..=1 << 17 {
+    expect half_octaves(u32(n)) == (F32(n).bits() >> 22) - 2 * 127
   }
-
-  expect half_octaves(1) == 0
 }
 
 test "a code that's too large for any error is refused, and not wrapped" {

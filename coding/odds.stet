@@ -1,7 +1,5 @@
 // Learns how often each token comes up, and gives each a part of the range coder's interval.
 
-must not panic
-
 import masks
 import ./tokens { Token, token_count }
 

@@ -2,8 +2,6 @@
 // in. The coder sees 56 bits of that number at a time, and moves on by 32 whenever the interval is
 // narrower than 2^24. The number is written with its highest byte first.
 
-must not panic
-
 import ./odds { Part, Slot, slot_bits, slot_count }
 
 const window_bytes = 7

@@ -22,12 +22,14 @@ pub type CenterFinder {
   votes: [Votes; 2 * max_bins] = [Votes { agree: 0.0, differ: 0.0 }; 2 * max_bins],
   wait: Size = 1,
   views_waited: Size = 0,
-}
+} where views_waited < wait <= longest_wait
 
 pub fn CenterFinder.new() -> CenterFinder { CenterFinder {} }
 
 // Takes the view that comes next after those in `history`.
 pub fn CenterFinder.observe(edit self, view: [u16], history: History) {
+  require view.size == history.geometry.detectors
+
   if not history.has_opposite() { return }
   @views_waited += 1
   if @views_waited < @wait { return }
@@ -37,15 +39,19 @@ pub fn CenterFinder.observe(edit self, view: [u16], history: History) {
   var opposite = List.filled(view.size, u16(0))
   history.read_opposite(:current, edit opposite)
   bin_size = view.size.ceil_div(max_bins)
-  @vote(slopes(view, bin_size), slopes(opposite, bin_size))
+  view_slopes = slopes(view, bin_size)
+  @vote(view_slopes, slopes(opposite, bin_size))
 
-  if @winner() is some(winner) {
-    rough = ((winner + 2) * bin_size - 1) * steps_per_detector / 2
+  if winner(@votes[..2 * view_slopes.size]) is some(place) {
+    prove (place + 2) * bin_size <= (2 * view_slopes.size + 1) * bin_size < 2 * view.size
+    rough = ((place + 2) * bin_size - 1) * steps_per_detector / 2
     @estimate = refine(view, opposite, rough, bin_size)
   }
 }
 
 fn CenterFinder.vote(edit self, view_slopes: [F64], opposite_slopes: [F64]) {
+  require view_slopes.size <= max_bins, opposite_slopes.size <= max_bins
+
   for edit votes in @votes {
     votes = Votes { agree: 0.75 * votes.agree, differ: 0.75 * votes.differ }
   }
@@ -63,14 +69,19 @@ fn CenterFinder.vote(edit self, view_slopes: [F64], opposite_slopes: [F64]) {
 // Agreement alone would favor the middle of the row, where the views overlap most, so it's set
 // against how much they differ. The floor under that keeps a lucky match of one or two bins from
 // winning. A blank scan has no edges, and so no winner.
-fn CenterFinder.winner(self) -> Int? {
-  most = try @votes.max_by(votes => votes.agree)
+fn winner(ballot: [Votes]) -> Int? {
+  claim if result is some(place) { 0 <= place < ballot.size }
+
+  most = try ballot.max_by(votes => votes.agree)
   if most.agree <= 0.0 { return none }
-  @votes.find_max_by(votes => votes.agree / (votes.differ + most.agree / 16.0))
+  ballot.find_max_by(votes => votes.agree / (votes.differ + most.agree / 16.0))
 }
 
 // Returns the differences between the totals of neighboring bins. A last, partial bin is left out.
 fn slopes(view: [u16], bin_size: Size) -> List<F64> {
+  require 1 <= bin_size <= view.size <= 65_535
+  claim result.size == view.size / bin_size - 1
+
   totals =
     List.filled_by(view.size / bin_size, bin => view.chunk(bin, bin_size).sum(count => Int(count)))
   List.filled_by(totals.size - 1, bin => F64(totals[bin + 1] - totals[bin]))
@@ -79,6 +90,9 @@ fn slopes(view: [u16], bin_size: Size) -> List<F64> {
 // Tries a step to each side of the best center so far, and halves the step until it's gone. Every
 // center is judged on the detectors that have an opposite ray under the rough one.
 fn refine(view: [u16], opposite: [u16], rough: Center, bin_size: Size) -> Center {
+  require 1 <= bin_size <= view.size <= 65_535, opposite.size == view.size
+  require rough <= (view.size - 1) * steps_per_detector
+
   reach = 2 * rough / steps_per_detector
   (from, to) = (max(reach - (view.size - 1), 0), min(reach + 1, view.size))
 

@@ -4,8 +4,6 @@
 //
 // No prediction depends on the view that's being coded, so a whole region is worked out at once.
 
-must not panic
-
 import ../container { Detectors, Geometry }
 import ./blend
 import ./history { History }
