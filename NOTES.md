@@ -20,7 +20,8 @@
 
 ## Other rules
 - "Recently" is a running total of a region's absolute errors, in which each view counts for three
-  quarters as much as the next. A tie goes to the neighboring views.
+  quarters as much as the next. A tie goes to the neighboring views. The first view isn't scored,
+  and a last region that's short of 32 detectors is filled out with its last count.
 - The opposite view is first scored one view after half a turn, and can be used from the view after
   that. It's never used if a turn has fewer than four views.
 - If a turn has an odd number of views, the opposite view is the mean of the two nearest that angle.

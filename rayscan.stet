@@ -85,6 +85,16 @@ pub fn Encoder.add(edit self, view: [u16], edit output: List<u8>) fails WrongWid
   claim fails == (view.size != old @geometry.detectors)
   claim if fails { identical(self, old self) and output == old output }
 
+  // The caller is told that the opposite view was used exactly where it had been doing better, and
+  // then both predictions are scored on this view.
+  claim if succeeds {
+    every number, was_used in @opposite_use() {
+      was_used == (old @coder).predictor.opposite_leads(number)
+    }
+  }
+
+  claim if succeeds { @coder.predictor.is_scored((old @coder).predictor, view) }
+
   if view.size != @geometry.detectors {
     fail WrongWidth { counts: view.size, detectors: @geometry.detectors }
   }

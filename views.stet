@@ -28,6 +28,10 @@ pub spec fn max_view_bits(detectors: Int) -> Int { 1 + center_bits + 31 * detect
 pub fn ViewCoder.write(edit self, view: [u16], center: Center, edit writer: Writer) {
   require view.size == @predictor.detectors
   claim writer.bits_used() <= (old writer).bits_used() + max_view_bits(view.size)
+  claim @predictor.is_scored(old @predictor, view)
+  claim every number, was_used in @predictor.weighed_opposite() {
+    was_used == (old @predictor).opposite_leads(number)
+  }
 
   has_moved = center != @center
   writer.bits.put(u32(Int(has_moved)), 1)

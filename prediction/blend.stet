@@ -17,6 +17,11 @@ pub inline fn blend(neighbors: Region, opposite: Region, weight: Weight) -> Regi
     every k in 0..region_size { result[k] == neighbors[k] }
   }
 
+  // Otherwise it has the share that its weight says.
+  claim every k in 0..region_size {
+    result[k] == ((whole - weight) * neighbors[k] + weight * opposite[k] + whole / 2) / whole
+  }
+
   var out = [u16(0); region_size]
   for k in 0..region_size {
     sum = u32(whole - weight) * neighbors[k] + u32(weight) * opposite[k]

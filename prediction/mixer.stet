@@ -21,8 +21,16 @@ pub type Mixer {
 
 pub fn Mixer.new() -> Mixer { Mixer {} }
 
+// Whether the mix is a weighted mean of these guesses, and of nothing else.
+pub spec fn Mixer.is_mix_of(self, guesses: [Region; 3]) -> Bool {
+  (a, b, c) = weights(@guess_errors)
+  a + b + c == whole and every k in 0..region_size {
+    @mixed[k] == (a * guesses[0][k] + b * guesses[1][k] + c * guesses[2][k] + whole / 2) / whole
+  }
+}
+
 pub inline fn Mixer.mix(edit self, guesses: [Region; 3]) {
-  claim @error == old @error
+  claim @error == old @error and @is_mix_of(guesses)
 
   (first, second, third) = weights(@guess_errors)
   @guesses = guesses
@@ -34,6 +42,9 @@ pub inline fn Mixer.mix(edit self, guesses: [Region; 3]) {
 
 // Scores the latest guesses and their mix.
 pub inline fn Mixer.learn(edit self, actual: Region) {
+  claim @error == 3 * old @error / 4 + rows.absolute_errors(@mixed, actual)
+  claim @mixed == old @mixed
+
   for i in 0..3 {
     @guess_errors[i] = with_miss(@guess_errors[i], @guesses[i], actual)
   }

@@ -11,7 +11,7 @@ import ./mirror { Center }
 import ./mixer { Mixer, Weight }
 import ./motion { Speed }
 import ./opposite { Opposite }
-import ./rows { Row, region_size }
+import ./rows { Region, Row, region_size }
 
 // The weight is the one that the opposite view had in the latest prediction.
 type RegionState { speed: Speed, neighbors: Mixer, opposite: Mixer, weight: Weight }
@@ -36,6 +36,46 @@ pub type Predictor {
     before.detectors == detectors,
     history.geometry.detectors == detectors,
     opposite.detectors == detectors
+  // An opposite view that hasn't been measured yet can't have done better.
+  claim @history.has_opposite() or every region in @regions { not region.opposite_leads() }
+
+spec fn RegionState.opposite_leads(self) -> Bool { @opposite.error < @neighbors.error }
+
+// Whether the opposite view has recently predicted this region better than the neighbors have.
+pub spec fn Predictor.opposite_leads(self, number: Int) -> Bool {
+  @regions.get(number) is some(region) and region.opposite_leads()
+}
+
+// For each region, whether the opposite view had any weight in the latest prediction.
+pub spec fn Predictor.weighed_opposite(self) -> [Bool] { @regions.map(region => region.weight > 0) }
+
+// Whether the recent errors are those of `earlier`, scored on this view as NOTES.md describes.
+pub spec fn Predictor.is_scored(self, earlier: Predictor, view: [u16]) -> Bool {
+  @regions.size == earlier.regions.size and every number, region in @regions {
+    was = earlier.regions[number]
+    if earlier.has_started {
+      region.is_scored(was, rows.region_of(view, number), earlier.history.has_opposite())
+    } else {
+      region.neighbors.error == was.neighbors.error and region.opposite.error == was.opposite.error
+    }
+  }
+}
+
+spec fn RegionState.is_scored(self, was: RegionState, actual: Region, had_opposite: Bool) -> Bool {
+  neighbors = 3 * was.neighbors.error / 4 + rows.absolute_errors(@neighbors.mixed, actual)
+  opposite = 3 * was.opposite.error / 4 + rows.absolute_errors(@opposite.mixed, actual)
+  @neighbors.error == neighbors
+    and @opposite.error == if had_opposite { opposite } else { neighbors }
+}
+
+// Whether scoring has left alone what was predicted, and how.
+spec fn keeps_predictions(regions: [RegionState], earlier: [RegionState]) -> Bool {
+  regions.size == earlier.size and every number, region in regions {
+    region.weight == earlier[number].weight
+      and region.neighbors.mixed == earlier[number].neighbors.mixed
+      and region.opposite.mixed == earlier[number].opposite.mixed
+  }
+}
 
 pub fn Predictor.new(geometry: Geometry) -> Predictor {
   detectors = geometry.detectors
@@ -64,6 +104,26 @@ pub simd fn Predictor.predict(edit self, center: Center) {
     }
   }
 
+  // The neighbors' prediction comes from the last two views alone, and the other from the mirror.
+  claim every number, region in @regions {
+    region.neighbors.is_mix_of(motion.guesses(@last, @before, number, region.speed))
+      and (not @history.has_opposite()
+        or region.opposite.is_mix_of(@opposite.guesses(@last, number)))
+  }
+
+  // The opposite view has a weight exactly where it leads, and that's the weight that's applied.
+  claim every number, region in @regions {
+    (region.weight > 0) == (old self).opposite_leads(number)
+      and @predicted[number * region_size..(number + 1) * region_size]
+        == blend.blend(region.neighbors.mixed, region.opposite.mixed, region.weight)
+  }
+
+  // Predicting scores nothing.
+  claim every number, region in @regions {
+    region.neighbors.error == (old @regions)[number].neighbors.error
+      and region.opposite.error == (old @regions)[number].opposite.error
+  }
+
   has_opposite = @history.has_opposite()
   if has_opposite { @opposite.advance(@history, center) }
 
@@ -79,16 +139,24 @@ pub simd fn Predictor.predict(edit self, center: Center) {
 pub fn Predictor.prediction(self) -> [u16] { @predicted[..@detectors] }
 
 // Says for each region whether the latest prediction used the opposite view.
-pub fn Predictor.opposite_use(self) -> List<Bool> { @regions.map(region => region.weight > 0) }
+pub fn Predictor.opposite_use(self) -> List<Bool> {
+  claim result == @weighed_opposite()
+
+  @regions.map(region => region.weight > 0)
+}
 
 // Takes the view that was predicted.
 pub fn Predictor.learn(edit self, view: [u16]) {
   require view.size == @detectors
+  claim @is_scored(old self, view) and keeps_predictions(@regions, old @regions)
+  claim @last.holds(view)
+    and if old @has_started { @before == old @last } else { @before.holds(view) }
 
   swap(edit @before, edit @last)
   @last.set(view)
   if @has_started {
     @score_regions()
+    prove every number in 0..@regions.size { @last.region(number) == rows.region_of(view, number) }
   } else {
     @before.set(view)
     @has_started = true
@@ -98,6 +166,11 @@ pub fn Predictor.learn(edit self, view: [u16]) {
 }
 
 simd fn Predictor.score_regions(edit self) {
+  claim keeps_predictions(@regions, old @regions)
+  claim every number, region in @regions {
+    region.is_scored((old @regions)[number], @last.region(number), @history.has_opposite())
+  }
+
   had_opposite = @history.has_opposite()
   for number in 0..@regions.size {
     left = @regions[max(number - 1, 0)].speed

@@ -18,12 +18,30 @@ pub fn region_count(detectors: Detectors) -> Size { detectors.ceil_div(region_si
 pub type Row { pub readonly detectors: Detectors, padded: List<u16> }
   where padded.size == region_count(detectors) * region_size + 2 * margin
 
+// The count at any place, even one that's past an end of the view.
+pub spec fn count_at(view: [u16], x: Int) -> u16 {
+  if view.size == 0 { 0 } else { view[x.clamp(0, view.size - 1)] }
+}
+
+pub spec fn region_of(view: [u16], number: Int) -> Region {
+  claim every k in 0..region_size { result[k] == count_at(view, number * region_size + k) }
+
+  var out = [u16(0); region_size]
+  for k in 0..region_size { out[k] = count_at(view, number * region_size + k) }
+  out
+}
+
+pub spec fn Row.holds(self, view: [u16]) -> Bool {
+  every at, count in @padded { count == count_at(view, at - margin) }
+}
+
 pub fn Row.new(detectors: Detectors) -> Row {
   Row { detectors, padded: List.filled(region_count(detectors) * region_size + 2 * margin, 0) }
 }
 
 pub fn Row.set(edit self, view: [u16]) {
   require view.size == @detectors
+  claim @holds(view)
 
   end = margin + @detectors
   @padded[..margin].fill(view[0])
@@ -81,8 +99,13 @@ pub const max_distance = region_size * 65_535
 
 pub type Distance = Int where 0 <= it <= max_distance
 
-// Returns the sum of the absolute differences.
+pub spec fn absolute_errors(a: Region, b: Region) -> Int {
+  range_list(0, region_size).sum(k => (Int(a[k]) - b[k]).abs())
+}
+
 pub inline fn distance(a: Region, b: Region) -> Distance {
+  claim result == absolute_errors(a, b)
+
   var sum: u32 = 0
   for k in 0..region_size { sum += u32(max(a[k], b[k]) - min(a[k], b[k])) }
   sum
