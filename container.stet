@@ -108,7 +108,18 @@ pub type BlockReader {
 
 pub fn BlockReader.new() -> BlockReader { BlockReader {} }
 
+pub spec fn BlockReader.unread(self) -> [u8] { @input[@used..] }
+pub spec fn BlockReader.bytes_kept(self) -> Int { @input.size }
+
+// The most that a block can take, with its frame. That's for one detector, and is about 512 KiB.
+pub const max_block_size = block_header_size + 8 * block_counts + 64 + checksum_size
+
 pub fn BlockReader.push(edit self, bytes: [u8]) {
+  claim @unread() == (old self).unread() + bytes
+
+  // Input that has been read is dropped once there's as much of it as there is left to read.
+  claim @bytes_kept() <= 2 * (old self).unread().size + bytes.size
+
   if @used >= @input.size / 2 {
     used = replace(edit @used, 0)
     @input.remove_range(0, used)
@@ -119,6 +130,16 @@ pub fn BlockReader.push(edit self, bytes: [u8]) {
 
 // Returns the next block that has views, or none if more input is needed or the scan has ended.
 pub fn BlockReader.next(edit self) -> Block? fails Damaged {
+  claim if succeeds and result is some(block) {
+    @geometry == block.geometry and 1 <= block.views <= views_per_block(block.geometry)
+  }
+
+  claim if old @geometry is not none { @geometry == old @geometry }
+
+  // It never waits for more than one block.
+  claim if succeeds and result is none { @unread().size < max_block_size }
+  claim @bytes_kept() == (old self).bytes_kept()
+
   geometry = @geometry else try @read_header()
   if not @has_ended {
     views = try @input.le32(@used)

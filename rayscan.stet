@@ -56,7 +56,9 @@ pub unique type Encoder {
   writer: Writer,
   views_in_block: u32,
 } where coder.predictor.detectors == geometry.detectors
-  claim @blocks.geometry == @geometry
+  claim @blocks.geometry == @geometry and @coder.geometry() == @geometry
+
+  // No more than one block of output is held back.
   claim @views_in_block < container.views_per_block(@geometry)
   claim @writer.bits_used() <= @views_in_block * max_view_bits(@geometry.detectors)
 
@@ -150,15 +152,37 @@ pub type Decoder {
   ready: Deque<List<u16>> = Deque(),
   damage: Damaged? = none,
 }
+  claim if @coder is some(coder) { @blocks.geometry == coder.geometry() }
+
+  // No more than one block of views is held back.
+  claim @ready.size == 0
+    or (@blocks.geometry is some(geometry) and fit_one_block(@ready.items(), geometry))
+
+spec fn fit_one_block(views: [List<u16>], geometry: Geometry) -> Bool {
+  views.size * geometry.detectors <= 65_536
+    and every view in views { view.size == geometry.detectors }
+}
 
 pub fn Decoder.new() -> Decoder { Decoder { blocks: BlockReader.new() } }
 
 // Takes the next piece of a packed scan, of any size. It's kept until `next` has used it.
-pub fn Decoder.push(edit self, bytes: [u8]) { @blocks.push(bytes) }
+pub fn Decoder.push(edit self, bytes: [u8]) {
+  claim @blocks.bytes_kept() <= 2 * (old @blocks).unread().size + bytes.size
+
+  @blocks.push(bytes)
+}
 
 // Returns the next view, or none if more input is needed or the scan has ended. A view is only
 // returned once its whole block has passed its checks. After one failure, every call fails.
 pub fn Decoder.next(edit self) -> List<u16>? fails Damaged {
+  // If it asks for more input, it has less than a block that's still to be read.
+  claim if succeeds and result is none { @blocks.unread().size < container.max_block_size }
+  claim @blocks.bytes_kept() == (old @blocks).bytes_kept()
+
+  // A failure is final.
+  claim if fails { @damage is not none }
+  claim if old @damage is not none { fails and identical(self, old self) }
+
   if @damage is some(damage) { fail damage }
   if @ready.is_empty() {
     @read_block() catch damage {
@@ -182,6 +206,9 @@ pub fn Decoder.finish(edit self) -> ignorable Geometry fails Damaged {
 }
 
 fn Decoder.read_block(edit self) fails Damaged {
+  require @ready.is_empty()
+  claim if succeeds and @ready.is_empty() { @blocks.unread().size < container.max_block_size }
+
   block = @blocks.next() else return
   var coder = @coder.take() else ViewCoder.new(block.geometry)
   @ready = views_of(block, edit coder) else fail :corrupt(block.offset)
@@ -189,6 +216,11 @@ fn Decoder.read_block(edit self) fails Damaged {
 }
 
 fn views_of(block: Block, edit coder: ViewCoder) -> Deque<List<u16>>? {
+  claim coder.geometry() == (old coder).geometry()
+  claim if result is some(views) {
+    views.size == block.views and every view in views { view.size == coder.geometry().detectors }
+  }
+
   var reader = try Reader.open(block.payload)
   var decoded = Deque<List<u16>>()
   for _ in 0..block.views { decoded.push_back(try coder.read(edit reader)) }

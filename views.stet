@@ -12,9 +12,12 @@ import ./prediction/predictor { Predictor }
 
 pub type ViewCoder { pub readonly predictor: Predictor, errors: ErrorCoder, center: Center }
   where errors.detectors == predictor.detectors
+  claim every method { @geometry() == (old self).geometry() }
+
+pub spec fn ViewCoder.geometry(self) -> Geometry { @predictor.history.geometry }
 
 pub fn ViewCoder.new(geometry: Geometry) -> ViewCoder {
-  claim result.predictor.history.geometry == geometry
+  claim result.geometry() == geometry
 
   ViewCoder {
     predictor: Predictor.new(geometry),
@@ -45,6 +48,8 @@ pub fn ViewCoder.write(edit self, view: [u16], center: Center, edit writer: Writ
 
 // Returns none if no encoder wrote these streams. The coder is of no more use after that.
 pub fn ViewCoder.read(edit self, edit reader: Reader) -> List<u16>? {
+  claim if result is some(view) { view.size == @predictor.detectors }
+
   has_moved = reader.bits.next(1) == 1
   if has_moved { @center = reader.bits.next(center_bits) }
 
