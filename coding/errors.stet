@@ -4,11 +4,13 @@
 // larger near an edge, so those are divided again by the spread: how large the errors have lately
 // been around the detector. Each pair of a brightness and a spread is a context.
 
+part proofs/errors
+
 import ../container { Detectors }
 import ./bits { Width, fits }
 import ./odds { Odds, Part }
 import ./range_coder { RangeDecoder }
-import ./streams { Reader, Writer, lane_count }
+import ./streams { Payload, Place, Reader, Writer, lane_count }
 import ./tokens { Shift, Token }
 
 // A level of brightness is an octave, and a level of spread is half of one.
@@ -51,6 +53,8 @@ pub type ErrorCoder {
     unsmoothed.size == detectors + 2 * reach
 
 pub fn ErrorCoder.new(detectors: Detectors) -> ErrorCoder {
+  claim result.learned() == Learned.start(detectors)
+
   ErrorCoder {
     detectors,
     odds: List.filled(context_count, Odds.new()),
@@ -67,6 +71,8 @@ pub fn ErrorCoder.new(detectors: Detectors) -> ErrorCoder {
 // Each step is a pass of its own, so that only the range coder and the bits go a count at a time.
 pub fn ErrorCoder.write(edit self, view: [u16], predicted: [u16], edit writer: Writer) {
   require view.size == @detectors, predicted.size == @detectors
+  claim @learned() == (old self).learned().after(view, predicted)
+  claim writer.place() == (old self).learned().place_after((old writer).place(), view, predicted)
 
   // A token takes at most 16 bits, and its extra bits at most 15.
   claim writer.bits_used() <= (old writer).bits_used() + 31 * view.size
@@ -85,10 +91,43 @@ pub fn ErrorCoder.write(edit self, view: [u16], predicted: [u16], edit writer: W
 pub fn ErrorCoder.read(edit self, edit view: [u16], predicted: [u16], edit reader: Reader) -> Bool {
   require view.size == @detectors, predicted.size == @detectors
 
+  spec learned = (old self).learned()
+  claim reader.payload() == (old reader).payload()
+
+  // It reads the view that was written, and is then in the state that the writer was.
+  claim every sent: List<u16> {
+    if is_next(sent, old reader, learned, predicted) {
+      result
+        and view == sent
+        and @learned() == learned.after(sent, predicted)
+        and reader.place() == learned.place_after((old reader).place(), sent, predicted)
+    }
+  }
+
   choose_contexts(predicted, @spreads, edit @contexts)
+  prove every sent: List<u16> {
+    if is_next(sent, old reader, learned, predicted) {
+      are_next(tokens_for(sent, predicted, @contexts), reader.lanes, @odds, @contexts)
+    }
+  }
+
   if not read_tokens(@contexts, edit @odds, edit reader.lanes, edit @tokens) { return false }
   find_widths(@contexts, @tokens, edit @widths)
+  prove every sent: List<u16> {
+    if is_next(sent, old reader, learned, predicted) {
+      @tokens == tokens_for(sent, predicted, @contexts)
+        and bits.all_fit(extras_for(sent, predicted, @contexts), @widths)
+    }
+  }
+
   reader.bits.next_all(@widths, edit @extras)
+  prove every sent: List<u16> {
+    if is_next(sent, old reader, learned, predicted) {
+      @extras == extras_for(sent, predicted, @contexts)
+        and reader.place() == learned.place_after((old reader).place(), sent, predicted)
+    }
+  }
+
   if not join_errors(@tokens, @extras, @contexts, predicted, edit view) { return false }
   @learn(view, predicted)
   true
@@ -103,10 +142,8 @@ simd fn split_errors(
 ) {
   require predicted.size == view.size, contexts.size == view.size
   require out.size == view.size, extras.size == view.size
-  claim every x in 0..view.size {
-    parts = tokens.split(tokens.to_code(view[x], predicted[x]), shift_of(contexts[x]))
-    out[x] == parts.token and extras[x] == parts.extra
-  }
+  claim out == tokens_for(view, predicted, contexts)
+    and extras == extras_for(view, predicted, contexts)
 
   for x in 0..view.size {
     parts = tokens.split(tokens.to_code(view[x], predicted[x]), shift_of(contexts[x]))
@@ -124,9 +161,18 @@ simd fn join_errors(
 ) -> Bool {
   require predicted.size == view.size, contexts.size == view.size
   require found.size == view.size, extras.size == view.size
+  claim every sent: List<u16> {
+    if splits_into(sent, predicted, contexts, found, extras) { result and view == sent }
+  }
 
   var largest: u32 = 0
   for x in 0..view.size {
+    invariant every sent: List<u16> {
+      if splits_into(sent, predicted, contexts, found, extras) {
+        largest <= u16.max_value() and every k in 0..x { view[k] == sent[k] }
+      }
+    }
+
     code = tokens.join(found[x], extras[x], shift_of(contexts[x]))
     largest = max(largest, code)
     view[x] = tokens.from_code(u16.wrap(code), predicted[x])
@@ -137,9 +183,7 @@ simd fn join_errors(
 
 simd fn find_widths(contexts: [Context], found: [Token], edit widths: [Width]) {
   require found.size == contexts.size, widths.size == contexts.size
-  claim every x in 0..contexts.size {
-    widths[x] == tokens.extra_width(found[x], shift_of(contexts[x]))
-  }
+  claim widths == widths_for(contexts, found)
 
   for x in 0..contexts.size {
     widths[x] = u8(tokens.extra_width(found[x], shift_of(contexts[x])))
@@ -148,8 +192,13 @@ simd fn find_widths(contexts: [Context], found: [Token], edit widths: [Width]) {
 
 fn find_parts(contexts: [Context], found: [Token], edit all_odds: [Odds], edit parts: [Part]) {
   require found.size == contexts.size, parts.size == contexts.size, all_odds.size == context_count
+  claim parts == parts_for(old all_odds, contexts, found)
+  claim all_odds == odds_after(old all_odds, contexts, found, found.size)
 
   for x, context in contexts {
+    invariant all_odds == odds_after(old all_odds, contexts, found, x)
+    invariant every k in 0..x { parts[k] == parts_for(old all_odds, contexts, found)[k] }
+
     edit odds = all_odds[context]
     parts[x] = odds.part(found[x])
     odds.learn(found[x])
@@ -163,14 +212,55 @@ simd fn read_tokens(
   edit out: [Token],
 ) -> Bool {
   require out.size == contexts.size, all_odds.size == context_count
+  claim every k in 0..lane_count { lanes[k].message == (old lanes)[k].message }
+  claim every sent: List<Token> {
+    if are_next(sent, old lanes, old all_odds, contexts) {
+      result
+        and out == sent
+        and all_odds == odds_after(old all_odds, contexts, sent, sent.size)
+        and every k in 0..lane_count {
+          lanes[k].interval() == (old lanes)[k].interval()
+            .narrowed_by(lane_count, parts_for(old all_odds, contexts, sent), k)
+        }
+    }
+  }
 
   for x, context in contexts {
+    invariant every k in 0..lane_count { lanes[k].message == (old lanes)[k].message }
+    invariant every sent: List<Token> {
+      if are_next(sent, old lanes, old all_odds, contexts) {
+        out[..x] == sent[..x]
+          and all_odds == odds_after(old all_odds, contexts, sent, x)
+          and have_passed(lanes, old lanes, parts_for(old all_odds, contexts, sent), x)
+      }
+    }
+
+    spec before = lanes
+    prove every sent: List<Token> {
+      if are_next(sent, old lanes, old all_odds, contexts) {
+        lanes[x % lane_count].interval()
+          .narrowed(all_odds[context].part(sent[x]))
+          .leads_to(lanes[x % lane_count].message)
+      }
+    } by {
+      part_is_next(lanes, old lanes, parts_for(old all_odds, contexts, sent), x)
+    }
+
     edit odds = all_odds[context]
     edit lane = lanes[x % lane_count]
     token = odds.token_at(lane.slot() else return false)
     lane.skip(odds.part(token))
     odds.learn(token)
     out[x] = token
+    prove every sent: List<Token> {
+      if are_next(sent, old lanes, old all_odds, contexts) {
+        token == sent[x]
+          and have_passed(lanes, old lanes, parts_for(old all_odds, contexts, sent), x + 1)
+      }
+    } by {
+      prove token == sent[x]
+      part_is_passed(lanes, before, old lanes, parts_for(old all_odds, contexts, sent), x)
+    }
   }
 
   true
@@ -180,6 +270,8 @@ simd fn read_tokens(
 // Photon noise, which is the square root of the count, is a better start.
 fn ErrorCoder.learn(edit self, view: [u16], predicted: [u16]) {
   require view.size == @detectors, predicted.size == @detectors
+  claim @spreads == spreads_after(view, predicted, old @spreads, old @is_first_view)
+  claim not @is_first_view
 
   if @is_first_view {
     for x, count in view { @spreads[x] = 4 * u32(count.isqrt()) }
@@ -191,11 +283,14 @@ fn ErrorCoder.learn(edit self, view: [u16], predicted: [u16]) {
 
 simd fn choose_contexts(predicted: [u16], spreads: [Spread], edit contexts: [Context]) {
   require predicted.size == contexts.size, spreads.size == contexts.size
+  claim contexts == contexts_for(predicted, spreads)
 
-  for x in 0..contexts.size {
-    brightness = half_octaves(u32(predicted[x]) + 1) / 2
-    contexts[x] = u16(half_octaves(spreads[x] + 1) * brightness_levels + brightness)
-  }
+  for x in 0..contexts.size { contexts[x] = context_of(predicted[x], spreads[x]) }
+}
+
+inline fn context_of(predicted: u16, spread: Spread) -> Context {
+  brightness = half_octaves(u32(predicted) + 1) / 2
+  u16(half_octaves(spread + 1) * brightness_levels + brightness)
 }
 
 // Returns twice the position of the highest bit, plus the bit below it.
@@ -219,6 +314,7 @@ simd fn update_spreads(
 ) {
   require view.size == spreads.size, predicted.size == spreads.size, spreads.size > 0
   require unsmoothed.size == spreads.size + 2 * reach
+  claim spreads == spreads_after(view, predicted, old spreads, false)
 
   for x in 0..spreads.size {
     unsmoothed[x + reach] = spreads[x] / 2 + u32(tokens.to_code(view[x], predicted[x]))
@@ -229,7 +325,13 @@ simd fn update_spreads(
     unsmoothed[spreads.size + reach + k] = unsmoothed[spreads.size + reach - 1]
   }
 
+  prove every at, value in unsmoothed {
+    value == unsmoothed_at(view, predicted, spreads, at - reach)
+  }
+
   for x in 0..spreads.size {
+    invariant every k in 0..x { spreads[k] == smoothed_at(view, predicted, old spreads, k) }
+
     near = unsmoothed[x + 1] + unsmoothed[x + 2] + unsmoothed[x + 3]
     spreads[x] = (unsmoothed[x] + 2 * near + unsmoothed[x + 4]) / 8
   }

@@ -55,9 +55,13 @@ pub inline fn Odds.part(self, token: Token) -> Part {
 
 // Returns the token whose part has this slot. In a `simd fn` it compares all of them at once.
 pub inline fn Odds.token_at(self, slot: Slot) -> Token {
-  claim @starts[result] <= slot < @starts[result + 1]
+  claim every other: Token {
+    (result == other) == (@part(other).start <= slot < @part(other).end)
+  }
 
-  u8(masks.bitmask_x32(k => @starts[k + 1] <= slot).count_ones())
+  token = u8(masks.bitmask_x32(k => @starts[k + 1] <= slot).count_ones())
+  prove @starts[token] <= slot < @starts[token + 1]
+  token
 }
 
 pub inline fn Odds.learn(edit self, token: Token) {
@@ -69,6 +73,16 @@ pub inline fn Odds.learn(edit self, token: Token) {
     @period = min(2 * @period, longest_period)
     @until_update = @period
   }
+}
+
+// The same as a function, so that claims can name it.
+pub fn Odds.after(self, token: Token) -> Odds {
+  claim never panics
+  claim terminates
+
+  var next = self
+  next.learn(token)
+  next
 }
 
 // Gives each token one slot, and a share of the rest that follows its tally.
