@@ -289,6 +289,8 @@ simd fn choose_contexts(predicted: [u16], spreads: [Spread], edit contexts: [Con
 }
 
 inline fn context_of(predicted: u16, spread: Spread) -> Context {
+  claim never panics
+
   brightness = half_octaves(u32(predicted) + 1) / 2
   u16(half_octaves(spread + 1) * brightness_levels + brightness)
 }

@@ -165,6 +165,25 @@ pub fn Predictor.learn(edit self, view: [u16]) {
   @history.push(view)
 }
 
+// These two are `predict` and `learn` as functions, so that claims can name them. To a proof
+// they're none if the call doesn't return.
+pub fn Predictor.after_predicting(self, center: Center) -> Predictor? {
+  claim if result is some(next) { next.detectors == @detectors }
+
+  var next = copy self
+  next.predict(center)
+  next
+}
+
+pub fn Predictor.after_learning(self, view: [u16]) -> Predictor? {
+  require view.size == @detectors
+  claim if result is some(next) { next.detectors == @detectors }
+
+  var next = copy self
+  next.learn(view)
+  next
+}
+
 simd fn Predictor.score_regions(edit self) {
   claim keeps_predictions(@regions, old @regions)
   claim every number, region in @regions {

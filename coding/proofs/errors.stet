@@ -20,6 +20,8 @@ pub spec fn Learned.start(detectors: Detectors) -> Learned {
 }
 
 pub spec fn Learned.after(self, view: [u16], predicted: [u16]) -> Learned {
+  opaque
+
   require view.size == @spreads.size, predicted.size == @spreads.size
   claim result.spreads.size == @spreads.size
 
@@ -33,6 +35,8 @@ pub spec fn Learned.after(self, view: [u16], predicted: [u16]) -> Learned {
 
 // Where the streams are once the view has been coded.
 pub spec fn Learned.place_after(self, place: Place, view: [u16], predicted: [u16]) -> Place {
+  opaque
+
   require view.size == @spreads.size, predicted.size == @spreads.size
 
   contexts = contexts_for(predicted, @spreads)
