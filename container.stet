@@ -6,6 +6,8 @@
 // The last block has no views and no payload. A checksum is the CRC-32 of all the bytes before it,
 // apart from other checksums, so it also shows a block that was lost, repeated or moved.
 
+part proofs/container
+
 import crc
 
 const magic = "RAYS"
@@ -58,13 +60,22 @@ pub type BlockWriter {
   pub readonly geometry: Geometry,
   has_started: Bool = false,
   checksum: u32 = 0,
+  pub readonly frames: ProofOnly<List<Frame>> = proof_only([]),
 }
+  claim if @has_started {
+    @checksum == framed(@geometry, @frames).checksum
+  } else {
+    @checksum == 0 and @frames.size == 0
+  }
 
 pub fn BlockWriter.new(geometry: Geometry) -> BlockWriter { BlockWriter { geometry } }
 
 pub fn BlockWriter.add(edit self, views: u32, payload: [u8], edit output: List<u8>) {
   proved require views <= views_per_block(@geometry)
   proved require payload.size <= max_payload_size(@geometry, views)
+  claim @frames == old @frames + [Frame { views, payload }] and @has_started
+  claim (old output).is_prefix_of(output)
+    and @written() == (old self).written() + output[old output.size..]
 
   if not @has_started { @start(edit output) }
 
@@ -72,26 +83,32 @@ pub fn BlockWriter.add(edit self, views: u32, payload: [u8], edit output: List<u
   output.put_le32(views)
   output.put_le32(u32(payload.size))
   output.extend(payload)
-  @seal(from, edit output)
+  prove output[from..] == Frame { views, payload }.body()
+  seal(from, edit @checksum, edit output)
+  @frames = proof_only(@frames + [Frame { views, payload }])
 }
 
 pub fn BlockWriter.finish(edit self, edit output: List<u8>) { @add(0, [], edit output) }
 
 fn BlockWriter.start(edit self, edit output: List<u8>) {
+  proved require not @has_started
+  claim @has_started and output == old output + @written()
+
   from = output.size
   output.extend(magic)
   output.push(version)
   output.put_le16(u16(@geometry.detectors))
   output.put_le32(u32(@geometry.views_per_turn))
-  @seal(from, edit output)
+  prove output[from..] == header_of(@geometry)
+  seal(from, edit @checksum, edit output)
   @has_started = true
 }
 
-fn BlockWriter.seal(edit self, from: Size, edit output: List<u8>) {
+fn seal(from: Size, edit checksum: u32, edit output: List<u8>) {
   require from <= output.size
 
-  @checksum = crc.crc32(@checksum, output[from..])
-  output.put_le32(@checksum)
+  checksum = crc.crc32(checksum, output[from..])
+  output.put_le32(checksum)
 }
 
 pub data Block { geometry: Geometry, views: u32, payload: List<u8>, offset: Size }
@@ -104,7 +121,12 @@ pub type BlockReader {
   used: Size = 0,
   offset: Size = 0,
   checksum: u32 = 0,
+
+  // All the input so far, and the blocks that have been returned.
+  pub readonly received: ProofOnly<List<u8>> = proof_only([]),
+  pub readonly frames: ProofOnly<List<Frame>> = proof_only([]),
 } where used <= input.size
+  claim @geometry is not none or not @has_ended
 
 pub fn BlockReader.new() -> BlockReader { BlockReader {} }
 
@@ -115,7 +137,8 @@ pub spec fn BlockReader.bytes_kept(self) -> Int { @input.size }
 pub const max_block_size = block_header_size + 8 * block_counts + 64 + checksum_size
 
 pub fn BlockReader.push(edit self, bytes: [u8]) {
-  claim @unread() == (old self).unread() + bytes
+  claim @unread() == (old self).unread() + bytes and @received == old @received + bytes
+  claim if (old self).is_intact() { @is_intact() }
 
   // Input that has been read is dropped once there's as much of it as there is left to read.
   claim @bytes_kept() <= 2 * (old self).unread().size + bytes.size
@@ -126,6 +149,7 @@ pub fn BlockReader.push(edit self, bytes: [u8]) {
   }
 
   @input.extend(bytes)
+  @received = proof_only(@received + bytes)
 }
 
 // Returns the next block that has views, or none if more input is needed or the scan has ended.
@@ -138,49 +162,138 @@ pub fn BlockReader.next(edit self) -> Block? fails Damaged {
 
   // It never waits for more than one block.
   claim if succeeds and result is none { @unread().size < max_block_size }
-  claim @bytes_kept() == (old self).bytes_kept()
+  claim @bytes_kept() == (old self).bytes_kept() and @received == old @received
 
-  geometry = @geometry else try @read_header()
-  if not @has_ended {
-    views = try @input.le32(@used)
-    size = Int(try @input.le32(@used + 4))
-    if views > views_per_block(geometry) or size > max_payload_size(geometry, views) {
-      fail :corrupt(@offset)
+  // It only gets past blocks whose checksums are right, and nothing may follow the last.
+  claim if succeeds and (old self).is_intact() { @is_intact() }
+  claim if succeeds { @frames == old @frames + frames_in(result) }
+  claim if succeeds and @has_ended { result is none and @unread().size == 0 }
+
+  // It refuses nothing that the writer wrote, and only waits if some of that is still to come.
+  claim every file: File {
+    if (old self).is_reading(file) {
+      succeeds
+        and @is_reading(file)
+        and (result is not none or @has_ended or @received.size < file.bytes().size)
     }
-
-    offset = @offset
-    start = block_header_size + try @take_sealed(block_header_size + size)
-    if views > 0 {
-      return Block { geometry, views, payload: @input[start..start + size], offset }
-    }
-
-    if size > 0 { fail :corrupt(offset) }
-    @has_ended = true
   }
 
-  if @used < @input.size { fail :trailing_bytes(@offset) }
+  if @geometry is none { @read_header() }
+  geometry = try @geometry
+  if not @has_ended and @read_block(geometry) is some(block) { return block }
+  if @has_ended and @used < @input.size { fail :trailing_bytes(@offset) }
   none
 }
 
-fn BlockReader.read_header(edit self) -> Geometry? fails Damaged {
+fn BlockReader.read_block(edit self, geometry: Geometry) -> Block? fails Damaged {
+  proved require @geometry == geometry and not @has_ended
+  claim if succeeds and result is some(block) {
+    block.geometry == geometry and 1 <= block.views <= views_per_block(geometry) and not @has_ended
+  }
+
+  claim if succeeds and result is none and not @has_ended { @unread().size < max_block_size }
+  claim if succeeds { @frames == old @frames + frames_in(result) }
+  claim if succeeds and (old self).is_intact() { @is_intact() }
+  claim every file: File {
+    if (old self).is_reading(file) {
+      succeeds
+        and @is_reading(file)
+        and (result is not none or @has_ended or @received.size < file.bytes().size)
+    }
+  }
+
+  prove every file: File {
+    if @is_reading(file) {
+      has_frame(@unread(), @checksum, @next_frame(file))
+        and (@unread().size >= 12 + @next_frame(file).payload.size
+          or @received.size < file.bytes().size)
+    }
+  } by {
+    frame_is_next(self, file)
+    frame_reads_back(@unread(), @checksum, @next_frame(file))
+  }
+
+  views = try @input.le32(@used)
+  size = Int(try @input.le32(@used + 4))
+  if views > views_per_block(geometry) or size > max_payload_size(geometry, views) {
+    fail :corrupt(@offset)
+  }
+
+  offset = @offset
+  start = block_header_size + try @take_sealed(block_header_size + size)
+  spec frame = Frame { views, payload: @input[start..start + size] }
+  prove (old self).unread()[..block_header_size + size] == frame.body()
+  prove every file: File {
+    if (old self).is_reading(file) { frame == (old self).next_frame(file) }
+  }
+
+  if views > 0 {
+    @frames = proof_only(@frames + [frame])
+    return Block { geometry, views, payload: @input[start..start + size], offset }
+  }
+
+  if size > 0 { fail :corrupt(offset) }
+  @has_ended = true
+  none
+}
+
+// Sets `geometry`, unless the header hasn't all arrived.
+fn BlockReader.read_header(edit self) fails Damaged {
+  proved require @geometry is none
+  claim if succeeds and @geometry is none { @unread().size < header_size + checksum_size }
+  claim if succeeds and (old self).is_intact() { @is_intact() }
+  claim every file: File {
+    if (old self).is_reading(file) {
+      succeeds
+        and @is_reading(file)
+        and (@geometry is not none or @received.size < file.bytes().size)
+    }
+  }
+
+  prove every file: File {
+    if @is_reading(file) {
+      has_header(@unread(), file.geometry) and file.bytes().size > header_size + checksum_size
+    }
+  } by {
+    header_is_next(self, file)
+    header_reads_back(@unread(), file.geometry)
+  }
+
   if not magic.bytes.starts_with(@input.first_items(magic.size)) { fail :not_a_scan }
-  found = try @input.get(magic.size)
+  found = @input.get(magic.size) else return
   if found != version { fail :unknown_version(found) }
 
-  start = try @take_sealed(header_size)
-  @geometry = Geometry {
+  start = @take_sealed(header_size) else return
+  geometry = Geometry {
     detectors: Detectors.of(@input.load_le16(start + 5)) else fail :corrupt(0),
     views_per_turn: ViewsPerTurn.of(@input.load_le32(start + 7)) else fail :corrupt(0),
   }
 
-  @geometry
+  prove if start == 0 { @input[..header_size] == header_of(geometry) }
+  @geometry = geometry
 }
 
 // Moves past this many bytes and their checksum, and returns where they start in `input`. Returns
 // none if they haven't all arrived.
 fn BlockReader.take_sealed(edit self, size: Size) -> Size? fails Damaged {
+  spec unread = (old self).unread()
+  claim fails
+    == (unread.size >= size + 4
+      and unread[size..size + 4] != four_bytes(crc.crc32_of(old @checksum, unread[..size])))
+  claim if succeeds {
+    if unread.size < size + checksum_size {
+      result is none and identical(self, old self)
+    } else {
+      result == old @used
+        and @used == old @used + size + checksum_size
+        and @checksum == crc.crc32_of(old @checksum, unread[..size])
+        and unread == with_checksum(old @checksum, unread[..size]) + @unread()
+    }
+  }
+
   start = @used
   checksum = try @input.le32(start + size)
+  prove @input[start + size..start + size + 4] == four_bytes(checksum)
   if checksum != crc.crc32(@checksum, @input[start..start + size]) { fail :corrupt(@offset) }
 
   @checksum = checksum

@@ -1,0 +1,173 @@
+// The bytes of a header and its blocks, all at once. The writer and the reader each claim to follow
+// this, however their bytes are divided.
+
+part of container
+
+pub spec data Frame { views: u32, payload: List<u8> } where payload.size <= u32.max_value()
+
+// Some bytes that end with a checksum.
+pub spec data Sealed { bytes: List<u8>, checksum: u32 }
+
+pub spec fn Frame.last() -> Frame { Frame { views: 0, payload: [] } }
+
+pub spec fn Frame.is_within_limits(self, geometry: Geometry) -> Bool {
+  1 <= @views <= views_per_block(geometry) and @payload.size <= max_payload_size(geometry, @views)
+}
+
+spec fn four_bytes(n: u32) -> [u8] {
+  [u8.wrap(n), u8.wrap(n >> 8), u8.wrap(n >> 16), u8.wrap(n >> 24)]
+}
+
+spec fn header_of(geometry: Geometry) -> [u8] {
+  detectors = u16(geometry.detectors)
+  magic.bytes
+    + [version, u8.wrap(detectors), u8.wrap(detectors >> 8)]
+    + four_bytes(u32(geometry.views_per_turn))
+}
+
+spec fn Frame.body(self) -> [u8] {
+  four_bytes(@views) + four_bytes(u32(@payload.size)) + @payload
+}
+
+spec fn Sealed.followed_by(self, body: [u8]) -> Sealed {
+  checksum = crc.crc32_of(@checksum, body)
+  Sealed { bytes: @bytes + body + four_bytes(checksum), checksum }
+}
+
+pub spec fn framed(geometry: Geometry, frames: [Frame]) -> Sealed {
+  last =
+    frames.last() else return Sealed { bytes: [], checksum: 0 }.followed_by(header_of(geometry))
+  framed(geometry, frames[..frames.size - 1]).followed_by(last.body())
+}
+
+// A whole file. Its frames leave out the last one, which has no views.
+pub spec data File { geometry: Geometry, frames: List<Frame> }
+
+pub spec fn File.bytes(self) -> [u8] { framed(@geometry, @frames + [Frame.last()]).bytes }
+
+pub spec fn File.is_within_limits(self) -> Bool {
+  every frame in @frames { frame.is_within_limits(@geometry) }
+}
+
+pub spec fn BlockWriter.written(self) -> [u8] {
+  if @has_started { framed(@geometry, @frames).bytes } else { [] }
+}
+
+// Whether all the input that has been read is a header and whole blocks, with the right checksums.
+pub spec fn BlockReader.is_intact(self) -> Bool {
+  geometry = @geometry
+    else return @used == 0
+      and @received == @input
+      and @checksum == 0
+      and @frames.size == 0
+      and not @has_ended
+  read = framed(geometry, if @has_ended { @frames + [Frame.last()] } else { @frames })
+  @received == read.bytes + @unread() and @checksum == read.checksum
+}
+
+// Whether the input so far is the start of this file, and has been read as that.
+pub spec fn BlockReader.is_reading(self, file: File) -> Bool {
+  @is_intact()
+    and file.is_within_limits()
+    and @received.is_prefix_of(file.bytes())
+    and @agrees_with(file)
+}
+
+pub spec fn BlockReader.agrees_with(self, file: File) -> Bool {
+  (@geometry is none or @geometry == file.geometry)
+    and @frames.is_prefix_of(file.frames)
+    and (not @has_ended or @frames.size == file.frames.size)
+}
+
+proof fn framing_appends(geometry: Geometry, frames: [Frame], count: Int) {
+  require 0 <= count <= frames.size
+  decreases frames.size
+  claim framed(geometry, frames[..count]).bytes.is_prefix_of(framed(geometry, frames).bytes)
+
+  if count < frames.size {
+    framing_appends(geometry, frames[..frames.size - 1], count)
+    prove frames[..frames.size - 1][..count] == frames[..count]
+  } else {
+    prove frames[..count] == frames
+  }
+}
+
+// Whether `input` is the start of `whole`, or all of it and more.
+spec fn starts_like(input: [u8], whole: [u8]) -> Bool {
+  every at in 0..min(input.size, whole.size) { input[at] == whole[at] }
+}
+
+spec fn with_checksum(checksum: u32, body: [u8]) -> [u8] {
+  body + four_bytes(crc.crc32_of(checksum, body))
+}
+
+proof fn header_is_next(reader: BlockReader, file: File) {
+  require reader.is_reading(file), reader.geometry is none
+  claim starts_like(reader.unread(), with_checksum(0, header_of(file.geometry)))
+  claim file.bytes().size > header_size + checksum_size
+
+  all = file.frames + [Frame.last()]
+  framing_appends(file.geometry, all, 0)
+  framing_appends(file.geometry, file.frames, 0)
+  prove all[..0] == [] and file.frames[..0] == [] and all[..all.size - 1] == file.frames
+}
+
+// The frame that comes after those that have been read.
+spec fn BlockReader.next_frame(self, file: File) -> Frame {
+  file.frames.get(@frames.size) else Frame.last()
+}
+
+proof fn frame_is_next(reader: BlockReader, file: File) {
+  require reader.is_reading(file), reader.geometry is not none, not reader.has_ended
+
+  spec bytes = with_checksum(reader.checksum, reader.next_frame(file).body())
+  claim starts_like(reader.unread(), bytes)
+  claim reader.unread().size >= bytes.size or reader.received.size < file.bytes().size
+
+  all = file.frames + [Frame.last()]
+  count = reader.frames.size
+  framing_appends(file.geometry, all, count + 1)
+  prove all[..count + 1][..count] == reader.frames and all[count] == reader.next_frame(file)
+  done = framed(file.geometry, reader.frames).bytes
+  prove framed(file.geometry, all[..count + 1]).bytes == done + bytes
+  prove every at in 0..min(reader.unread().size, bytes.size) {
+    reader.unread()[at] == reader.received[done.size + at]
+      and bytes[at] == (done + bytes)[done.size + at]
+  }
+}
+
+pub spec fn frames_in(block: Block?) -> [Frame] {
+  found = block else return []
+  if found.payload.size > u32.max_value() { return [] }
+  [Frame { views: found.views, payload: found.payload }]
+}
+
+// Whether as much of the frame as has arrived is at the start of the input.
+spec fn has_frame(input: [u8], checksum: u32, frame: Frame) -> Bool {
+  end = block_header_size + frame.payload.size
+  (input.size < block_header_size
+      or (input[..4] == four_bytes(frame.views)
+        and input[4..8] == four_bytes(u32(frame.payload.size))))
+    and (input.size < end + checksum_size
+      or (input[..end] == frame.body()
+        and input[block_header_size..end] == frame.payload
+        and input[end..end + 4] == four_bytes(crc.crc32_of(checksum, frame.body()))))
+}
+
+proof fn frame_reads_back(input: [u8], checksum: u32, frame: Frame) {
+  require starts_like(input, with_checksum(checksum, frame.body()))
+  claim has_frame(input, checksum, frame)
+}
+
+spec fn has_header(input: [u8], geometry: Geometry) -> Bool {
+  starts_like(input, header_of(geometry))
+    and (input.size < header_size + checksum_size
+      or (input[..header_size] == header_of(geometry)
+        and input[header_size..header_size + 4]
+          == four_bytes(crc.crc32_of(0, header_of(geometry)))))
+}
+
+proof fn header_reads_back(input: [u8], geometry: Geometry) {
+  require starts_like(input, with_checksum(0, header_of(geometry)))
+  claim has_header(input, geometry)
+}
