@@ -88,7 +88,13 @@ pub fn BlockWriter.add(edit self, views: u32, payload: [u8], edit output: List<u
   @frames = proof_only(@frames + [Frame { views, payload }])
 }
 
-pub fn BlockWriter.finish(edit self, edit output: List<u8>) { @add(0, [], edit output) }
+pub fn BlockWriter.finish(edit self, edit output: List<u8>) {
+  claim (old output).is_prefix_of(output)
+  claim (old self).written() + output[old output.size..]
+    == File { geometry: @geometry, frames: old @frames }.bytes()
+
+  @add(0, [], edit output)
+}
 
 fn BlockWriter.start(edit self, edit output: List<u8>) {
   proved require not @has_started

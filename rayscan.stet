@@ -8,13 +8,15 @@ pub module
 // This covers every module of the package, so no scan or file can crash its caller.
 must not panic
 
+part proofs/rayscan
+
 import system
-import ./coding/streams { Reader, Writer }
-import ./container { Block, BlockReader, BlockWriter }
+import ./coding/streams { Payload, Place, Reader, Writer }
+import ./container { Block, BlockReader, BlockWriter, File, Frame }
 import ./prediction/center { CenterFinder }
 import ./prediction/mirror { Center }
 import ./prediction/rows
-import ./views { ViewCoder, max_view_bits }
+import ./views { Model, Progress, Shot, ViewCoder, max_view_bits }
 
 pub type Geometry = container.Geometry
 pub type Detectors = container.Detectors
@@ -55,7 +57,12 @@ pub unique type Encoder {
   // The block that's being filled.
   writer: Writer,
   views_in_block: u32,
+
+  // What went into the blocks that have been written, and into that one.
+  packed: ProofOnly<List<Packed>> = proof_only([]),
+  shots: ProofOnly<List<Shot>> = proof_only([]),
 } where coder.predictor.detectors == geometry.detectors
+  claim @is_on_course()
   claim @blocks.geometry == @geometry and @coder.geometry() == @geometry
 
   // No more than one block of output is held back.
@@ -64,6 +71,8 @@ pub unique type Encoder {
 
 // The center of rotation is estimated unless you give one. A wrong one only costs space.
 pub fn Encoder.new(geometry: Geometry, center: Position? = none) -> Encoder {
+  claim result.geometry == geometry and result.added() == [] and result.written() == []
+
   Encoder {
     geometry,
     given_center: center.map(position => in_steps(position)),
@@ -86,6 +95,12 @@ fn in_steps(position: Position) -> Center {
 pub fn Encoder.add(edit self, view: [u16], edit output: List<u8>) fails WrongWidth {
   claim fails == (view.size != old @geometry.detectors)
   claim if fails { identical(self, old self) and output == old output }
+  claim if succeeds {
+    @added() == (old self).added() + [view] and @geometry == old @geometry
+  }
+
+  claim (old output).is_prefix_of(output)
+    and @written() == (old self).written() + output[old output.size..]
 
   // The caller is told that the opposite view was used exactly where it had been doing better, and
   // then both predictions are scored on this view.
@@ -102,10 +117,25 @@ pub fn Encoder.add(edit self, view: [u16], edit output: List<u8>) fails WrongWid
   }
 
   if @given_center is none { @finder.observe(view, @coder.predictor.history) }
-  @coder.write(view, @known_center() else mirror.middle(view.size), edit @writer)
+  center = @known_center() else mirror.middle(view.size)
+  @coder.write(view, center, edit @writer)
+  @shots = proof_only(@shots + [Shot { view, center }])
+  proof one_more_shot(
+    @geometry,
+    @packed,
+    old @shots,
+    Shot { view, center },
+    (old @coder).model().at((old @writer).place()),
+    @coder.model().at(@writer.place()),
+  )
   @views_in_block += 1
   if @views_in_block == container.views_per_block(@geometry) {
+    spec end = @coder.model().at(@writer.place())
     end_block(edit @views_in_block, edit @writer, edit @blocks, edit output)
+    spec block = Packed { shots: @shots, frame: @blocks.frames[@packed.size] }
+    proof one_more_block(@geometry, @packed, block, end)
+    @packed = proof_only(@packed + [block])
+    @shots = proof_only([])
   }
 }
 
@@ -122,11 +152,23 @@ pub fn Encoder.opposite_use(self) -> List<Bool> { @coder.predictor.opposite_use(
 
 // Appends the rest of the packed scan to `output`. Without that, the scan counts as cut short.
 pub fn Encoder.finish(take self, edit output: List<u8>) {
+  claim (old output).is_prefix_of(output)
+  claim is_packed(@written() + output[old output.size..], @geometry, @added())
+
+  spec var blocks: List<Packed> = @packed
+  spec (written, added) = (@written(), @added())
   if @views_in_block > 0 {
     end_block(edit @views_in_block, edit @writer, edit @blocks, edit output)
+    spec blocks = blocks + [Packed { shots: @shots, frame: @blocks.frames[blocks.size] }]
   }
 
+  prove @blocks.frames == frames_of(blocks) and model_after(@geometry, blocks) is not none
   @blocks.finish(edit output)
+  proof is_a_packing(
+    Packing { geometry: @geometry, blocks },
+    written + output[old output.size..],
+    added,
+  )
 }
 
 fn end_block(
@@ -137,7 +179,16 @@ fn end_block(
 ) {
   proved require views_in_block <= container.views_per_block(blocks.geometry)
   proved require writer.bits_used() <= views_in_block * max_view_bits(blocks.geometry.detectors)
-  claim views_in_block == 0 and writer.bits_used() == 0
+  proved require views_in_block > 0
+  claim views_in_block == 0 and writer.bits_used() == 0 and writer.place() == Place.start()
+  claim (old output).is_prefix_of(output)
+    and blocks.written() == (old blocks).written() + output[old output.size..]
+  claim blocks.frames.last() is some(frame)
+    and blocks.frames == old blocks.frames + [frame]
+    and frame.views == old views_in_block
+    and frame.is_within_limits(blocks.geometry)
+    and Payload.of(frame.payload) is some(payload)
+    and (old writer).place().is_written_as(payload)
 
   payload = replace(edit writer, Writer.new()).finish()
   blocks.add(views_in_block, payload, edit output)
@@ -233,9 +284,21 @@ pub data Scan { geometry: Geometry, counts: List<u16> }
 // Packs a scan whose views are one after another in `counts`.
 pub fn encode(geometry: Geometry, counts: [u16], center: Position? = none) -> List<u8>
     fails WrongWidth {
+  claim fails == (counts.size % geometry.detectors != 0)
+  claim if succeeds { stands_for(result, geometry, counts) }
+
   var encoder = Encoder.new(geometry, center), output = List<u8>()
-  for view in counts.chunks(geometry.detectors) { encoder.add(view, edit output) }
+  for start in 0..counts.size by geometry.detectors {
+    invariant encoder.geometry == geometry and encoder.written() == output
+    invariant start == encoder.added().size * geometry.detectors and start <= counts.size
+    invariant counts_in(encoder.added()) == counts[..start]
+
+    encoder.add(counts[start..min(start + geometry.detectors, counts.size)], edit output)
+  }
+
+  spec added = encoder.added()
   encoder.finish(edit output)
+  prove is_packed(output, geometry, added) and counts_in(added) == counts
   output
 }
 
