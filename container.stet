@@ -161,7 +161,9 @@ pub fn BlockReader.push(edit self, bytes: [u8]) {
 // Returns the next block that has views, or none if more input is needed or the scan has ended.
 pub fn BlockReader.next(edit self) -> Block? fails Damaged {
   claim if succeeds and result is some(block) {
-    @geometry == block.geometry and 1 <= block.views <= views_per_block(block.geometry)
+    @geometry == block.geometry
+      and 1 <= block.views <= views_per_block(block.geometry)
+      and block.payload.size <= max_payload_size(block.geometry, block.views)
   }
 
   claim if old @geometry is not none { @geometry == old @geometry }
@@ -194,7 +196,10 @@ pub fn BlockReader.next(edit self) -> Block? fails Damaged {
 fn BlockReader.read_block(edit self, geometry: Geometry) -> Block? fails Damaged {
   proved require @geometry == geometry and not @has_ended
   claim if succeeds and result is some(block) {
-    block.geometry == geometry and 1 <= block.views <= views_per_block(geometry) and not @has_ended
+    block.geometry == geometry
+      and 1 <= block.views <= views_per_block(geometry)
+      and block.payload.size <= max_payload_size(geometry, block.views)
+      and not @has_ended
   }
 
   claim if succeeds and result is none and not @has_ended { @unread().size < max_block_size }

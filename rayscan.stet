@@ -202,7 +202,14 @@ pub type Decoder {
   // The views of the latest block that haven't been handed out.
   ready: Deque<List<u16>> = Deque(),
   damage: Damaged? = none,
+
+  // The views that `next` has returned.
+  returned: ProofOnly<List<List<u16>>> = proof_only([]),
 }
+  claim every packing: Packing {
+    if @is_given(packing) { @is_in_step(packing) }
+  }
+
   claim if @coder is some(coder) { @blocks.geometry == coder.geometry() }
 
   // No more than one block of views is held back.
@@ -214,18 +221,45 @@ spec fn fit_one_block(views: [List<u16>], geometry: Geometry) -> Bool {
     and every view in views { view.size == geometry.detectors }
 }
 
-pub fn Decoder.new() -> Decoder { Decoder { blocks: BlockReader.new() } }
+pub fn Decoder.new() -> Decoder {
+  claim result.blocks.received == [] and result.returned == []
+
+  Decoder { blocks: BlockReader.new() }
+}
 
 // Takes the next piece of a packed scan, of any size. It's kept until `next` has used it.
 pub fn Decoder.push(edit self, bytes: [u8]) {
   claim @blocks.bytes_kept() <= 2 * (old @blocks).unread().size + bytes.size
+  claim @blocks.received == old @blocks.received + bytes and @returned == old @returned
 
   @blocks.push(bytes)
+  prove every packing: Packing {
+    if @blocks.received.is_prefix_of(packing.bytes()) {
+      (old @blocks).received.is_prefix_of(packing.bytes())
+    }
+  }
 }
 
 // Returns the next view, or none if more input is needed or the scan has ended. A view is only
 // returned once its whole block has passed its checks. After one failure, every call fails.
 pub fn Decoder.next(edit self) -> List<u16>? fails Damaged {
+  claim @blocks.received == old @blocks.received
+  claim if succeeds {
+    @returned == old @returned + if result is some(view) { [view] } else { [] }
+  }
+
+  // However a packed scan is divided into pieces, its views come out exactly and in order, and all
+  // of them do once it has all gone in.
+  claim every packing: Packing {
+    if (old self).is_given(packing) {
+      succeeds
+        and @returned.is_prefix_of(packing.views())
+        and (result is not none
+          or @blocks.received.size < packing.bytes().size
+          or @is_through(packing))
+    }
+  }
+
   // If it asks for more input, it has less than a block that's still to be read.
   claim if succeeds and result is none { @blocks.unread().size < container.max_block_size }
   claim @blocks.bytes_kept() == (old @blocks).bytes_kept()
@@ -242,7 +276,21 @@ pub fn Decoder.next(edit self) -> List<u16>? fails Damaged {
     }
   }
 
-  @ready.pop_front()
+  prove every packing: Packing {
+    if @is_given(packing) {
+      (@returned + @ready.items()).is_prefix_of(packing.views())
+        and (@ready.size > 0
+          or @blocks.received.size < packing.bytes().size
+          or @is_through(packing))
+    }
+  } by {
+    first_blocks(packing.geometry, packing.blocks, @blocks.frames.size)
+    prove packing.blocks[..packing.blocks.size] == packing.blocks
+  }
+
+  view = try @ready.pop_front()
+  @returned = proof_only(@returned + [view])
+  view
 }
 
 // Returns the scan's shape, once `next` has read its header.
@@ -251,7 +299,20 @@ pub fn Decoder.geometry(self) -> Geometry? { @blocks.geometry }
 // Call this when the input has run out. It fails unless that was one whole scan. Any views that you
 // haven't taken are checked and dropped.
 pub fn Decoder.finish(edit self) -> ignorable Geometry fails Damaged {
-  while @next() is not none {}
+  claim every packing: Packing {
+    if (old self).is_given(packing) {
+      if @blocks.received == packing.bytes() {
+        succeeds and result == packing.geometry
+      } else {
+        fails :truncated
+      }
+    }
+  }
+
+  while @next() is not none {
+    invariant @blocks.received == old @blocks.received
+  }
+
   if @blocks.has_ended and @blocks.geometry is some(geometry) { return geometry }
   fail :truncated
 }
@@ -259,22 +320,81 @@ pub fn Decoder.finish(edit self) -> ignorable Geometry fails Damaged {
 fn Decoder.read_block(edit self) fails Damaged {
   require @ready.is_empty()
   claim if succeeds and @ready.is_empty() { @blocks.unread().size < container.max_block_size }
+  claim @blocks.received == old @blocks.received and @returned == old @returned
+  claim every packing: Packing {
+    if (old self).is_given(packing) {
+      succeeds
+        and (@ready.size > 0 or @blocks.has_ended or @blocks.received.size < packing.bytes().size)
+    }
+  }
+
+  spec count = @blocks.frames.size
+  prove every packing: Packing {
+    if @is_given(packing) { @blocks.is_reading(packing.file()) }
+  }
 
   block = @blocks.next() else return
   var coder = @coder.take() else ViewCoder.new(block.geometry)
+  prove every packing: Packing {
+    if (old self).is_given(packing) { packing.has_next(count, block, coder.model(), @returned) }
+  } by {
+    next_block(old self, packing, @blocks, block, coder.model())
+  }
+
   @ready = views_of(block, edit coder) else fail :corrupt(block.offset)
   @coder = coder
 }
 
 fn views_of(block: Block, edit coder: ViewCoder) -> Deque<List<u16>>? {
+  spec start = (old coder).model()
   claim coder.geometry() == (old coder).geometry()
   claim if result is some(views) {
     views.size == block.views and every view in views { view.size == coder.geometry().detectors }
   }
 
+  claim every packed: Packed {
+    if packed.is_next(block, start) {
+      result is some(found)
+        and found.items() == views_shot(packed.shots)
+        and packed.model_after(start) == some(coder.model())
+    }
+  } by {
+    block_comes_apart(packed, start)
+    prove packed.shots[..packed.shots.size] == packed.shots
+  }
+
   var reader = try Reader.open(block.payload)
   var decoded = Deque<List<u16>>()
-  for _ in 0..block.views { decoded.push_back(try coder.read(edit reader)) }
+  for count in 0..block.views {
+    invariant coder.geometry() == (old coder).geometry() and decoded.size == count
+    invariant every view in decoded { view.size == coder.geometry().detectors }
+    invariant every packed: Packed {
+      if packed.is_next(block, start) {
+        Payload.of(block.payload) == some(reader.payload())
+          and packed.is_read_up_to(count, start, coder.model().at(reader.place()), decoded.items())
+      }
+    }
+
+    spec now = coder.model().at(reader.place())
+    prove every packed: Packed {
+      if packed.is_next(block, start) {
+        count < packed.shots.size
+          and now.has_next(packed.shots[count], reader.payload())
+          and now.after(packed.shots[count]) is some(next)
+          and packed.is_read_up_to(
+            count + 1,
+            start,
+            next,
+            decoded.items() + [packed.shots[count].view],
+          )
+      }
+    } by {
+      shot_is_next(packed, count, start, now, decoded.items())
+    }
+
+    decoded.push_back(try coder.read(edit reader))
+  }
+
   if reader.is_finished() { decoded } else { none }
 }
 
@@ -306,12 +426,51 @@ pub fn encode(geometry: Geometry, counts: [u16], center: Position? = none) -> Li
 // much memory the counts may take, at two bytes each.
 pub fn decode(packed: [u8], max_bytes: Size = system.default_decode_limit) -> Scan
     fails Damaged | TooLarge {
+  // Any packing of a scan that's within the limit gives that scan, or is refused if it's cut short.
+  claim every packing: Packing {
+    if packing.starts_with(packed) and packing.fits_in(max_bytes) {
+      if packed == packing.bytes() {
+        succeeds
+          and result.geometry == packing.geometry
+          and result.counts == counts_in(packing.views())
+      } else {
+        fails Damaged.truncated
+      }
+    }
+  }
+
   var decoder = Decoder.new(), counts = List<u16>()
 
   // The decoder copies what it's given, so it gets a piece at a time.
-  for piece in packed.chunks(1 << 16) {
+  var at: Size = 0
+  while at < packed.size {
+    invariant at <= packed.size
+      and decoder.blocks.received == packed[..at]
+      and counts == counts_in(decoder.returned)
+    invariant every packing: Packing {
+      if packing.is_valid() and packed == packing.bytes() and at == packed.size {
+        decoder.is_through(packing)
+      }
+    }
+
+    piece = packed[at..].first_items(1 << 16)
+    at += piece.size
     decoder.push(piece)
+    prove every packing: Packing {
+      if packing.starts_with(packed) { decoder.is_given(packing) }
+    }
+
     while decoder.next() is some(view) {
+      invariant decoder.blocks.received == packed[..at] and counts == counts_in(decoder.returned)
+
+      prove every packing: Packing {
+        if packing.starts_with(packed) {
+          counts.size + view.size <= counts_in(packing.views()).size
+        }
+      } by {
+        first_counts(decoder.returned, packing.views())
+      }
+
       if 2 * (counts.size + view.size) > max_bytes { fail TooLarge { max_bytes } }
       counts.extend(view)
     }

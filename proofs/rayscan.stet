@@ -17,6 +17,12 @@ spec fn Packing.is_valid(self) -> Bool {
   model_after(@geometry, @blocks) is not none and @file().is_within_limits()
 }
 
+spec fn Packing.starts_with(self, bytes: [u8]) -> Bool {
+  @is_valid() and bytes.is_prefix_of(@bytes())
+}
+
+spec fn Packing.fits_in(self, max_bytes: Int) -> Bool { 2 * counts_in(@views()).size <= max_bytes }
+
 spec fn is_packed(bytes: [u8], geometry: Geometry, views: [List<u16>]) -> Bool {
   any packing: Packing {
     packing.is_valid()
@@ -105,4 +111,139 @@ pub spec fn stands_for(bytes: [u8], geometry: Geometry, counts: [u16]) -> Bool {
       and packing.geometry == geometry
       and counts_in(packing.views()) == counts
   }
+}
+
+// Whether the input so far is this packing, or the start of it.
+spec fn Decoder.is_given(self, packing: Packing) -> Bool { packing.starts_with(@blocks.received) }
+
+// Whether it has come as far as the blocks that it has read, just as their encoder did.
+spec fn Decoder.is_in_step(self, packing: Packing) -> Bool {
+  count = @blocks.frames.size
+  @damage is none
+    and @blocks.is_reading(packing.file())
+    and @returned + @ready.items() == views_in(packing.blocks[..count])
+    and if @coder is some(coder) {
+      model_after(packing.geometry, packing.blocks[..count]) == some(coder.model())
+    } else {
+      count == 0
+    }
+}
+
+// Whether it has returned every view of the packing, and has reached its end.
+spec fn Decoder.is_through(self, packing: Packing) -> Bool {
+  @blocks.has_ended and @blocks.geometry == packing.geometry and @returned == packing.views()
+}
+
+spec fn Packed.is_next(self, block: Block, model: Model) -> Bool {
+  @frame.views == block.views
+    and @frame.payload == block.payload
+    and @model_after(model) is not none
+}
+
+proof fn block_comes_apart(packed: Packed, model: Model) {
+  require packed.model_after(model) is not none
+  claim packed.frame.views == packed.shots.size
+  claim model.at(Place.start()).after_all(packed.shots) is some(end)
+    and Payload.of(packed.frame.payload) is some(payload)
+    and end.place.is_written_as(payload)
+    and packed.model_after(model) == some(end.model)
+}
+
+// Whether the reader is past the first `count` of a block's shots, and has found their views.
+spec fn Packed.is_read_up_to(
+  self,
+  count: Int,
+  start: Model,
+  now: Progress,
+  found: [List<u16>],
+) -> Bool {
+  0 <= count <= @shots.size
+    and start.at(Place.start()).after_all(@shots[..count]) == some(now)
+    and found == views_shot(@shots[..count])
+}
+
+proof fn shot_is_next(packed: Packed, count: Int, start: Model, now: Progress, found: [List<u16>]) {
+  require packed.model_after(start) is not none, count < packed.frame.views
+  require packed.is_read_up_to(count, start, now, found)
+  claim count < packed.shots.size
+    and Payload.of(packed.frame.payload) is some(payload)
+    and now.has_next(packed.shots[count], payload)
+    and now.after(packed.shots[count]) is some(next)
+    and packed.is_read_up_to(count + 1, start, next, found + [packed.shots[count].view])
+
+  block_comes_apart(packed, start)
+  if Payload.of(packed.frame.payload) is some(payload) {
+    views.each_shot_is_next(start.at(Place.start()), packed.shots, count, payload)
+  }
+
+  prove packed.shots[..count + 1][..count] == packed.shots[..count]
+}
+
+// The first blocks of a packing are a packing of its first views.
+proof fn first_blocks(geometry: Geometry, blocks: [Packed], count: Int) {
+  require 0 <= count <= blocks.size, model_after(geometry, blocks) is not none
+  decreases blocks.size
+  claim model_after(geometry, blocks[..count]) is not none
+  claim views_in(blocks[..count]).is_prefix_of(views_in(blocks))
+
+  if count < blocks.size {
+    first_blocks(geometry, blocks[..blocks.size - 1], count)
+    prove blocks[..blocks.size - 1][..count] == blocks[..count]
+  } else {
+    prove blocks[..count] == blocks
+  }
+}
+
+// Whether this block comes after the first `count`, which led to `model` and had the views
+// `earlier`.
+spec fn Packing.has_next(
+  self,
+  count: Int,
+  block: Block,
+  model: Model,
+  earlier: [List<u16>],
+) -> Bool {
+  0 <= count < @blocks.size
+    and @blocks[count].is_next(block, model)
+    and model_after(@geometry, @blocks[..count + 1]) == @blocks[count].model_after(model)
+    and views_in(@blocks[..count + 1]) == earlier + views_shot(@blocks[count].shots)
+}
+
+proof fn block_is_next(packing: Packing, count: Int, block: Block, model: Model) {
+  require packing.is_valid(), 0 <= count < packing.blocks.size
+  require model_after(packing.geometry, packing.blocks[..count]) == some(model)
+  require packing.blocks[count].frame.views == block.views
+  require packing.blocks[count].frame.payload == block.payload
+  claim packing.has_next(count, block, model, views_in(packing.blocks[..count]))
+
+  first_blocks(packing.geometry, packing.blocks, count + 1)
+  prove packing.blocks[..count + 1][..count] == packing.blocks[..count]
+}
+
+proof fn next_block(
+  decoder: Decoder,
+  packing: Packing,
+  after: BlockReader,
+  block: Block,
+  model: Model,
+) {
+  require packing.is_valid(), decoder.is_in_step(packing), decoder.ready.size == 0
+  require after.agrees_with(packing.file()), after.geometry == block.geometry
+  require after.frames == decoder.blocks.frames + container.frames_in(block),
+    block.payload.size <= u32.max_value()
+  require model
+    == if decoder.coder is some(coder) { coder.model() } else { Model.start(block.geometry) }
+  claim packing.has_next(decoder.blocks.frames.size, block, model, decoder.returned)
+
+  count = decoder.blocks.frames.size
+  prove count < packing.blocks.size and after.frames[count] == packing.blocks[count].frame
+  prove decoder.returned == views_in(packing.blocks[..count])
+  block_is_next(packing, count, block, model)
+}
+
+proof fn first_counts(first: [List<u16>], all: [List<u16>]) {
+  require first.is_prefix_of(all)
+  claim counts_in(first).size <= counts_in(all).size
+
+  prove all == first + all[first.size..]
 }
