@@ -212,6 +212,10 @@ pub type Decoder {
 
   claim if @coder is some(coder) { @blocks.geometry == coder.geometry() }
 
+  claim every pub method {
+    if (old self).is_intact() { @is_intact() }
+  }
+
   // No more than one block of views is held back.
   claim @ready.size == 0
     or (@blocks.geometry is some(geometry) and fit_one_block(@ready.items(), geometry))
@@ -222,7 +226,7 @@ spec fn fit_one_block(views: [List<u16>], geometry: Geometry) -> Bool {
 }
 
 pub fn Decoder.new() -> Decoder {
-  claim result.blocks.received == [] and result.returned == []
+  claim result.blocks.received == [] and result.returned == [] and result.is_intact()
 
   Decoder { blocks: BlockReader.new() }
 }
@@ -264,6 +268,8 @@ pub fn Decoder.next(edit self) -> List<u16>? fails Damaged {
   claim if succeeds and result is none { @blocks.unread().size < container.max_block_size }
   claim @blocks.bytes_kept() == (old @blocks).bytes_kept()
 
+  claim if succeeds and result is none and @blocks.has_ended { @blocks.unread().size == 0 }
+
   // A failure is final.
   claim if fails { @damage is not none }
   claim if old @damage is not none { fails and identical(self, old self) }
@@ -299,6 +305,8 @@ pub fn Decoder.geometry(self) -> Geometry? { @blocks.geometry }
 // Call this when the input has run out. It fails unless that was one whole scan. Any views that you
 // haven't taken are checked and dropped.
 pub fn Decoder.finish(edit self) -> ignorable Geometry fails Damaged {
+  claim if succeeds and (old self).is_intact() { is_whole_file(@blocks.received) }
+  claim @blocks.received == old @blocks.received
   claim every packing: Packing {
     if (old self).is_given(packing) {
       if @blocks.received == packing.bytes() {
@@ -311,14 +319,24 @@ pub fn Decoder.finish(edit self) -> ignorable Geometry fails Damaged {
 
   while @next() is not none {
     invariant @blocks.received == old @blocks.received
+      and (not (old self).is_intact() or @is_intact())
   }
 
-  if @blocks.has_ended and @blocks.geometry is some(geometry) { return geometry }
+  if @blocks.has_ended and @blocks.geometry is some(geometry) {
+    prove if @blocks.is_intact() {
+      @blocks.received == File { geometry, frames: @blocks.frames }.bytes()
+    }
+
+    return geometry
+  }
+
   fail :truncated
 }
 
 fn Decoder.read_block(edit self) fails Damaged {
   require @ready.is_empty()
+  claim if succeeds and (old @blocks).is_intact() { @blocks.is_intact() }
+  claim if succeeds and @blocks.has_ended { @blocks.unread().size == 0 }
   claim if succeeds and @ready.is_empty() { @blocks.unread().size < container.max_block_size }
   claim @blocks.received == old @blocks.received and @returned == old @returned
   claim every packing: Packing {
@@ -426,6 +444,11 @@ pub fn encode(geometry: Geometry, counts: [u16], center: Position? = none) -> Li
 // much memory the counts may take, at two bytes each.
 pub fn decode(packed: [u8], max_bytes: Size = system.default_decode_limit) -> Scan
     fails Damaged | TooLarge {
+  // It accepts nothing with a wrong checksum, a missing end or extra bytes, and keeps to the limit.
+  claim if succeeds {
+    is_whole_file(packed) and 2 * result.counts.size <= max_bytes
+  }
+
   // Any packing of a scan that's within the limit gives that scan, or is refused if it's cut short.
   claim every packing: Packing {
     if packing.starts_with(packed) and packing.fits_in(max_bytes) {
@@ -444,6 +467,7 @@ pub fn decode(packed: [u8], max_bytes: Size = system.default_decode_limit) -> Sc
   // The decoder copies what it's given, so it gets a piece at a time.
   var at: Size = 0
   while at < packed.size {
+    invariant decoder.is_intact() and 2 * counts.size <= max_bytes
     invariant at <= packed.size
       and decoder.blocks.received == packed[..at]
       and counts == counts_in(decoder.returned)
@@ -461,6 +485,7 @@ pub fn decode(packed: [u8], max_bytes: Size = system.default_decode_limit) -> Sc
     }
 
     while decoder.next() is some(view) {
+      invariant decoder.is_intact() and 2 * counts.size <= max_bytes
       invariant decoder.blocks.received == packed[..at] and counts == counts_in(decoder.returned)
 
       prove every packing: Packing {

@@ -113,6 +113,14 @@ pub spec fn stands_for(bytes: [u8], geometry: Geometry, counts: [u16]) -> Bool {
   }
 }
 
+// Whether it has either failed, or only read past a header and blocks with the right checksums.
+spec fn Decoder.is_intact(self) -> Bool { @damage is not none or @blocks.is_intact() }
+
+// Whether the input is exactly a header, blocks and an end, each with the right checksum.
+spec fn is_whole_file(input: [u8]) -> Bool {
+  any file: File { input == file.bytes() }
+}
+
 // Whether the input so far is this packing, or the start of it.
 spec fn Decoder.is_given(self, packing: Packing) -> Bool { packing.starts_with(@blocks.received) }
 
