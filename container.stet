@@ -168,6 +168,9 @@ pub fn BlockReader.next(edit self) -> Block? fails Damaged {
 
   claim if old @geometry is not none { @geometry == old @geometry }
 
+  claim @unread().size <= (old self).unread().size
+  claim if succeeds and result is not none { @unread().size < (old self).unread().size }
+
   // It never waits for more than one block.
   claim if succeeds and result is none { @unread().size < max_block_size }
   claim @bytes_kept() == (old self).bytes_kept() and @received == old @received
@@ -202,6 +205,8 @@ fn BlockReader.read_block(edit self, geometry: Geometry) -> Block? fails Damaged
       and not @has_ended
   }
 
+  claim @unread().size <= (old self).unread().size
+  claim if succeeds and result is not none { @unread().size < (old self).unread().size }
   claim if succeeds and result is none and not @has_ended { @unread().size < max_block_size }
   claim if succeeds { @frames == old @frames + frames_in(result) }
   claim if succeeds and (old self).is_intact() { @is_intact() }
@@ -251,6 +256,7 @@ fn BlockReader.read_block(edit self, geometry: Geometry) -> Block? fails Damaged
 // Sets `geometry`, unless the header hasn't all arrived.
 fn BlockReader.read_header(edit self) fails Damaged {
   proved require @geometry is none
+  claim @unread().size <= (old self).unread().size
   claim if succeeds and @geometry is none { @unread().size < header_size + checksum_size }
   claim if succeeds and (old self).is_intact() { @is_intact() }
   claim every file: File {

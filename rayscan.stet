@@ -247,6 +247,8 @@ pub fn Decoder.push(edit self, bytes: [u8]) {
 // Returns the next view, or none if more input is needed or the scan has ended. A view is only
 // returned once its whole block has passed its checks. After one failure, every call fails.
 pub fn Decoder.next(edit self) -> List<u16>? fails Damaged {
+  claim terminates
+  claim if succeeds and result is not none { @work_left() < (old self).work_left() }
   claim @blocks.received == old @blocks.received
   claim if succeeds {
     @returned == old @returned + if result is some(view) { [view] } else { [] }
@@ -305,6 +307,7 @@ pub fn Decoder.geometry(self) -> Geometry? { @blocks.geometry }
 // Call this when the input has run out. It fails unless that was one whole scan. Any views that you
 // haven't taken are checked and dropped.
 pub fn Decoder.finish(edit self) -> ignorable Geometry fails Damaged {
+  claim terminates
   claim if succeeds and (old self).is_intact() { is_whole_file(@blocks.received) }
   claim @blocks.received == old @blocks.received
   claim every packing: Packing {
@@ -318,6 +321,7 @@ pub fn Decoder.finish(edit self) -> ignorable Geometry fails Damaged {
   }
 
   while @next() is not none {
+    decreases @work_left()
     invariant @blocks.received == old @blocks.received
       and (not (old self).is_intact() or @is_intact())
   }
@@ -335,6 +339,7 @@ pub fn Decoder.finish(edit self) -> ignorable Geometry fails Damaged {
 
 fn Decoder.read_block(edit self) fails Damaged {
   require @ready.is_empty()
+  claim if succeeds { @work_left() <= (old self).work_left() }
   claim if succeeds and (old @blocks).is_intact() { @blocks.is_intact() }
   claim if succeeds and @blocks.has_ended { @blocks.unread().size == 0 }
   claim if succeeds and @ready.is_empty() { @blocks.unread().size < container.max_block_size }
@@ -422,6 +427,7 @@ pub data Scan { geometry: Geometry, counts: List<u16> }
 // Packs a scan whose views are one after another in `counts`.
 pub fn encode(geometry: Geometry, counts: [u16], center: Position? = none) -> List<u8>
     fails WrongWidth {
+  claim terminates
   claim fails == (counts.size % geometry.detectors != 0)
   claim if succeeds { stands_for(result, geometry, counts) }
 
@@ -444,6 +450,8 @@ pub fn encode(geometry: Geometry, counts: [u16], center: Position? = none) -> Li
 // much memory the counts may take, at two bytes each.
 pub fn decode(packed: [u8], max_bytes: Size = system.default_decode_limit) -> Scan
     fails Damaged | TooLarge {
+  claim terminates
+
   // It accepts nothing with a wrong checksum, a missing end or extra bytes, and keeps to the limit.
   claim if succeeds {
     is_whole_file(packed) and 2 * result.counts.size <= max_bytes
@@ -485,6 +493,7 @@ pub fn decode(packed: [u8], max_bytes: Size = system.default_decode_limit) -> Sc
     }
 
     while decoder.next() is some(view) {
+      decreases decoder.work_left()
       invariant decoder.is_intact() and 2 * counts.size <= max_bytes
       invariant decoder.blocks.received == packed[..at] and counts == counts_in(decoder.returned)
 

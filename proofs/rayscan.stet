@@ -121,6 +121,9 @@ spec fn is_whole_file(input: [u8]) -> Bool {
   any file: File { input == file.bytes() }
 }
 
+// This falls with each view that's returned, since no block has more views than the factor.
+spec fn Decoder.work_left(self) -> Int { 65_537 * @blocks.unread().size + @ready.size }
+
 // Whether the input so far is this packing, or the start of it.
 spec fn Decoder.is_given(self, packing: Packing) -> Bool { packing.starts_with(@blocks.received) }
 
