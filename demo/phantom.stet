@@ -14,6 +14,9 @@ pub data Scanner {
   // The mean count of a ray that misses the object.
   brightness: F64 = 50_000.0,
   has_noise: Bool = true,
+
+  // The object spans four fifths of the row, times this. A smaller one also casts a fainter shadow.
+  scale: F64 = 1.0,
 }
 
 // Lengths are in halves of the detector row. Where discs overlap, their densities add up.
@@ -59,8 +62,8 @@ fn Scanner.depths(self, turned: F64) -> List<F64> {
   half_row = F64(detectors) / 2.0
   var depths = List.filled(detectors, 0.0)
   for disc in discs {
-    middle = @center + half_row * disc.distance * (disc.angle + turned).cos()
-    radius = half_row * disc.radius
+    middle = @center + half_row * @scale * disc.distance * (disc.angle + turned).cos()
+    radius = half_row * @scale * disc.radius
     from = (middle - radius).to_int_clamped(0, detectors)
     to = (middle + radius + 1.0).to_int_clamped(0, detectors)
     for x in from..to {

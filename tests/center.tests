@@ -30,6 +30,34 @@ test "the center is found to a detector in a dim scan" {
   expect miss(Scanner { geometry, center: 207.4, brightness: 300.0 }, 40) < 1.0
 }
 
+test "the center of a small object is found in a bright scan" {
+  geometry = Geometry { detectors: 512, views_per_turn: 40 }
+  scanner = Scanner { geometry, center: each(230.3, 259.3), scale: each(0.5, 0.25, 0.125) }
+  expect miss(scanner, 40) < 0.2
+}
+
+// In the next two the estimate can be half the row off. README.md says what that costs.
+fn expect_only_space_lost(scanner: Scanner, counts: [u16], percent: Int) {
+  packed = encode(scanner.geometry, counts)
+  expect decode(packed).counts == counts
+  expect 100 * packed.size
+    <= (100 + percent) * encode(scanner.geometry, counts, scanner.center).size
+}
+
+test "a small object in a dim scan comes back, and costs little more than with its center" {
+  geometry = Geometry { detectors: 512, views_per_turn: 40 }
+  scanner = Scanner { geometry, center: each(230.3, 259.3), brightness: 1000.0, scale: 0.125 }
+  expect_only_space_lost(scanner, scanner.scan(40), 1)
+}
+
+test "a scan with a dead detector comes back, and costs at most a tenth more than with its center" {
+  scanner = Scanner { geometry: Geometry { detectors: 512, views_per_turn: 40 }, center: 259.3 }
+  var counts = scanner.scan(40)
+  dead = each(9, 27, 200, 497)
+  for number in 0..40 { counts[512 * number + dead] = 0 }
+  expect_only_space_lost(scanner, counts, 10)
+}
+
 test "estimating the center packs within a hundredth of knowing it" {
   geometry = Geometry { detectors: 256, views_per_turn: 90 }
   counts = Scanner { geometry, center: 139.3 }.scan(90)
