@@ -105,7 +105,6 @@ fn BlockWriter.start(edit self, edit output: List<u8>) {
   output.push(version)
   output.put_le16(u16(@geometry.detectors))
   output.put_le32(u32(@geometry.views_per_turn))
-  prove output[from..] == header_of(@geometry)
   seal(from, edit @checksum, edit output)
   @has_started = true
 }
@@ -273,7 +272,6 @@ fn BlockReader.read_header(edit self) fails Damaged {
     }
   } by {
     header_is_next(self, file)
-    header_reads_back(@unread(), file.geometry)
   }
 
   if not magic.bytes.starts_with(@input.first_items(magic.size)) { fail :not_a_scan }
@@ -286,7 +284,6 @@ fn BlockReader.read_header(edit self) fails Damaged {
     views_per_turn: ViewsPerTurn.of(@input.load_le32(start + 7)) else fail :corrupt(0),
   }
 
-  prove if start == 0 { @input[..header_size] == header_of(geometry) }
   @geometry = geometry
 }
 
@@ -310,7 +307,6 @@ fn BlockReader.take_sealed(edit self, size: Size) -> Size? fails Damaged {
 
   start = @used
   checksum = try @input.le32(start + size)
-  prove @input[start + size..start + size + 4] == four_bytes(checksum)
   if checksum != crc.crc32(@checksum, @input[start..start + size]) { fail :corrupt(@offset) }
 
   @checksum = checksum

@@ -237,11 +237,6 @@ pub fn Decoder.push(edit self, bytes: [u8]) {
   claim @blocks.received == old @blocks.received + bytes and @returned == old @returned
 
   @blocks.push(bytes)
-  prove every packing: Packing {
-    if @blocks.received.is_prefix_of(packing.bytes()) {
-      (old @blocks).received.is_prefix_of(packing.bytes())
-    }
-  }
 }
 
 // Returns the next view, or none if more input is needed or the scan has ended. A view is only
@@ -293,7 +288,6 @@ pub fn Decoder.next(edit self) -> List<u16>? fails Damaged {
     }
   } by {
     first_blocks(packing.geometry, packing.blocks, @blocks.frames.size)
-    prove packing.blocks[..packing.blocks.size] == packing.blocks
   }
 
   view = try @ready.pop_front()
@@ -488,13 +482,9 @@ pub fn decode(packed: [u8], max_bytes: Size = system.default_decode_limit) -> Sc
     piece = packed[at..].first_items(1 << 16)
     at += piece.size
     decoder.push(piece)
-    prove every packing: Packing {
-      if packing.starts_with(packed) { decoder.is_given(packing) }
-    }
 
     while decoder.next() is some(view) {
       decreases decoder.work_left()
-      invariant decoder.is_intact() and 2 * counts.size <= max_bytes
       invariant decoder.blocks.received == packed[..at] and counts == counts_in(decoder.returned)
 
       prove every packing: Packing {

@@ -105,10 +105,7 @@ pub simd fn BitReader.next_all(edit self, widths: [Width], edit numbers: [u32]) 
   var position = @position
   for i, width in widths {
     invariant first_bits(@bytes, position) == @stream() + fields(numbers, widths, i)
-    invariant @position <= position <= @position + 32 * i
-      and every k in 0..i { fits(numbers[k], widths[k]) }
 
-    spec before = numbers
     at = position / 8
     word = @bytes.le64(at) else @bytes[min(at, @bytes.size)..].load_le64_padded()
     numbers[i] = u32((word >> (position % 8)) & ((u64(1) << width) - 1))
@@ -120,7 +117,6 @@ pub simd fn BitReader.next_all(edit self, widths: [Width], edit numbers: [u32]) 
       }
 
       reading_appends(@bytes, position, word, width, numbers[i])
-      fields_ignore_the_rest(before, numbers, widths, i)
     }
 
     position += width

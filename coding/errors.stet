@@ -197,7 +197,6 @@ fn find_parts(contexts: [Context], found: [Token], edit all_odds: [Odds], edit p
 
   for x, context in contexts {
     invariant all_odds == odds_after(old all_odds, contexts, found, x)
-    invariant every k in 0..x { parts[k] == parts_for(old all_odds, contexts, found)[k] }
 
     edit odds = all_odds[context]
     parts[x] = odds.part(found[x])
@@ -226,7 +225,6 @@ simd fn read_tokens(
   }
 
   for x, context in contexts {
-    invariant every k in 0..lane_count { lanes[k].message == (old lanes)[k].message }
     invariant every sent: List<Token> {
       if are_next(sent, old lanes, old all_odds, contexts) {
         out[..x] == sent[..x]
@@ -332,8 +330,6 @@ simd fn update_spreads(
   }
 
   for x in 0..spreads.size {
-    invariant every k in 0..x { spreads[k] == smoothed_at(view, predicted, old spreads, k) }
-
     near = unsmoothed[x + 1] + unsmoothed[x + 2] + unsmoothed[x + 3]
     spreads[x] = (unsmoothed[x] + 2 * near + unsmoothed[x + 4]) / 8
   }

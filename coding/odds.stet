@@ -101,6 +101,7 @@ fn share_slots(tallies: [u16; token_count]) -> [u16; token_count + 1] {
       every i in 0..j { starts[i] < starts[j] }
     }
 
+    // The scale was rounded down, so the shares never add up to more slots than there are.
     prove before * slots_per_tally <= total * slots_per_tally <= (slot_count - token_count) << 16
     starts[token] = u16(token + ((before * slots_per_tally) >> 16))
     before += tally
@@ -115,7 +116,6 @@ fn forget(edit tallies: [u16; token_count]) {
 
   if tallies.sum(tally => Int(tally)) <= memory { return }
   for at, edit tally in tallies {
-    invariant tallies[at..] == (old tallies)[at..]
     invariant 0 <= total_of((old tallies)[..at]) - 2 * total_of(tallies[..at]) <= at
 
     tally /= 2

@@ -90,10 +90,8 @@ pub fn RangeEncoder.finish(take self) -> List<u8> {
   var carry = @low / widest
   spec message = big_endian_bytes(@interval().start, bytes.size)
   proof split_bytes(@interval().start, bytes.size, window_bytes)
-  proof split_bytes(@low, 8, window_bytes)
   prove bytes[end..] == big_endian_bytes(@low % widest, window_bytes)
   for at, word in reverse @words {
-    invariant 0 <= carry <= 2
     invariant message == big_endian_bytes(value_of(@words[..at]) + carry, 4 * at) + bytes[4 * at..]
 
     proof split_bytes(value_of(@words[..at + 1]) + carry, 4 * at + 4, 4)
@@ -117,11 +115,7 @@ pub fn RangeDecoder.open(message: [u8]) -> RangeDecoder? {
   }
 
   var offset = 0
-  for at, byte in try message.slice(0, window_bytes) {
-    invariant offset == big_endian(message[..at]) and offset < 1 << (8 * at)
-
-    offset = offset * 256 + byte
-  }
+  for byte in try message.slice(0, window_bytes) { offset = offset * 256 + byte }
 
   RangeDecoder { message, at: window_bytes, offset, range: widest }
 }

@@ -74,8 +74,6 @@ pub data Reader { lanes: [RangeDecoder; lane_count], bits: BitReader }
 pub fn Reader.open(payload: [u8]) -> Reader? {
   claim if Payload.of(payload) is some(parts) {
     result is some(reader) and reader.payload() == parts and reader.place() == Place.start()
-  } by {
-    unfold take_apart(payload, lane_count) 5
   }
 
   (first, after_first) = try open_lane(payload)
@@ -94,7 +92,6 @@ fn open_lane(bytes: [u8]) -> (RangeDecoder, [u8])? {
       and rest == bytes[end..]
   }
 
-  proof if bytes.size >= 4 { loads_32(bytes, 0) }
   end = 4 + Int(try bytes.le32(0))
   (try RangeDecoder.open(try bytes.slice(4, end)), bytes[end..])
 }

@@ -84,12 +84,7 @@ proof fn framing_appends(geometry: Geometry, frames: [Frame], count: Int) {
   decreases frames.size
   claim framed(geometry, frames[..count]).bytes.is_prefix_of(framed(geometry, frames).bytes)
 
-  if count < frames.size {
-    framing_appends(geometry, frames[..frames.size - 1], count)
-    prove frames[..frames.size - 1][..count] == frames[..count]
-  } else {
-    prove frames[..count] == frames
-  }
+  if count < frames.size { framing_appends(geometry, frames[..frames.size - 1], count) }
 }
 
 // Whether `input` is the start of `whole`, or all of it and more.
@@ -106,10 +101,7 @@ proof fn header_is_next(reader: BlockReader, file: File) {
   claim starts_like(reader.unread(), with_checksum(0, header_of(file.geometry)))
   claim file.bytes().size > header_size + checksum_size
 
-  all = file.frames + [Frame.last()]
-  framing_appends(file.geometry, all, 0)
   framing_appends(file.geometry, file.frames, 0)
-  prove all[..0] == [] and file.frames[..0] == [] and all[..all.size - 1] == file.frames
 }
 
 // The frame that comes after those that have been read.
@@ -127,13 +119,6 @@ proof fn frame_is_next(reader: BlockReader, file: File) {
   all = file.frames + [Frame.last()]
   count = reader.frames.size
   framing_appends(file.geometry, all, count + 1)
-  prove all[..count + 1][..count] == reader.frames and all[count] == reader.next_frame(file)
-  done = framed(file.geometry, reader.frames).bytes
-  prove framed(file.geometry, all[..count + 1]).bytes == done + bytes
-  prove every at in 0..min(reader.unread().size, bytes.size) {
-    reader.unread()[at] == reader.received[done.size + at]
-      and bytes[at] == (done + bytes)[done.size + at]
-  }
 }
 
 pub spec fn frames_in(block: Block?) -> [Frame] {
@@ -165,9 +150,4 @@ spec fn has_header(input: [u8], geometry: Geometry) -> Bool {
       or (input[..header_size] == header_of(geometry)
         and input[header_size..header_size + 4]
           == four_bytes(crc.crc32_of(0, header_of(geometry)))))
-}
-
-proof fn header_reads_back(input: [u8], geometry: Geometry) {
-  require starts_like(input, with_checksum(0, header_of(geometry)))
-  claim has_header(input, geometry)
 }

@@ -84,8 +84,6 @@ proof fn one_more_shot(
   require progress_after(geometry, blocks, shots) == some(before), before.after(shot) == some(after)
   claim progress_after(geometry, blocks, shots + [shot]) == some(after)
   claim views_shot(shots + [shot]) == views_shot(shots) + [shot.view]
-
-  prove (shots + [shot])[..shots.size] == shots
 }
 
 proof fn one_more_block(geometry: Geometry, blocks: [Packed], block: Packed, end: Progress) {
@@ -182,7 +180,6 @@ proof fn shot_is_next(packed: Packed, count: Int, start: Model, now: Progress, f
     and now.after(packed.shots[count]) is some(next)
     and packed.is_read_up_to(count + 1, start, next, found + [packed.shots[count].view])
 
-  block_comes_apart(packed, start)
   if Payload.of(packed.frame.payload) is some(payload) {
     views.each_shot_is_next(start.at(Place.start()), packed.shots, count, payload)
   }
@@ -197,12 +194,7 @@ proof fn first_blocks(geometry: Geometry, blocks: [Packed], count: Int) {
   claim model_after(geometry, blocks[..count]) is not none
   claim views_in(blocks[..count]).is_prefix_of(views_in(blocks))
 
-  if count < blocks.size {
-    first_blocks(geometry, blocks[..blocks.size - 1], count)
-    prove blocks[..blocks.size - 1][..count] == blocks[..count]
-  } else {
-    prove blocks[..count] == blocks
-  }
+  if count < blocks.size { first_blocks(geometry, blocks[..blocks.size - 1], count) }
 }
 
 // Whether this block comes after the first `count`, which led to `model` and had the views
@@ -228,7 +220,6 @@ proof fn block_is_next(packing: Packing, count: Int, block: Block, model: Model)
   claim packing.has_next(count, block, model, views_in(packing.blocks[..count]))
 
   first_blocks(packing.geometry, packing.blocks, count + 1)
-  prove packing.blocks[..count + 1][..count] == packing.blocks[..count]
 }
 
 proof fn next_block(
@@ -248,13 +239,10 @@ proof fn next_block(
 
   count = decoder.blocks.frames.size
   prove count < packing.blocks.size and after.frames[count] == packing.blocks[count].frame
-  prove decoder.returned == views_in(packing.blocks[..count])
   block_is_next(packing, count, block, model)
 }
 
 proof fn first_counts(first: [List<u16>], all: [List<u16>]) {
   require first.is_prefix_of(all)
   claim counts_in(first).size <= counts_in(all).size
-
-  prove all == first + all[first.size..]
 }

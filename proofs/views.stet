@@ -91,6 +91,5 @@ pub proof fn each_shot_is_next(start: Progress, shots: [Shot], at: Int, payload:
   if at < earlier.size and start.after_all(earlier) is some(progress) {
     shot_started_on_course(progress, shots[earlier.size], payload)
     each_shot_is_next(start, earlier, at, payload)
-    prove earlier[..at] == shots[..at]
   }
 }

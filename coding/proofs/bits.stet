@@ -2,7 +2,6 @@
 
 part of bits
 
-import lemmas
 import cursor/low_bits { bit_at, word_matches, written_bit }
 
 pub spec fn bits_of(number: u32, width: Width) -> [Int] {
@@ -69,33 +68,19 @@ proof fn storing_keeps(before: [u8], after: [u8], end: Int, pending: u64, bits: 
     == stream_of(before, end, pending, bits)
 
   low_bits.load_matches(after, end)
-  prove every i in 0..8 * end + bits {
-    written_bit(after, end + bits / 8, pending >> (8 * (bits / 8)), i)
-      == written_bit(before, end, pending, i)
-  }
 }
 
 proof fn reading_appends(bytes: [u8], position: Int, word: u64, width: Width, number: u32) {
   require position >= 0, word_matches(word, bytes, 8 * (position / 8), 0, 64)
   require number == (word >> (position % 8)) & ((u64(1) << width) - 1)
   claim first_bits(bytes, position + width) == first_bits(bytes, position) + bits_of(number, width)
-
-  prove every k in 0..width { has_bit(u64(number), k) == has_bit(word, position % 8 + k) }
-}
-
-proof fn fields_ignore_the_rest(a: [u32], b: [u32], widths: [Width], count: Int) {
-  require 0 <= count <= a.size, b.size == a.size, widths.size == a.size, a[..count] == b[..count]
-  claim fields(a, widths, count) == fields(b, widths, count)
 }
 
 proof fn bits_tell_the_number(a: u32, b: u32, width: Width) {
   require fits(a, width), fits(b, width), bits_of(a, width) == bits_of(b, width)
   claim a == b
 
-  prove every k in 0..width { bits_of(a, width)[k] == bits_of(b, width)[k] }
   prove every k in 0..64 { has_bit(u64(a), k) == has_bit(u64(b), k) }
-
-  lemmas.same_bits_are_equal(u64(a), u64(b))
 }
 
 proof fn fields_have_one_size(a: [u32], b: [u32], widths: [Width], count: Int) {
@@ -110,11 +95,6 @@ proof fn fields_tell_the_numbers(a: [u32], b: [u32], widths: [Width], count: Int
 
   if count > 0 {
     last = count - 1
-    earlier = fields(a, widths, last).size
-    prove fields(a, widths, count)[..earlier] == fields(a, widths, last)
-    prove fields(b, widths, count)[..earlier] == fields(b, widths, last)
-    prove fields(a, widths, count)[earlier..] == bits_of(a[last], widths[last])
-    prove fields(b, widths, count)[earlier..] == bits_of(b[last], widths[last])
     fields_tell_the_numbers(a, b, widths, last)
     bits_tell_the_number(a[last], b[last], widths[last])
   }
@@ -135,9 +115,5 @@ proof fn reads_what_was_sent(
   claim found == sent and end <= 8 * bytes.size
 
   fields_have_one_size(found, sent, widths, widths.size)
-  all = first_bits(bytes, start) + fields(sent, widths, widths.size)
-  prove all == first_bits(bytes, end)
-  prove all[start..] == fields(sent, widths, widths.size)
-  prove first_bits(bytes, end)[start..] == fields(found, widths, widths.size)
   fields_tell_the_numbers(found, sent, widths, widths.size)
 }

@@ -184,7 +184,6 @@ proof fn part_is_next(
   claim lanes[x % lane_count].interval().narrowed(parts[x]).leads_to(start[x % lane_count].message)
 
   k = x % lane_count
-  prove x + (k - x).floor_mod(lane_count) == x
   range_coder.earlier_intervals_lead_there(
     lanes[k].interval().narrowed(parts[x]),
     lane_count,
@@ -206,6 +205,7 @@ proof fn part_is_passed(
   require every k in 0..lane_count { k == x % lane_count or identical(after[k], lanes[k]) }
   claim have_passed(after, start, parts, x + 1)
 
+  // Only the lane that had this part moves on, and its next is a whole round later.
   prove every k in 0..lane_count {
     now = x + (k - x).floor_mod(lane_count)
     next = x + 1 + (k - (x + 1)).floor_mod(lane_count)

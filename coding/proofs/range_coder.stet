@@ -66,12 +66,6 @@ pub spec fn RangeDecoder.interval(self) -> Interval {
 proof fn narrowing_fits(interval: Interval, part: Part) {
   require interval.fits()
   claim interval.narrowed(part).fits()
-
-  step = interval.range / slot_count
-  prove step * part.start + step * (part.end - part.start) <= step * slot_count
-  prove pow256(interval.size + 4) == pow256(interval.size) * (1 << 32) by {
-    unfold pow256(interval.size + 4) 4
-  }
 }
 
 proof fn next_word(message: [u8], at: Int) {
@@ -81,7 +75,6 @@ proof fn next_word(message: [u8], at: Int) {
 
   loads_32(message, at)
   big_endian_join(message[..at], message[at..at + 4])
-  prove message[..at + 4] == message[..at] + message[at..at + 4]
 }
 
 // A message that's in a part's interval was in the one before, and in that part's slots.
@@ -129,10 +122,5 @@ proof fn split_bytes(number: Int, size: Int, last: Int) {
     == big_endian_bytes(number / pow256(last), size - last)
       + big_endian_bytes(number % pow256(last), last)
 
-  if last > 0 {
-    split_bytes(number / 256, size - 1, last - 1)
-    prove number / 256 / pow256(last - 1) == number / pow256(last)
-    prove number % pow256(last) / 256 == number / 256 % pow256(last - 1)
-    prove number % pow256(last) % 256 == number % 256
-  }
+  if last > 0 { split_bytes(number / 256, size - 1, last - 1) }
 }

@@ -80,12 +80,7 @@ proof fn payload_comes_apart(messages: [List<u8>], rest: [u8]) {
     later = messages[1..].flat_map(message => with_size(message)) + rest
     all = with_size(first) + later
     prove messages.flat_map(message => with_size(message)) + rest == all
-    prove little_endian(all[..4]) == first.size by {
-      unfold big_endian_bytes(first.size, 4) 5
-      unfold little_endian(all[..4]) 5
-    }
-
-    prove all[4..4 + first.size] == first and all[4 + first.size..] == later
+    prove little_endian(all[..4]) == first.size
   }
 }
 
