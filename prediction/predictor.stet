@@ -136,7 +136,11 @@ pub simd fn Predictor.predict(edit self, center: Center) {
   }
 }
 
-pub fn Predictor.prediction(self) -> [u16] { @predicted[..@detectors] }
+pub fn Predictor.prediction(self) -> [u16] {
+  claim result.size == @detectors and result.is_prefix_of(@predicted)
+
+  @predicted[..@detectors]
+}
 
 // Says for each region whether the latest prediction used the opposite view.
 pub fn Predictor.opposite_use(self) -> List<Bool> {
