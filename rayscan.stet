@@ -216,6 +216,9 @@ pub type Decoder {
     if (old self).is_intact() { @is_intact() }
   }
 
+  // More input doesn't make it forget a failure.
+  claim every pub method { old @damage is none or @damage == old @damage }
+
   // No more than one block of views is held back.
   claim @ready.size == 0
     or (@blocks.geometry is some(geometry) and fit_one_block(@ready.items(), geometry))
@@ -316,6 +319,7 @@ pub fn Decoder.finish(edit self) -> ignorable Geometry fails Damaged {
 
   while @next() is not none {
     decreases @work_left()
+    invariant old @damage is none or @damage == old @damage
     invariant @blocks.received == old @blocks.received
       and (not (old self).is_intact() or @is_intact())
   }
