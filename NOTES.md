@@ -7,6 +7,9 @@
   are parallel, so that's assumed. A fan-beam scan is restored exactly too, but gains less.
 - **Who knows how long a turn is?** The caller says how many views make a turn. Only the center of
   rotation is estimated.
+- **How good does the estimate have to be?** The spec only says that a wrong one mustn't lose counts.
+  It's taken to be an aid to packing, and not a measurement. It can be half the row off with a dead
+  detector or a faint object, as README.md shows.
 
 ## Rules that must always hold
 1. I get every count back exactly, whether the center was right, wrong or never found.
