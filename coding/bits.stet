@@ -83,7 +83,6 @@ pub fn BitReader.next(edit self, width: Width) -> u32 {
     if fits(sent, width) and leads_to(next, @bytes) { result == sent and @stream() == next }
   } by {
     prove fields([sent], [width], 1) == bits_of(sent, width)
-    prove all_fit([sent], [width]) == fits(sent, width)
   }
 
   var number = [u32(0)]

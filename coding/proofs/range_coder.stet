@@ -73,7 +73,10 @@ proof fn next_word(message: [u8], at: Int) {
   claim big_endian(message[..at + 4])
     == big_endian(message[..at]) * (1 << 32) + message.load_be32(at)
 
+  // The word is the four bytes that follow.
   loads_32(message, at)
+
+  // They shift the number up by 32 bits.
   big_endian_join(message[..at], message[at..at + 4])
 }
 
@@ -86,8 +89,12 @@ proof fn part_is_found(interval: Interval, part: Part, message: [u8]) {
     < part.end
 
   step = interval.range / slot_count
+
+  // If the window moved, the new word adds less than one to the number as it was seen before.
   if interval.size + 4 <= message.size { next_word(message, interval.size) }
   offset = big_endian(message[..interval.size]) - interval.start
+
+  // So the offset is in the part's slots, which are all inside the interval.
   prove step * part.start <= offset < step * part.end <= step * slot_count
 }
 
@@ -110,6 +117,8 @@ pub proof fn earlier_intervals_lead_there(
       first + stride,
       message,
     )
+
+    // Each interval is inside the one before it.
     part_is_found(interval, parts[first], message)
   }
 }
