@@ -36,6 +36,24 @@ test "the center of a small object is found in a bright scan" {
   expect miss(scanner, 40) < 0.2
 }
 
+test "the center of a small object is found in a dim scan" {
+  geometry = Geometry { detectors: 512, views_per_turn: 40 }
+  (scale, brightness) = each((0.125, 1000.0), (0.5, 300.0))
+  expect miss(Scanner { geometry, center: each(230.3, 259.3), brightness, scale }, 40) < 2.0
+}
+
+test "a scan of nothing but air has no center" {
+  geometry = Geometry { detectors: 512, views_per_turn: 40 }
+  expect center_found(geometry, Scanner { geometry, center: 259.3, scale: 0.0 }.scan(40)) is none
+}
+
+test "the center is kept when the object is taken away" {
+  scanner = Scanner { geometry: Geometry { detectors: 200, views_per_turn: 40 }, center: 103.3 }
+  air = Scanner { ..scanner, scale: 0.0, has_noise: each(false, true) }
+  before = try center_found(scanner.geometry, scanner.scan(40))
+  expect center_found(scanner.geometry, scanner.scan(40) + air.scan(200)) == before
+}
+
 // In the next two the estimate can be half the row off. README.md says what that costs.
 fn expect_only_space_lost(scanner: Scanner, counts: [u16], percent: Int) {
   packed = encode(scanner.geometry, counts)
