@@ -139,8 +139,9 @@ pub fn Encoder.add(edit self, view: [u16], edit output: List<u8>) fails WrongWid
   }
 }
 
-// Returns the center of rotation that you gave, or the latest estimate. There's no estimate until
-// just after half a turn, or while the views are blank.
+// Returns the center of rotation that you gave, or the latest estimate. There's no estimate until a
+// shadow has been seen from both sides, which takes just over half a turn. Blank views leave it as
+// it was.
 pub fn Encoder.center(self) -> F64? {
   @known_center().map(steps => F64(steps) / F64(mirror.steps_per_detector))
 }

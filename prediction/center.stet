@@ -1,9 +1,9 @@
 // Estimates the center of rotation by comparing views with the ones opposite them. Only the encoder
 // does this, and it writes down the center that it uses, so the method isn't part of the format.
 //
-// A rough search tries every center on a shrunken row, by how well edges line up. Comparing counts
-// there would fail, since two ends of the row that both see air match perfectly. A fine search then
-// compares counts near the winner.
+// A rough search tries every center on a shrunken row, by how surely the two shadows rise and fall
+// together. Their difference wouldn't do there, since two ends of the row that both see air match
+// perfectly. A fine search then looks for the least difference near the winner.
 
 import ./history { History }
 import ./mirror { Center, steps_per_detector }
@@ -13,13 +13,14 @@ const max_bins = 128
 // The wait between searches starts at one view, and doubles up to this.
 const longest_wait = 64
 
-data Votes { agree: F64, differ: F64 }
+// Noise alone gives some center this much evidence in about one search out of a million.
+const least_evidence = 36.0
 
 pub type CenterFinder {
   pub readonly estimate: Center? = none,
 
-  // How well each rough center has lately done. Slopes i and j meet under the one at i + j.
-  votes: [Votes; 2 * max_bins] = [Votes { agree: 0.0, differ: 0.0 }; 2 * max_bins],
+  // The recent evidence for each rough center. Bins i and j meet under the one at i + j.
+  votes: [F64; 2 * max_bins] = [0.0; 2 * max_bins],
   wait: Size = 1,
   views_waited: Size = 0,
 } where views_waited < wait <= longest_wait
@@ -38,53 +39,69 @@ pub fn CenterFinder.observe(edit self, view: [u16], history: History) {
 
   var opposite = List.filled(view.size, u16(0))
   history.read_opposite(:current, edit opposite)
+  @search(view, opposite)
+}
+
+// The estimate is left alone unless these views themselves bear out the winner. Otherwise a run of
+// blank views would replace it with a guess at their noise.
+fn CenterFinder.search(edit self, view: [u16], opposite: [u16]) {
+  require 1 <= view.size <= 65_535, opposite.size == view.size
+
   bin_size = view.size.ceil_div(max_bins)
-  view_slopes = slopes(view, bin_size)
-  @vote(view_slopes, slopes(opposite, bin_size))
+  evidence = evidence_for_each(bins(view, bin_size), bins(opposite, bin_size))
+  for place, latest in evidence { @votes[place] = 0.75 * @votes[place] + latest }
 
-  if winner(@votes[..2 * view_slopes.size]) is some(place) {
-    prove (place + 2) * bin_size <= (2 * view_slopes.size + 1) * bin_size < 2 * view.size
-    rough = ((place + 2) * bin_size - 1) * steps_per_detector / 2
-    @estimate = refine(view, opposite, rough, bin_size)
-  }
+  winner = @votes[..evidence.size].find_max_by(votes => votes) else never
+  if evidence[winner] < least_evidence { return }
+  rough = ((winner + 1) * bin_size - 1) * steps_per_detector / 2
+  @estimate = refine(view, opposite, rough, bin_size)
 }
 
-fn CenterFinder.vote(edit self, view_slopes: [F64], opposite_slopes: [F64]) {
-  require view_slopes.size <= max_bins, opposite_slopes.size <= max_bins
-
-  for edit votes in @votes {
-    votes = Votes { agree: 0.75 * votes.agree, differ: 0.75 * votes.differ }
-  }
-
-  for i, slope in view_slopes {
-    for j, edit votes in @votes[i..i + opposite_slopes.size] {
-      // In a mirror, a rise is a fall.
-      mirrored = -opposite_slopes[j]
-      votes.agree += slope * mirrored
-      votes.differ += (slope - mirrored) * (slope - mirrored)
-    }
-  }
-}
-
-// Agreement alone would favor the middle of the row, where the views overlap most, so it's set
-// against how much they differ. The floor under that keeps a lucky match of one or two bins from
-// winning. A blank scan has no edges, and so no winner.
-fn winner(ballot: [Votes]) -> Int? {
-  claim if result is some(place) { 0 <= place < ballot.size }
-
-  most = try ballot.max_by(votes => votes.agree)
-  if most.agree <= 0.0 { return none }
-  ballot.find_max_by(votes => votes.agree / (votes.differ + most.agree / 16.0))
-}
-
-// Returns the differences between the totals of neighboring bins. A last, partial bin is left out.
-fn slopes(view: [u16], bin_size: Size) -> List<F64> {
+// Returns the total of each bin. A last, partial one is left out.
+fn bins(view: [u16], bin_size: Size) -> List<F64> {
   require 1 <= bin_size <= view.size <= 65_535
-  claim result.size == view.size / bin_size - 1
+  claim result.size == view.size / bin_size
 
-  totals =
-    List.filled_by(view.size / bin_size, bin => view.chunk(bin, bin_size).sum(count => Int(count)))
-  List.filled_by(totals.size - 1, bin => F64(totals[bin + 1] - totals[bin]))
+  List.filled_by(
+    view.size / bin_size,
+    bin => F64(view.chunk(bin, bin_size).sum(count => Int(count))),
+  )
+}
+
+// Returns the evidence for each rough center, from the bins that overlap under it.
+fn evidence_for_each(view: [F64], opposite: [F64]) -> List<F64> {
+  require 1 <= view.size <= max_bins, opposite.size == view.size
+  claim result.size == 2 * view.size - 1
+
+  List.filled_by(2 * view.size - 1, place => {
+    (from, to) = (max(place - (view.size - 1), 0), min(place + 1, view.size))
+    evidence_of_mirror(view[from..to], opposite[from..to])
+  })
+}
+
+// Says how unlikely it is that noise made one of these so like the other's mirror image. For a
+// correlation r of n bins that's -(n - 2) ln(1 - r²), so a close match of a few bins counts for
+// less than a fair match of the whole row.
+fn evidence_of_mirror(view: [F64], opposite: [F64]) -> F64 {
+  require view.size > 0, opposite.size == view.size
+
+  size = F64(view.size)
+  (view_mean, opposite_mean) = (view.sum() / size, opposite.sum() / size)
+
+  // Each bin is taken to vary by at least one count, so that rounding isn't taken for a shadow.
+  var together = 0.0, view_spread = size, opposite_spread = size
+  for x in 0..view.size {
+    (here, there) = (view[x] - view_mean, opposite[view.size - 1 - x] - opposite_mean)
+    together += here * there
+    view_spread += here * here
+    opposite_spread += there * there
+  }
+
+  if together <= 0.0 { return 0.0 }
+
+  // On a very wide row r can still round to one, and an infinite vote would never fade.
+  unexplained = max(1.0 - together * together / (view_spread * opposite_spread), F64.epsilon())
+  -(size - 2.0) * unexplained.ln()
 }
 
 // Tries a step to each side of the best center so far, and halves the step until it's gone. Every

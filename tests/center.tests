@@ -54,7 +54,6 @@ test "the center is kept when the object is taken away" {
   expect center_found(scanner.geometry, scanner.scan(40) + air.scan(200)) == before
 }
 
-// In the next two the estimate can be half the row off. README.md says what that costs.
 fn expect_only_space_lost(scanner: Scanner, counts: [u16], percent: Int) {
   packed = encode(scanner.geometry, counts)
   expect decode(packed).counts == counts
