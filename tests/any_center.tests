@@ -58,3 +58,17 @@ test "an object's center is found, no other is ever given, and air changes nothi
 ) {
   expect_right_center(session)
 }
+
+// The first view that's opposite is the mean of air and the object, so its shadow is half as deep.
+test "the center is right when the object arrives between two opposite views" {
+  expect_right_center(Session {
+    detectors: 433,
+    views_per_turn: 33,
+    place: 0,
+    size: 85,
+    brightness: 1000,
+    has_noise: true,
+    air_before: 2,
+    air_after: 0,
+  })
+}

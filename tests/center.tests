@@ -42,6 +42,13 @@ test "the center of a small object is found in a dim scan" {
   expect miss(Scanner { geometry, center: each(230.3, 259.3), brightness, scale }, 40) < 2.0
 }
 
+test "the center is found when the source is dimmer in the second half turn" {
+  scanner = Scanner { geometry: Geometry { detectors: 400, views_per_turn: 40 }, center: 120.0 }
+  dimmer = Scanner { ..scanner, brightness: 40_000.0 }
+  counts = scanner.scan(20) + dimmer.scan(40)[400 * 20..]
+  expect (try center_found(scanner.geometry, counts) - 120.0).abs() < 0.2
+}
+
 test "a scan of nothing but air has no center" {
   geometry = Geometry { detectors: 512, views_per_turn: 40 }
   expect center_found(geometry, Scanner { geometry, center: 259.3, scale: 0.0 }.scan(40)) is none
