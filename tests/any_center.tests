@@ -1,12 +1,13 @@
 // The center that a user is told, after each view of a scan that's drawn at random.
 
+import math { tau }
 import rayscan { Encoder, Geometry }
 import ../demo/phantom { Scanner }
 
 type Width = Int where 100 <= it <= 600
 type Turn = Int where 30 <= it <= 61
 type Percent = Int where 0 <= it <= 100
-type Photons = Int where 1000 <= it <= 60_000
+type Photons = Int where 1000 <= it <= 50_000
 type Stretch = Int where 0 <= it <= 150
 
 // The beam is empty for some views, then has the object in it, and is then empty again.
@@ -16,38 +17,48 @@ data Session {
   place: Percent,
   size: Percent,
   brightness: Photons,
+  unsteadiness: Percent = 0,
   has_noise: Bool,
   air_before: Stretch,
   air_after: Stretch,
 }
 
-// The axis is in the middle two fifths of the row, and the object spans a tenth of it or more.
-fn Session.scanner(self) -> Scanner {
-  Scanner {
-    geometry: Geometry { detectors: @detectors, views_per_turn: @views_per_turn },
-    center: F64(@detectors) * (0.3 + 0.004 * F64(@place)),
-    scale: 0.125 + 0.00875 * F64(@size),
-    brightness: F64(@brightness),
+fn Session.geometry(self) -> Geometry {
+  Geometry { detectors: @detectors, views_per_turn: @views_per_turn }
+}
+
+// The axis is in the middle two fifths of the row.
+fn Session.center(self) -> F64 { F64(@detectors) * (0.3 + 0.004 * F64(@place)) }
+
+// The object spans a tenth of the row or more. The source swings by up to a fifth in each turn, so
+// that opposite views differ the most.
+fn Session.view(self, number: Size) -> List<u16> {
+  swing = 0.002 * F64(@unsteadiness) * (tau * F64(number) / F64(@views_per_turn)).cos()
+  scanner = Scanner {
+    geometry: @geometry(),
+    center: @center(),
+    scale: if @has_object(number) { 0.125 + 0.00875 * F64(@size) } else { 0.0 },
+    brightness: F64(@brightness) * (1.0 + swing),
     has_noise: @has_noise,
   }
+
+  scanner.view(number)
 }
 
 // The object stays for long enough that a search is sure to see it from both sides.
 fn Session.object_views(self) -> Int { @views_per_turn + 64 }
 
+fn Session.has_object(self, number: Size) -> Bool { 0 <= number - @air_before < @object_views() }
+
 fn expect_right_center(session: Session) {
-  scanner = session.scanner()
-  air = Scanner { ..scanner, scale: 0.0 }
-  (arrives, leaves) = (session.air_before, session.air_before + session.object_views())
-
-  var encoder = Encoder.new(scanner.geometry), output = List<u8>()
-  for number in 0..leaves + session.air_after {
+  tolerance = if session.has_noise { 2.0 } else { 1.0 }
+  var encoder = Encoder.new(session.geometry()), output = List<u8>()
+  for number in 0..session.air_before + session.object_views() + session.air_after {
     before = encoder.center()
-    has_object = arrives <= number < leaves
-    encoder.add(if has_object { scanner.view(number) } else { air.view(number) }, edit output)
+    encoder.add(session.view(number), edit output)
 
-    if not has_object { expect encoder.center() == before }
-    if encoder.center() is some(center) { expect (center - scanner.center).abs() < 3.0 }
+    if not session.has_object(number) { expect encoder.center() == before }
+    if encoder.center() is some(center) { expect (center - session.center()).abs() < tolerance }
   }
 
   expect encoder.center() is not none
