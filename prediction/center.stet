@@ -3,7 +3,7 @@
 //
 // A rough search tries every center on a shrunken row, by how surely the two shadows rise and fall
 // together. Their difference wouldn't do there, since two ends of the row that both see air match
-// perfectly. A fine search then looks for the least difference near the winner.
+// perfectly. A fine search then looks for the best correlation near the winner.
 
 import ./history { History }
 import ./mirror { Center, steps_per_detector }
@@ -115,14 +115,14 @@ fn refine(view: [u16], opposite: [u16], rough: Center, bin_size: Size) -> Center
 
   var reversed = List.filled(view.size + 3, u16(0)), mirrored = List.filled(view.size, u16(0))
   mirror.reflect(opposite, rough, edit reversed, edit mirrored)
-  var best = rough, least = mismatch(view[from..to], mirrored[from..to])
+  var best = rough, most = likeness(view[from..to], mirrored[from..to])
   var step = bin_size * steps_per_detector / 2
   while step > 0 {
     for place in [best - step, best + step] {
       center = Center.of(place) else continue
       mirror.reflect(opposite, center, edit reversed, edit mirrored)
-      miss = mismatch(view[from..to], mirrored[from..to])
-      if miss < least { (best, least) = (center, miss) }
+      score = likeness(view[from..to], mirrored[from..to])
+      if score > most { (best, most) = (center, score) }
     }
 
     step /= 2
@@ -131,18 +131,30 @@ fn refine(view: [u16], opposite: [u16], rough: Center, bin_size: Size) -> Center
   best
 }
 
-// Adds up the squares of the blurred differences. Without the blur, a center between two detectors
-// would look better than it is, because interpolating smooths noise.
-simd fn mismatch(view: [u16], mirrored: [u16]) -> Int {
+// Returns the correlation of the blurred rows, times a factor that only depends on `view`. Unlike
+// their difference, it isn't pulled to one side when the source's brightness has changed.
+simd fn likeness(view: [u16], mirrored: [u16]) -> F64 {
   require view.size == mirrored.size, view.size <= 65_535
 
-  var total = 0
+  var view_total = 0, mirrored_total = 0, products = 0, squares = 0
   for x in 3..view.size {
-    ends = i32(view[x - 3]) - mirrored[x - 3] + view[x] - mirrored[x]
-    inside = i32(view[x - 2]) - mirrored[x - 2] + view[x - 1] - mirrored[x - 1]
-    difference = Int(ends + 2 * inside)
-    total += difference * difference
+    (here, there) = (blurred(view, x), blurred(mirrored, x))
+    view_total += here
+    mirrored_total += there
+    products += here * there
+    squares += there * there
   }
 
-  total
+  size = i128(max(view.size - 3, 0))
+  together = size * products - i128(view_total) * mirrored_total
+  spread = size * squares - i128(mirrored_total) * mirrored_total
+  if spread > 0 { F64(together) / F64(spread).sqrt() } else { 0.0 }
+}
+
+// Mixes the four counts that end at x, as 1:2:2:1. Without that, a center between two detectors
+// would look better than it is, because interpolating smooths noise.
+inline fn blurred(row: [u16], x: Size) -> Int {
+  require 3 <= x < row.size
+
+  u32(row[x - 3]) + 2 * (u32(row[x - 2]) + row[x - 1]) + row[x]
 }
