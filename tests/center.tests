@@ -49,6 +49,21 @@ test "the center is found when the source is dimmer in the second half turn" {
   expect (try center_found(scanner.geometry, counts) - 120.0).abs() < 0.2
 }
 
+test "the center is found with a detector that's dead, or stuck at its highest count" {
+  geometry = Geometry { detectors: 512, views_per_turn: 40 }
+  (stuck, at) = (each(u16(0), 65_535), each(0, 9, 27, 200, 497, 511))
+  var counts = Scanner { geometry, center: 259.3, scale: each(1.0, 0.125) }.scan(40)
+  for number in 0..40 { counts[512 * number + at] = stuck }
+  expect (try center_found(geometry, counts) - 259.3).abs() < 0.2
+}
+
+test "the center is found when stray rays light up a detector in each view" {
+  geometry = Geometry { detectors: 512, views_per_turn: 40 }
+  var counts = Scanner { geometry, center: 259.3, brightness: 1000.0 }.scan(40)
+  for number in 0..40 { counts[512 * number + 97 * number % 512] = 65_535 }
+  expect (try center_found(geometry, counts) - 259.3).abs() < 0.5
+}
+
 test "a scan of nothing but air has no center" {
   geometry = Geometry { detectors: 512, views_per_turn: 40 }
   expect center_found(geometry, Scanner { geometry, center: 259.3, scale: 0.0 }.scan(40)) is none
