@@ -1,6 +1,7 @@
 // The center that a user is told, after each view of a scan that's drawn at random.
 
 import math { tau }
+import random
 import rayscan { Encoder, Geometry }
 import ../demo/phantom { Scanner }
 
@@ -10,6 +11,10 @@ type Percent = Int where 0 <= it <= 100
 type Photons = Int where 1000 <= it <= 50_000
 type Stretch = Int where 0 <= it <= 150
 
+// One detector always gives the same count, or gives only part of what it should. A stray ray hits
+// a different one in each view.
+type Flaw = stuck(Percent, u16) | weak(Percent, Percent) | stray_rays
+
 // The beam is empty for some views, then has the object in it, and is then empty again.
 data Session {
   detectors: Width,
@@ -18,6 +23,7 @@ data Session {
   size: Percent,
   brightness: Photons,
   unsteadiness: Percent = 0,
+  flaw: Flaw? = none,
   has_noise: Bool,
   air_before: Stretch,
   air_after: Stretch,
@@ -42,7 +48,18 @@ fn Session.view(self, number: Size) -> List<u16> {
     has_noise: @has_noise,
   }
 
-  scanner.view(number)
+  var view = scanner.view(number)
+  if @flaw is some(flaw) { flaw.spoil(edit view, number) }
+  view
+}
+
+fn Flaw.spoil(self, edit view: [u16], number: Size) {
+  last = view.size - 1
+  match self {
+    :stuck(place, count) => view[last * place / 100] = count
+    :weak(place, gain) => view[last * place / 100] = u16(view[last * place / 100] * gain / 100)
+    :stray_rays => view[random.stream(3, number).below(view.size)] = 65_535
+  }
 }
 
 // The object stays for long enough that a search is sure to see it from both sides.
