@@ -5,6 +5,7 @@
 // together. Their difference wouldn't do there, since two ends of the row that both see air match
 // perfectly. A fine search then looks for the best correlation near the winner.
 
+import ./flaws
 import ./history { History }
 import ./mirror { Center, steps_per_detector }
 
@@ -39,7 +40,7 @@ pub fn CenterFinder.observe(edit self, view: [u16], history: History) {
 
   var opposite = List.filled(view.size, u16(0))
   history.read_opposite(:current, edit opposite)
-  @search(view, opposite)
+  @search(flaws.mended(view, opposite), flaws.mended(opposite, view))
 }
 
 // The estimate is left alone unless these views themselves bear out the winner. Otherwise a run of

@@ -76,25 +76,24 @@ test "the center is kept when the object is taken away" {
   expect center_found(scanner.geometry, scanner.scan(40) + air.scan(200)) == before
 }
 
-fn expect_only_space_lost(scanner: Scanner, counts: [u16], percent: Int) {
+fn expect_only_space_lost(scanner: Scanner, counts: [u16]) {
   packed = encode(scanner.geometry, counts)
   expect decode(packed).counts == counts
-  expect 100 * packed.size
-    <= (100 + percent) * encode(scanner.geometry, counts, scanner.center).size
+  expect 100 * packed.size <= 101 * encode(scanner.geometry, counts, scanner.center).size
 }
 
 test "a small object in a dim scan comes back, and costs little more than with its center" {
   geometry = Geometry { detectors: 512, views_per_turn: 40 }
   scanner = Scanner { geometry, center: each(230.3, 259.3), brightness: 1000.0, scale: 0.125 }
-  expect_only_space_lost(scanner, scanner.scan(40), 1)
+  expect_only_space_lost(scanner, scanner.scan(40))
 }
 
-test "a scan with a dead detector comes back, and costs at most a tenth more than with its center" {
+test "a scan with a dead detector comes back, and costs little more than with its center" {
   scanner = Scanner { geometry: Geometry { detectors: 512, views_per_turn: 40 }, center: 259.3 }
   var counts = scanner.scan(40)
   dead = each(9, 27, 200, 497)
   for number in 0..40 { counts[512 * number + dead] = 0 }
-  expect_only_space_lost(scanner, counts, 10)
+  expect_only_space_lost(scanner, counts)
 }
 
 test "estimating the center packs within a hundredth of knowing it" {
