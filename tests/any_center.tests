@@ -67,8 +67,16 @@ fn Session.object_views(self) -> Int { @views_per_turn + 64 }
 
 fn Session.has_object(self, number: Size) -> Bool { 0 <= number - @air_before < @object_views() }
 
-fn expect_right_center(session: Session) {
-  tolerance = if session.has_noise { 2.0 } else { 1.0 }
+// Three things keep the two sides from being true mirror images, and each adds to the error. In an
+// odd turn the opposite view is the mean of two that are up to 12° apart, and one may be of air.
+fn Session.tolerance(self) -> F64 {
+  for_noise = if @has_noise { 2.8 } else { 0.0 }
+  for_odd_turn = if @views_per_turn % 2 == 1 { 2.0 } else { 0.0 }
+  for_mending = if @flaw is none { 0.0 } else { 1.2 }
+  0.2 + for_noise + for_odd_turn + for_mending
+}
+
+fn expect_right_center(session: Session, tolerance: F64) {
   var encoder = Encoder.new(session.geometry()), output = List<u8>()
   for number in 0..session.air_before + session.object_views() + session.air_after {
     before = encoder.center()
@@ -84,12 +92,12 @@ fn expect_right_center(session: Session) {
 test "an object's center is found, no other is ever given, and air changes nothing" (
   session: Session,
 ) {
-  expect_right_center(session)
+  expect_right_center(session, session.tolerance())
 }
 
 // The first view that's opposite is the mean of air and the object, so its shadow is half as deep.
 test "the center is right when the object arrives between two opposite views" {
-  expect_right_center(Session {
+  session = Session {
     detectors: 433,
     views_per_turn: 33,
     place: 0,
@@ -98,5 +106,7 @@ test "the center is right when the object arrives between two opposite views" {
     has_noise: true,
     air_before: 2,
     air_after: 0,
-  })
+  }
+
+  expect_right_center(session, tolerance: 2.0)
 }
