@@ -149,7 +149,11 @@ pub fn Encoder.center(self) -> F64? {
 fn Encoder.known_center(self) -> Center? { @given_center else @finder.estimate }
 
 // Says for each region of detectors whether the opposite view helped to predict the latest view.
-pub fn Encoder.opposite_use(self) -> List<Bool> { @coder.predictor.opposite_use() }
+pub fn Encoder.opposite_use(self) -> List<Bool> {
+  claim result.size == @geometry.detectors.ceil_div(region_size)
+
+  @coder.predictor.opposite_use()
+}
 
 // Appends the rest of the packed scan to `output`. Without that, the scan counts as cut short.
 pub fn Encoder.finish(take self, edit output: List<u8>) {
@@ -307,6 +311,9 @@ pub fn Decoder.geometry(self) -> Geometry? { @blocks.geometry }
 pub fn Decoder.finish(edit self) -> ignorable Geometry fails Damaged {
   claim terminates
   claim if succeeds and (old self).is_intact() { is_whole_file(@blocks.received) }
+
+  // It never passes a scan that `next` has refused, even one whose checksums are right.
+  claim if succeeds { @damage is none }
   claim @blocks.received == old @blocks.received
   claim every packing: Packing {
     if (old self).is_given(packing) {

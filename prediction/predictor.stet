@@ -78,6 +78,8 @@ spec fn keeps_predictions(regions: [RegionState], earlier: [RegionState]) -> Boo
 }
 
 pub fn Predictor.new(geometry: Geometry) -> Predictor {
+  claim not result.has_started
+
   detectors = geometry.detectors
   count = rows.region_count(detectors)
   region = RegionState { speed: 0, neighbors: Mixer.new(), opposite: Mixer.new(), weight: 0 }
@@ -153,6 +155,9 @@ pub fn Predictor.opposite_use(self) -> List<Bool> {
 pub fn Predictor.learn(edit self, view: [u16]) {
   require view.size == @detectors
   claim @is_scored(old self, view) and keeps_predictions(@regions, old @regions)
+
+  // Only the first view goes unscored.
+  claim @has_started
   claim @last.holds(view)
     and if old @has_started { @before == old @last } else { @before.holds(view) }
 
