@@ -80,6 +80,28 @@ test "a scan that's cut short or has a damaged byte is refused" {
   }
 }
 
+test "damage loses its own block and those after it, and none before" {
+  // Each block has two views.
+  geometry = Geometry { detectors: 22_000, views_per_turn: 4 }
+  views = List.filled_by(6, number => noise(22_000, number))
+  var encoder = Encoder.new(geometry), packed = List<u8>(), ends = List<Size>()
+  for number, view in views {
+    encoder.add(view, edit packed)
+    if number % 2 == 1 { ends.push(packed.size) }
+  }
+
+  encoder.finish(edit packed)
+  block = each(0..4)
+  start = if block == 0 { 15 } else { ends[block - 1] }
+  packed[start + 9] ^= 1
+
+  var decoder = Decoder.new()
+  decoder.push(packed)
+  for view in views[..2 * block] { expect decoder.next() == view }
+  expect decoder.next() fails :corrupt(start)
+  expect decoder.finish() fails :corrupt(start)
+}
+
 fn sealed(geometry: Geometry, views: u32, payload: [u8]) -> List<u8> {
   var blocks = BlockWriter.new(geometry), output = List<u8>()
   blocks.add(views, payload, edit output)
