@@ -8,8 +8,13 @@
 - **Who knows how long a turn is?** The caller says how many views make a turn. Only the center of
   rotation is estimated.
 - **How good does the estimate have to be?** The spec only says that a wrong one mustn't lose counts.
-  It's taken to be an aid to packing, and not a measurement. It can be half the row off with a dead
-  detector or a faint object, as README.md shows.
+  It's taken to be an aid to packing, and not a measurement. It can be far off in an uneven
+  beam or with three dead detectors side by side, as README.md shows. To mend that, the caller would
+  have to give a view of the empty beam.
+- **May the opposite view's prediction lean on the last view?** One of its three guesses is the last
+  view plus the change that the opposite view had, which suits detectors that differ in gain. So a
+  region can count as using the opposite view when the last view did the work. With a center that's
+  off the row, 5% of regions did. Leaving that guess out would need a new version of the format.
 
 ## Rules that must always hold
 1. I get every count back exactly, whether the center was right, wrong or never found.
@@ -30,6 +35,10 @@
 - If a turn has an odd number of views, the opposite view is the mean of the two nearest that angle.
 - The center is estimated again at least every 64 views, so it follows a drift. It's kept to a 256th
   of a detector.
+- Views that have no clear shadow, such as those of air, neither give an estimate nor change one.
+  Until there is one, views are mirrored about the middle of the row.
+- The estimate ignores a spike of one or two detectors if it's bright, or if it's dark from both
+  sides. So a thin wire that's right on the axis is taken for a bad detector.
 - Motion is followed up to 32 detectors for each view. Faster motion only costs space.
 - Output comes in blocks of up to 65,536 counts, so a view isn't in the output until its block is
   full or the scan is finished.
