@@ -1,8 +1,6 @@
 // Hides bad detectors and stray rays from the search for the center, where one of them can outweigh
 // the whole shadow. The counts that are packed never come through here.
 
-import arrays
-
 // A count is judged among this many, so two bad ones side by side can be mended, and three can't.
 const window_size = 5
 
@@ -27,8 +25,9 @@ fn is_flaw(view: [u16], other: [u16], x: Size) -> Bool {
   require x < view.size, view.size >= window_size, other.size == view.size
 
   usual = usual_at(view, x)
-  spread = median(arrays.map(window(view, x), count => distance(count, usual)))
-  if distance(view[x], usual) <= spike_distances * Int(spread) { return false }
+  var distances = window(view, x)
+  for edit count in distances { count = distance(count, usual) }
+  if distance(view[x], usual) <= spike_distances * Int(median(distances)) { return false }
   view[x] > usual or view[x] == other[x] or 2.0 * shortfall(other, x) >= shortfall(view, x)
 }
 
