@@ -5,17 +5,24 @@
 //
 // The last block has no views and no payload. A checksum is the CRC-32 of all the bytes before it,
 // apart from other checksums, so it also shows a block that was lost, repeated or moved.
+//
+// A scan without sections is in version 1. One with sections is in version 2, whose header has the
+// section length (4) before its checksum, and which also has labels. A label is a block that has a
+// payload but no views.
 
 part proofs/container
 
 import crc
 
 const magic = "RAYS"
-const version: u8 = 1
-const header_size = 11
+const whole_version: u8 = 1
+const sectioned_version: u8 = 2
 const block_header_size = 8
 const checksum_size = 4
 const last_offset = 1 << 56
+
+// The size of a label's payload.
+pub const label_size = 46
 
 // A block has at most this many counts.
 const block_counts = 1 << 16
@@ -23,9 +30,22 @@ const block_counts = 1 << 16
 // These limits are the sizes of the header's fields.
 pub type Detectors = Int where 1 <= it <= 65_535
 pub type ViewsPerTurn = Int where 1 <= it <= 4_294_967_295
+pub type SectionLength = Int where 1 <= it <= 4_294_967_295
 
 // The shape of a scan. Its views are evenly spaced, and there may be any number of them.
 pub data Geometry { detectors: Detectors, views_per_turn: ViewsPerTurn }
+
+// What a header says.
+pub data Layout { geometry: Geometry, section_length: SectionLength? = none }
+
+fn Layout.version(self) -> u8 {
+  if @section_length is none { whole_version } else { sectioned_version }
+}
+
+// This leaves out the checksum.
+fn header_size(version: u8) -> Size {
+  if version == whole_version { 11 } else { 15 }
+}
 
 // A number is the offset of the header or block that's corrupt, or of the first extra byte.
 pub type Damaged =
@@ -57,22 +77,22 @@ pub fn max_payload_size(geometry: Geometry, views: u32) -> Int {
 
 // The header is written along with the first block.
 pub type BlockWriter {
-  pub readonly geometry: Geometry,
+  pub readonly layout: Layout,
   has_started: Bool = false,
   checksum: u32 = 0,
   pub readonly frames: ProofOnly<List<Frame>> = proof_only([]),
 }
   claim if @has_started {
-    @checksum == framed(@geometry, @frames).checksum
+    @checksum == framed(@layout, @frames).checksum
   } else {
     @checksum == 0 and @frames.size == 0
   }
 
-pub fn BlockWriter.new(geometry: Geometry) -> BlockWriter { BlockWriter { geometry } }
+pub fn BlockWriter.new(layout: Layout) -> BlockWriter { BlockWriter { layout } }
 
 pub fn BlockWriter.add(edit self, views: u32, payload: [u8], edit output: List<u8>) {
-  proved require views <= views_per_block(@geometry)
-  proved require payload.size <= max_payload_size(@geometry, views)
+  proved require views <= views_per_block(@layout.geometry)
+  proved require payload.size <= max_payload_size(@layout.geometry, views)
   claim @frames == old @frames + [Frame { views, payload }] and @has_started
   claim (old output).is_prefix_of(output)
     and @written() == (old self).written() + output[old output.size..]
@@ -91,7 +111,7 @@ pub fn BlockWriter.add(edit self, views: u32, payload: [u8], edit output: List<u
 pub fn BlockWriter.finish(edit self, edit output: List<u8>) {
   claim (old output).is_prefix_of(output)
   claim (old self).written() + output[old output.size..]
-    == File { geometry: @geometry, frames: old @frames }.bytes()
+    == File { layout: @layout, frames: old @frames }.bytes()
 
   @add(0, [], edit output)
 }
@@ -102,9 +122,10 @@ fn BlockWriter.start(edit self, edit output: List<u8>) {
 
   from = output.size
   output.extend(magic)
-  output.push(version)
-  output.put_le16(u16(@geometry.detectors))
-  output.put_le32(u32(@geometry.views_per_turn))
+  output.push(@layout.version())
+  output.put_le16(u16(@layout.geometry.detectors))
+  output.put_le32(u32(@layout.geometry.views_per_turn))
+  if @layout.section_length is some(length) { output.put_le32(u32(length)) }
   seal(from, edit @checksum, edit output)
   @has_started = true
 }
@@ -118,9 +139,11 @@ fn seal(from: Size, edit checksum: u32, edit output: List<u8>) {
 
 pub data Block { geometry: Geometry, views: u32, payload: List<u8>, offset: Size }
 
+pub fn Block.is_label(self) -> Bool { @views == 0 }
+
 // `input[used..]` is yet to be read, and starts at `offset` in the scan.
 pub type BlockReader {
-  pub readonly geometry: Geometry? = none,
+  pub readonly layout: Layout? = none,
   pub readonly has_ended: Bool = false,
   input: List<u8> = [],
   used: Size = 0,
@@ -131,12 +154,14 @@ pub type BlockReader {
   pub readonly received: ProofOnly<List<u8>> = proof_only([]),
   pub readonly frames: ProofOnly<List<Frame>> = proof_only([]),
 } where used <= input.size
-  claim @geometry is not none or not @has_ended
+  claim @layout is not none or not @has_ended
 
 pub fn BlockReader.new() -> BlockReader { BlockReader {} }
 
 pub spec fn BlockReader.unread(self) -> [u8] { @input[@used..] }
 pub spec fn BlockReader.bytes_kept(self) -> Int { @input.size }
+
+pub const max_header_size = header_size(sectioned_version) + checksum_size
 
 // The most that a block can take, with its frame. That's for one detector, and is about 512 KiB.
 pub const max_block_size = block_header_size + 8 * block_counts + 64 + checksum_size
@@ -157,15 +182,15 @@ pub fn BlockReader.push(edit self, bytes: [u8]) {
   @received = proof_only(@received + bytes)
 }
 
-// Returns the next block that has views, or none if more input is needed or the scan has ended.
+// Returns the next block of views or label, or none if more input is needed or the scan has ended.
 pub fn BlockReader.next(edit self) -> Block? fails Damaged {
   claim if succeeds and result is some(block) {
-    @geometry == block.geometry
-      and 1 <= block.views <= views_per_block(block.geometry)
+    @layout?.geometry == block.geometry
+      and block.views <= views_per_block(block.geometry)
       and block.payload.size <= max_payload_size(block.geometry, block.views)
   }
 
-  claim if old @geometry is not none { @geometry == old @geometry }
+  claim if old @layout is not none { @layout == old @layout }
 
   claim @unread().size <= (old self).unread().size
   claim if succeeds and result is not none { @unread().size < (old self).unread().size }
@@ -188,19 +213,19 @@ pub fn BlockReader.next(edit self) -> Block? fails Damaged {
     }
   }
 
-  if @geometry is none { @read_header() }
-  geometry = try @geometry
-  if not @has_ended and @read_block(geometry) is some(block) { return block }
+  if @layout is none { @read_header() }
+  layout = try @layout
+  if not @has_ended and @read_block(layout) is some(block) { return block }
   if @has_ended and @used < @input.size { fail :trailing_bytes(@offset) }
   none
 }
 
-fn BlockReader.read_block(edit self, geometry: Geometry) -> Block? fails Damaged {
-  proved require @geometry == geometry and not @has_ended
+fn BlockReader.read_block(edit self, layout: Layout) -> Block? fails Damaged {
+  proved require @layout == layout and not @has_ended
   claim if succeeds and result is some(block) {
-    block.geometry == geometry
-      and 1 <= block.views <= views_per_block(geometry)
-      and block.payload.size <= max_payload_size(geometry, block.views)
+    block.geometry == layout.geometry
+      and block.views <= views_per_block(layout.geometry)
+      and block.payload.size <= max_payload_size(layout.geometry, block.views)
       and not @has_ended
   }
 
@@ -228,6 +253,7 @@ fn BlockReader.read_block(edit self, geometry: Geometry) -> Block? fails Damaged
     frame_reads_back(@unread(), @checksum, @next_frame(file))
   }
 
+  geometry = layout.geometry
   views = try @input.le32(@used)
   size = Int(try @input.le32(@used + 4))
   if views > views_per_block(geometry) or size > max_payload_size(geometry, views) {
@@ -242,7 +268,7 @@ fn BlockReader.read_block(edit self, geometry: Geometry) -> Block? fails Damaged
     if (old self).is_reading(file) { frame == (old self).next_frame(file) }
   }
 
-  if views > 0 {
+  if views > 0 or (size == label_size and layout.section_length is not none) {
     @frames = proof_only(@frames + [frame])
     return Block { geometry, views, payload: @input[start..start + size], offset }
   }
@@ -252,39 +278,44 @@ fn BlockReader.read_block(edit self, geometry: Geometry) -> Block? fails Damaged
   none
 }
 
-// Sets `geometry`, unless the header hasn't all arrived.
+// Sets `layout`, unless the header hasn't all arrived.
 fn BlockReader.read_header(edit self) fails Damaged {
-  proved require @geometry is none
+  proved require @layout is none
   claim @unread().size <= (old self).unread().size
-  claim if succeeds and @geometry is none { @unread().size < header_size + checksum_size }
+  claim if succeeds and @layout is none { @unread().size < max_header_size }
   claim if succeeds and (old self).is_intact() { @is_intact() }
   claim every file: File {
     if (old self).is_reading(file) {
-      succeeds
-        and @is_reading(file)
-        and (@geometry is not none or @received.size < file.bytes().size)
+      succeeds and @is_reading(file) and (@layout is not none or @received.size < file.bytes().size)
     }
   }
 
   prove every file: File {
     if @is_reading(file) {
-      has_header(@unread(), file.geometry) and file.bytes().size > header_size + checksum_size
+      has_header(@unread(), file.layout)
+        and file.bytes().size > header_of(file.layout).size + checksum_size
     }
   } by {
     header_is_next(self, file)
   }
 
   if not magic.bytes.starts_with(@input.first_items(magic.size)) { fail :not_a_scan }
-  found = @input.get(magic.size) else return
-  if found != version { fail :unknown_version(found) }
+  version = @input.get(magic.size) else return
+  if version != whole_version and version != sectioned_version { fail :unknown_version(version) }
 
-  start = @take_sealed(header_size) else return
+  start = @take_sealed(header_size(version)) else return
   geometry = Geometry {
     detectors: Detectors.of(@input.load_le16(start + 5)) else fail :corrupt(0),
     views_per_turn: ViewsPerTurn.of(@input.load_le32(start + 7)) else fail :corrupt(0),
   }
 
-  @geometry = geometry
+  var layout = Layout { geometry }
+  if version == sectioned_version {
+    length = SectionLength.of(@input.load_le32(start + 11)) else fail :corrupt(0)
+    layout.section_length = length
+  }
+
+  @layout = layout
 }
 
 // Moves past this many bytes and their checksum, and returns where they start in `input`. Returns

@@ -1,7 +1,9 @@
 const geometry = Geometry { detectors: 300, views_per_turn: 720 }
+const whole = Layout { geometry }
+const sectioned = Layout { geometry, section_length: 1000 }
 
-fn framed(payloads: [Str]) -> List<u8> {
-  var writer = BlockWriter.new(geometry), output = List<u8>()
+fn framed(payloads: [Str], layout: Layout = whole) -> List<u8> {
+  var writer = BlockWriter.new(layout), output = List<u8>()
   for payload in payloads { writer.add(1, payload, edit output) }
   writer.finish(edit output)
   output
@@ -15,7 +17,7 @@ fn payloads_of(input: [u8], piece_size: Int = 1000) -> List<Text> {
   }
 
   if not reader.has_ended { fail Damaged.truncated }
-  expect reader.geometry == geometry
+  expect reader.layout?.geometry == geometry
   payloads
 }
 
@@ -75,7 +77,38 @@ test "an impossible size is refused before its payload arrives" {
 }
 
 test "a last block that has a payload is refused" {
-  var writer = BlockWriter.new(geometry), input = List<u8>()
+  (layout, start) = each((whole, 15), (sectioned, 19))
+  var writer = BlockWriter.new(layout), input = List<u8>()
   writer.add(0, "lost", edit input)
-  expect payloads_of(input) fails :corrupt(15)
+  expect payloads_of(input) fails :corrupt(start)
+}
+
+test "the header of a scan with sections, worked by hand" {
+  header = framed([], sectioned)[..19]
+  expect header[..15] == ['R', 'A', 'Y', 'S', 2, 0x2c, 0x01, 0xd0, 0x02, 0, 0, 0xe8, 0x03, 0, 0]
+  expect header.le32(15) == crc.crc32(0, header[..15])
+
+  var reader = BlockReader.new()
+  reader.push(header)
+  expect reader.next() is none and reader.layout == sectioned
+}
+
+test "a header with a section length of zero is refused" {
+  var header = copy framed([], sectioned)[..11]
+  header.put_le32(0)
+  header.put_le32(crc.crc32(0, header))
+  expect payloads_of(header) fails :corrupt(0)
+}
+
+fn with_label(layout: Layout) -> List<u8> {
+  var writer = BlockWriter.new(layout), output = List<u8>()
+  writer.add(0, "x".repeat(label_size), edit output)
+  writer.add(1, "one", edit output)
+  writer.finish(edit output)
+  output
+}
+
+test "only a scan with sections may have a label" {
+  expect payloads_of(with_label(sectioned), each(1, 1000)) == ["x".repeat(label_size), "one"]
+  expect payloads_of(with_label(whole)) fails :corrupt(15)
 }

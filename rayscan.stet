@@ -12,7 +12,7 @@ part proofs/rayscan
 
 import system
 import ./coding/streams { Payload, Place, Reader, Writer }
-import ./container { Block, BlockReader, BlockWriter, File, Frame }
+import ./container { Block, BlockReader, BlockWriter, File, Frame, Layout }
 import ./prediction/center { CenterFinder }
 import ./prediction/mirror { Center }
 import ./prediction/rows
@@ -48,7 +48,7 @@ TooLarge is Shown {
 }
 
 pub unique type Encoder {
-  geometry: Geometry,
+  layout: Layout,
   given_center: Center?,
   finder: CenterFinder,
   coder: ViewCoder,
@@ -61,24 +61,25 @@ pub unique type Encoder {
   // What went into the blocks that have been written, and into that one.
   packed: ProofOnly<List<Packed>> = proof_only([]),
   shots: ProofOnly<List<Shot>> = proof_only([]),
-} where coder.predictor.detectors == geometry.detectors
+} where coder.predictor.detectors == layout.geometry.detectors
   claim @is_on_course()
-  claim @blocks.geometry == @geometry and @coder.geometry() == @geometry
+  claim @blocks.layout == @layout and @coder.geometry() == @layout.geometry
 
   // No more than one block of output is held back.
-  claim @views_in_block < container.views_per_block(@geometry)
-  claim @writer.bits_used() <= @views_in_block * max_view_bits(@geometry.detectors)
+  claim @views_in_block < container.views_per_block(@layout.geometry)
+  claim @writer.bits_used() <= @views_in_block * max_view_bits(@layout.geometry.detectors)
 
 // The center of rotation is estimated unless you give one. A wrong one only costs space.
 pub fn Encoder.new(geometry: Geometry, center: Position? = none) -> Encoder {
-  claim result.geometry == geometry and result.added() == [] and result.written() == []
+  claim result.layout == Layout { geometry } and result.added() == [] and result.written() == []
 
+  layout = Layout { geometry }
   Encoder {
-    geometry,
+    layout,
     given_center: center.map(position => in_steps(position)),
     finder: CenterFinder.new(),
     coder: ViewCoder.new(geometry),
-    blocks: BlockWriter.new(geometry),
+    blocks: BlockWriter.new(layout),
     writer: Writer.new(),
     views_in_block: 0,
   }
@@ -93,10 +94,10 @@ fn in_steps(position: Position) -> Center {
 // Packs the next view, and appends any bytes that are ready to `output`. You may save and clear
 // those between calls. A view that's refused changes nothing.
 pub fn Encoder.add(edit self, view: [u16], edit output: List<u8>) fails WrongWidth {
-  claim fails == (view.size != old @geometry.detectors)
+  claim fails == (view.size != old @layout.geometry.detectors)
   claim if fails { identical(self, old self) and output == old output }
   claim if succeeds {
-    @added() == (old self).added() + [view] and @geometry == old @geometry
+    @added() == (old self).added() + [view] and @layout == old @layout
   }
 
   claim (old output).is_prefix_of(output)
@@ -112,8 +113,8 @@ pub fn Encoder.add(edit self, view: [u16], edit output: List<u8>) fails WrongWid
 
   claim if succeeds { @coder.predictor.is_scored((old @coder).predictor, view) }
 
-  if view.size != @geometry.detectors {
-    fail WrongWidth { counts: view.size, detectors: @geometry.detectors }
+  if view.size != @layout.geometry.detectors {
+    fail WrongWidth { counts: view.size, detectors: @layout.geometry.detectors }
   }
 
   if @given_center is none { @finder.observe(view, @coder.predictor.history) }
@@ -121,7 +122,7 @@ pub fn Encoder.add(edit self, view: [u16], edit output: List<u8>) fails WrongWid
   @coder.write(view, center, edit @writer)
   @shots = proof_only(@shots + [Shot { view, center }])
   proof one_more_shot(
-    @geometry,
+    @layout.geometry,
     @packed,
     old @shots,
     Shot { view, center },
@@ -129,11 +130,11 @@ pub fn Encoder.add(edit self, view: [u16], edit output: List<u8>) fails WrongWid
     @coder.model().at(@writer.place()),
   )
   @views_in_block += 1
-  if @views_in_block == container.views_per_block(@geometry) {
+  if @views_in_block == container.views_per_block(@layout.geometry) {
     spec end = @coder.model().at(@writer.place())
     end_block(edit @views_in_block, edit @writer, edit @blocks, edit output)
     spec block = Packed { shots: @shots, frame: @blocks.frames[@packed.size] }
-    proof one_more_block(@geometry, @packed, block, end)
+    proof one_more_block(@layout.geometry, @packed, block, end)
     @packed = proof_only(@packed + [block])
     @shots = proof_only([])
   }
@@ -150,7 +151,7 @@ fn Encoder.known_center(self) -> Center? { @given_center else @finder.estimate }
 
 // Says for each region of detectors whether the opposite view helped to predict the latest view.
 pub fn Encoder.opposite_use(self) -> List<Bool> {
-  claim result.size == @geometry.detectors.ceil_div(region_size)
+  claim result.size == @layout.geometry.detectors.ceil_div(region_size)
 
   @coder.predictor.opposite_use()
 }
@@ -158,7 +159,7 @@ pub fn Encoder.opposite_use(self) -> List<Bool> {
 // Appends the rest of the packed scan to `output`. Without that, the scan counts as cut short.
 pub fn Encoder.finish(take self, edit output: List<u8>) {
   claim (old output).is_prefix_of(output)
-  claim is_packed(@written() + output[old output.size..], @geometry, @added())
+  claim is_packed(@written() + output[old output.size..], @layout, @added())
 
   spec var blocks: List<Packed> = @packed
   spec (written, added) = (@written(), @added())
@@ -167,10 +168,10 @@ pub fn Encoder.finish(take self, edit output: List<u8>) {
     spec blocks = blocks + [Packed { shots: @shots, frame: @blocks.frames[blocks.size] }]
   }
 
-  prove @blocks.frames == frames_of(blocks) and model_after(@geometry, blocks) is not none
+  prove @blocks.frames == frames_of(blocks) and model_after(@layout.geometry, blocks) is not none
   @blocks.finish(edit output)
   proof is_a_packing(
-    Packing { geometry: @geometry, blocks },
+    Packing { layout: @layout, blocks },
     written + output[old output.size..],
     added,
   )
@@ -182,8 +183,9 @@ fn end_block(
   edit blocks: BlockWriter,
   edit output: List<u8>,
 ) {
-  proved require views_in_block <= container.views_per_block(blocks.geometry)
-  proved require writer.bits_used() <= views_in_block * max_view_bits(blocks.geometry.detectors)
+  proved require views_in_block <= container.views_per_block(blocks.layout.geometry)
+  proved require writer.bits_used()
+    <= views_in_block * max_view_bits(blocks.layout.geometry.detectors)
   proved require views_in_block > 0
   claim views_in_block == 0 and writer.bits_used() == 0 and writer.place() == Place.start()
   claim (old output).is_prefix_of(output)
@@ -191,7 +193,7 @@ fn end_block(
   claim blocks.frames.last() is some(frame)
     and blocks.frames == old blocks.frames + [frame]
     and frame.views == old views_in_block
-    and frame.is_within_limits(blocks.geometry)
+    and frame.is_within_limits(blocks.layout)
     and Payload.of(frame.payload) is some(payload)
     and (old writer).place().is_written_as(payload)
 
@@ -215,7 +217,7 @@ pub type Decoder {
     if @is_given(packing) { @is_in_step(packing) }
   }
 
-  claim if @coder is some(coder) { @blocks.geometry == coder.geometry() }
+  claim if @coder is some(coder) { @blocks.layout?.geometry == coder.geometry() }
 
   claim every pub method {
     if (old self).is_intact() { @is_intact() }
@@ -226,7 +228,7 @@ pub type Decoder {
 
   // No more than one block of views is held back.
   claim @ready.size == 0
-    or (@blocks.geometry is some(geometry) and fit_one_block(@ready.items(), geometry))
+    or (@blocks.layout is some(layout) and fit_one_block(@ready.items(), layout.geometry))
 
 spec fn fit_one_block(views: [List<u16>], geometry: Geometry) -> Bool {
   views.size * geometry.detectors <= 65_536
@@ -295,7 +297,7 @@ pub fn Decoder.next(edit self) -> List<u16>? fails Damaged {
           or @is_through(packing))
     }
   } by {
-    first_blocks(packing.geometry, packing.blocks, @blocks.frames.size)
+    first_blocks(packing.layout.geometry, packing.blocks, @blocks.frames.size)
   }
 
   view = try @ready.pop_front()
@@ -304,7 +306,7 @@ pub fn Decoder.next(edit self) -> List<u16>? fails Damaged {
 }
 
 // Returns the scan's shape, once `next` has read its header.
-pub fn Decoder.geometry(self) -> Geometry? { @blocks.geometry }
+pub fn Decoder.geometry(self) -> Geometry? { @blocks.layout?.geometry }
 
 // Call this when the input has run out. It fails unless that was one whole scan. Any views that you
 // haven't taken are checked and dropped.
@@ -318,7 +320,7 @@ pub fn Decoder.finish(edit self) -> ignorable Geometry fails Damaged {
   claim every packing: Packing {
     if (old self).is_given(packing) {
       if @blocks.received == packing.bytes() {
-        succeeds and result == packing.geometry
+        succeeds and result == packing.layout.geometry
       } else {
         fails :truncated
       }
@@ -332,12 +334,12 @@ pub fn Decoder.finish(edit self) -> ignorable Geometry fails Damaged {
       and (not (old self).is_intact() or @is_intact())
   }
 
-  if @blocks.has_ended and @blocks.geometry is some(geometry) {
+  if @blocks.has_ended and @blocks.layout is some(layout) {
     prove if @blocks.is_intact() {
-      @blocks.received == File { geometry, frames: @blocks.frames }.bytes()
+      @blocks.received == File { layout, frames: @blocks.frames }.bytes()
     }
 
-    return geometry
+    return layout.geometry
   }
 
   fail :truncated
@@ -439,7 +441,7 @@ pub fn encode(geometry: Geometry, counts: [u16], center: Position? = none) -> Li
 
   var encoder = Encoder.new(geometry, center), output = List<u8>()
   for start in 0..counts.size by geometry.detectors {
-    invariant encoder.geometry == geometry and encoder.written() == output
+    invariant encoder.layout == Layout { geometry } and encoder.written() == output
     invariant start == encoder.added().size * geometry.detectors and start <= counts.size
     invariant counts_in(encoder.added()) == counts[..start]
 
@@ -448,7 +450,7 @@ pub fn encode(geometry: Geometry, counts: [u16], center: Position? = none) -> Li
 
   spec added = encoder.added()
   encoder.finish(edit output)
-  prove is_packed(output, geometry, added) and counts_in(added) == counts
+  prove is_packed(output, Layout { geometry }, added) and counts_in(added) == counts
   output
 }
 
@@ -468,7 +470,7 @@ pub fn decode(packed: [u8], max_bytes: Size = system.default_decode_limit) -> Sc
     if packing.starts_with(packed) and packing.fits_in(max_bytes) {
       if packed == packing.bytes() {
         succeeds
-          and result.geometry == packing.geometry
+          and result.geometry == packing.layout.geometry
           and result.counts == counts_in(packing.views())
       } else {
         fails Damaged.truncated

@@ -10,19 +10,25 @@ pub spec data Sealed { bytes: List<u8>, checksum: u32 }
 
 pub spec fn Frame.last() -> Frame { Frame { views: 0, payload: [] } }
 
-pub spec fn Frame.is_within_limits(self, geometry: Geometry) -> Bool {
-  1 <= @views <= views_per_block(geometry) and @payload.size <= max_payload_size(geometry, @views)
+pub spec fn Frame.is_within_limits(self, layout: Layout) -> Bool {
+  if @views == 0 {
+    return layout.section_length is not none and @payload.size == label_size
+  }
+
+  @views <= views_per_block(layout.geometry)
+    and @payload.size <= max_payload_size(layout.geometry, @views)
 }
 
 spec fn four_bytes(n: u32) -> [u8] {
   [u8.wrap(n), u8.wrap(n >> 8), u8.wrap(n >> 16), u8.wrap(n >> 24)]
 }
 
-spec fn header_of(geometry: Geometry) -> [u8] {
-  detectors = u16(geometry.detectors)
+spec fn header_of(layout: Layout) -> [u8] {
+  detectors = u16(layout.geometry.detectors)
   magic.bytes
-    + [version, u8.wrap(detectors), u8.wrap(detectors >> 8)]
-    + four_bytes(u32(geometry.views_per_turn))
+    + [layout.version(), u8.wrap(detectors), u8.wrap(detectors >> 8)]
+    + four_bytes(u32(layout.geometry.views_per_turn))
+    + if layout.section_length is some(length) { four_bytes(u32(length)) } else { [] }
 }
 
 spec fn Frame.body(self) -> [u8] {
@@ -34,34 +40,33 @@ spec fn Sealed.followed_by(self, body: [u8]) -> Sealed {
   Sealed { bytes: @bytes + body + four_bytes(checksum), checksum }
 }
 
-pub spec fn framed(geometry: Geometry, frames: [Frame]) -> Sealed {
-  last =
-    frames.last() else return Sealed { bytes: [], checksum: 0 }.followed_by(header_of(geometry))
-  framed(geometry, frames[..frames.size - 1]).followed_by(last.body())
+pub spec fn framed(layout: Layout, frames: [Frame]) -> Sealed {
+  last = frames.last() else return Sealed { bytes: [], checksum: 0 }.followed_by(header_of(layout))
+  framed(layout, frames[..frames.size - 1]).followed_by(last.body())
 }
 
 // A whole file. Its frames leave out the last one, which has no views.
-pub spec data File { geometry: Geometry, frames: List<Frame> }
+pub spec data File { layout: Layout, frames: List<Frame> }
 
-pub spec fn File.bytes(self) -> [u8] { framed(@geometry, @frames + [Frame.last()]).bytes }
+pub spec fn File.bytes(self) -> [u8] { framed(@layout, @frames + [Frame.last()]).bytes }
 
 pub spec fn File.is_within_limits(self) -> Bool {
-  every frame in @frames { frame.is_within_limits(@geometry) }
+  every frame in @frames { frame.is_within_limits(@layout) }
 }
 
 pub spec fn BlockWriter.written(self) -> [u8] {
-  if @has_started { framed(@geometry, @frames).bytes } else { [] }
+  if @has_started { framed(@layout, @frames).bytes } else { [] }
 }
 
 // Whether all the input that has been read is a header and whole blocks, with the right checksums.
 pub spec fn BlockReader.is_intact(self) -> Bool {
-  geometry = @geometry
+  layout = @layout
     else return @used == 0
       and @received == @input
       and @checksum == 0
       and @frames.size == 0
       and not @has_ended
-  read = framed(geometry, if @has_ended { @frames + [Frame.last()] } else { @frames })
+  read = framed(layout, if @has_ended { @frames + [Frame.last()] } else { @frames })
   @received == read.bytes + @unread() and @checksum == read.checksum
 }
 
@@ -74,17 +79,17 @@ pub spec fn BlockReader.is_reading(self, file: File) -> Bool {
 }
 
 pub spec fn BlockReader.agrees_with(self, file: File) -> Bool {
-  (@geometry is none or @geometry == file.geometry)
+  (@layout is none or @layout == file.layout)
     and @frames.is_prefix_of(file.frames)
     and (not @has_ended or @frames.size == file.frames.size)
 }
 
-proof fn framing_appends(geometry: Geometry, frames: [Frame], count: Int) {
+proof fn framing_appends(layout: Layout, frames: [Frame], count: Int) {
   require 0 <= count <= frames.size
   decreases frames.size
-  claim framed(geometry, frames[..count]).bytes.is_prefix_of(framed(geometry, frames).bytes)
+  claim framed(layout, frames[..count]).bytes.is_prefix_of(framed(layout, frames).bytes)
 
-  if count < frames.size { framing_appends(geometry, frames[..frames.size - 1], count) }
+  if count < frames.size { framing_appends(layout, frames[..frames.size - 1], count) }
 }
 
 // Whether `input` is the start of `whole`, or all of it and more.
@@ -97,11 +102,11 @@ spec fn with_checksum(checksum: u32, body: [u8]) -> [u8] {
 }
 
 proof fn header_is_next(reader: BlockReader, file: File) {
-  require reader.is_reading(file), reader.geometry is none
-  claim starts_like(reader.unread(), with_checksum(0, header_of(file.geometry)))
-  claim file.bytes().size > header_size + checksum_size
+  require reader.is_reading(file), reader.layout is none
+  claim starts_like(reader.unread(), with_checksum(0, header_of(file.layout)))
+  claim file.bytes().size > header_of(file.layout).size + checksum_size
 
-  framing_appends(file.geometry, file.frames, 0)
+  framing_appends(file.layout, file.frames, 0)
 }
 
 // The frame that comes after those that have been read.
@@ -110,7 +115,7 @@ spec fn BlockReader.next_frame(self, file: File) -> Frame {
 }
 
 proof fn frame_is_next(reader: BlockReader, file: File) {
-  require reader.is_reading(file), reader.geometry is not none, not reader.has_ended
+  require reader.is_reading(file), reader.layout is not none, not reader.has_ended
 
   spec bytes = with_checksum(reader.checksum, reader.next_frame(file).body())
   claim starts_like(reader.unread(), bytes)
@@ -118,7 +123,7 @@ proof fn frame_is_next(reader: BlockReader, file: File) {
 
   all = file.frames + [Frame.last()]
   count = reader.frames.size
-  framing_appends(file.geometry, all, count + 1)
+  framing_appends(file.layout, all, count + 1)
 }
 
 pub spec fn frames_in(block: Block?) -> [Frame] {
@@ -144,10 +149,10 @@ proof fn frame_reads_back(input: [u8], checksum: u32, frame: Frame) {
   claim has_frame(input, checksum, frame)
 }
 
-spec fn has_header(input: [u8], geometry: Geometry) -> Bool {
-  starts_like(input, header_of(geometry))
-    and (input.size < header_size + checksum_size
-      or (input[..header_size] == header_of(geometry)
-        and input[header_size..header_size + 4]
-          == four_bytes(crc.crc32_of(0, header_of(geometry)))))
+spec fn has_header(input: [u8], layout: Layout) -> Bool {
+  end = header_size(layout.version())
+  starts_like(input, header_of(layout))
+    and (input.size < end + checksum_size
+      or (input[..end] == header_of(layout)
+        and input[end..end + 4] == four_bytes(crc.crc32_of(0, header_of(layout)))))
 }

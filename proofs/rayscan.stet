@@ -7,14 +7,14 @@ part of rayscan
 spec data Packed { shots: List<Shot>, frame: Frame }
 
 // One way to pack a scan. The centers and the lengths of the blocks are the encoder's to choose.
-spec data Packing { geometry: Geometry, blocks: List<Packed> }
+spec data Packing { layout: Layout, blocks: List<Packed> }
 
-spec fn Packing.file(self) -> File { File { geometry: @geometry, frames: frames_of(@blocks) } }
+spec fn Packing.file(self) -> File { File { layout: @layout, frames: frames_of(@blocks) } }
 spec fn Packing.bytes(self) -> [u8] { @file().bytes() }
 spec fn Packing.views(self) -> [List<u16>] { views_in(@blocks) }
 
 spec fn Packing.is_valid(self) -> Bool {
-  model_after(@geometry, @blocks) is not none and @file().is_within_limits()
+  model_after(@layout.geometry, @blocks) is not none and @file().is_within_limits()
 }
 
 spec fn Packing.starts_with(self, bytes: [u8]) -> Bool {
@@ -23,11 +23,11 @@ spec fn Packing.starts_with(self, bytes: [u8]) -> Bool {
 
 spec fn Packing.fits_in(self, max_bytes: Int) -> Bool { 2 * counts_in(@views()).size <= max_bytes }
 
-spec fn is_packed(bytes: [u8], geometry: Geometry, views: [List<u16>]) -> Bool {
+spec fn is_packed(bytes: [u8], layout: Layout, views: [List<u16>]) -> Bool {
   any packing: Packing {
     packing.is_valid()
       and packing.bytes() == bytes
-      and packing.geometry == geometry
+      and packing.layout == layout
       and packing.views() == views
   }
 }
@@ -62,9 +62,10 @@ spec fn Encoder.written(self) -> [u8] { @blocks.written() }
 
 spec fn Encoder.is_on_course(self) -> Bool {
   @blocks.frames == frames_of(@packed)
-    and File { geometry: @geometry, frames: @blocks.frames }.is_within_limits()
+    and File { layout: @layout, frames: @blocks.frames }.is_within_limits()
     and @shots.size == @views_in_block
-    and progress_after(@geometry, @packed, @shots) == some(@coder.model().at(@writer.place()))
+    and progress_after(@layout.geometry, @packed, @shots)
+      == some(@coder.model().at(@writer.place()))
 }
 
 // How far coding has got after some blocks, and some shots of the next one.
@@ -99,14 +100,14 @@ proof fn one_more_block(geometry: Geometry, blocks: [Packed], block: Packed, end
 
 proof fn is_a_packing(packing: Packing, bytes: [u8], views: [List<u16>]) {
   require packing.is_valid(), packing.bytes() == bytes, packing.views() == views
-  claim is_packed(bytes, packing.geometry, views)
+  claim is_packed(bytes, packing.layout, views)
 }
 
 pub spec fn stands_for(bytes: [u8], geometry: Geometry, counts: [u16]) -> Bool {
   any packing: Packing {
     packing.is_valid()
       and packing.bytes() == bytes
-      and packing.geometry == geometry
+      and packing.layout.geometry == geometry
       and counts_in(packing.views()) == counts
   }
 }
@@ -132,7 +133,7 @@ spec fn Decoder.is_in_step(self, packing: Packing) -> Bool {
     and @blocks.is_reading(packing.file())
     and @returned + @ready.items() == views_in(packing.blocks[..count])
     and if @coder is some(coder) {
-      model_after(packing.geometry, packing.blocks[..count]) == some(coder.model())
+      model_after(packing.layout.geometry, packing.blocks[..count]) == some(coder.model())
     } else {
       count == 0
     }
@@ -140,7 +141,7 @@ spec fn Decoder.is_in_step(self, packing: Packing) -> Bool {
 
 // Whether it has returned every view of the packing, and has reached its end.
 spec fn Decoder.is_through(self, packing: Packing) -> Bool {
-  @blocks.has_ended and @blocks.geometry == packing.geometry and @returned == packing.views()
+  @blocks.has_ended and @blocks.layout == packing.layout and @returned == packing.views()
 }
 
 spec fn Packed.is_next(self, block: Block, model: Model) -> Bool {
@@ -208,18 +209,18 @@ spec fn Packing.has_next(
 ) -> Bool {
   0 <= count < @blocks.size
     and @blocks[count].is_next(block, model)
-    and model_after(@geometry, @blocks[..count + 1]) == @blocks[count].model_after(model)
+    and model_after(@layout.geometry, @blocks[..count + 1]) == @blocks[count].model_after(model)
     and views_in(@blocks[..count + 1]) == earlier + views_shot(@blocks[count].shots)
 }
 
 proof fn block_is_next(packing: Packing, count: Int, block: Block, model: Model) {
   require packing.is_valid(), 0 <= count < packing.blocks.size
-  require model_after(packing.geometry, packing.blocks[..count]) == some(model)
+  require model_after(packing.layout.geometry, packing.blocks[..count]) == some(model)
   require packing.blocks[count].frame.views == block.views
   require packing.blocks[count].frame.payload == block.payload
   claim packing.has_next(count, block, model, views_in(packing.blocks[..count]))
 
-  first_blocks(packing.geometry, packing.blocks, count + 1)
+  first_blocks(packing.layout.geometry, packing.blocks, count + 1)
 }
 
 proof fn next_block(
@@ -230,7 +231,7 @@ proof fn next_block(
   model: Model,
 ) {
   require packing.is_valid(), decoder.is_in_step(packing), decoder.ready.size == 0
-  require after.agrees_with(packing.file()), after.geometry == block.geometry
+  require after.agrees_with(packing.file()), after.layout?.geometry == block.geometry
   require after.frames == decoder.blocks.frames + container.frames_in(block),
     block.payload.size <= u32.max_value()
   require model
