@@ -8,7 +8,7 @@
 //
 // A scan without sections is in version 1. One with sections is in version 2, whose header has the
 // section length (4) before its checksum, and which also has labels. A label is a block that has a
-// payload but no views.
+// payload but no views, and labels.stet says what's in it.
 
 part proofs/container
 
@@ -79,7 +79,10 @@ pub fn max_payload_size(geometry: Geometry, views: u32) -> Int {
 pub type BlockWriter {
   pub readonly layout: Layout,
   has_started: Bool = false,
-  checksum: u32 = 0,
+  pub readonly checksum: u32 = 0,
+
+  // How many bytes have been written. It wraps, as a label's field would, after 16 EiB.
+  pub readonly offset: u64 = 0,
   pub readonly frames: ProofOnly<List<Frame>> = proof_only([]),
 }
   claim if @has_started {
@@ -97,7 +100,7 @@ pub fn BlockWriter.add(edit self, views: u32, payload: [u8], edit output: List<u
   claim (old output).is_prefix_of(output)
     and @written() == (old self).written() + output[old output.size..]
 
-  if not @has_started { @start(edit output) }
+  @start(edit output)
 
   from = output.size
   output.put_le32(views)
@@ -105,6 +108,7 @@ pub fn BlockWriter.add(edit self, views: u32, payload: [u8], edit output: List<u
   output.extend(payload)
   prove output[from..] == Frame { views, payload }.body()
   seal(from, edit @checksum, edit output)
+  @offset +%= u64(output.size - from)
   @frames = proof_only(@frames + [Frame { views, payload }])
 }
 
@@ -116,10 +120,12 @@ pub fn BlockWriter.finish(edit self, edit output: List<u8>) {
   @add(0, [], edit output)
 }
 
-fn BlockWriter.start(edit self, edit output: List<u8>) {
-  proved require not @has_started
-  claim @has_started and output == old output + @written()
+// Writes the header, unless that has been done.
+pub fn BlockWriter.start(edit self, edit output: List<u8>) {
+  claim @has_started and (old output).is_prefix_of(output)
+  claim @written() == (old self).written() + output[old output.size..]
 
+  if @has_started { return }
   from = output.size
   output.extend(magic)
   output.push(@layout.version())
@@ -127,6 +133,7 @@ fn BlockWriter.start(edit self, edit output: List<u8>) {
   output.put_le32(u32(@layout.geometry.views_per_turn))
   if @layout.section_length is some(length) { output.put_le32(u32(length)) }
   seal(from, edit @checksum, edit output)
+  @offset +%= u64(output.size - from)
   @has_started = true
 }
 

@@ -8,9 +8,10 @@ test "the laws hold when they're run" (
   views_per_turn: FewViews,
   values: List<u16>,
   center: Position?,
+  section_length: FewViews?,
   size: u8,
 ) {
   (geometry, counts) = (Geometry { detectors, views_per_turn }, values.repeat(detectors))
-  expect comes_back(geometry, counts, center)
-  expect is_refused_if_cut(geometry, counts, center, size)
+  expect comes_back(geometry, counts, center, section_length)
+  expect is_refused_if_cut(geometry, counts, center, section_length, size)
 }

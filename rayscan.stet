@@ -13,14 +13,17 @@ part proofs/rayscan
 import system
 import ./coding/streams { Payload, Place, Reader, Writer }
 import ./container { Block, BlockReader, BlockWriter, File, Frame, Layout }
+import ./labels { Labeler }
 import ./prediction/center { CenterFinder }
 import ./prediction/mirror { Center }
+import ./prediction/predictor { Predictor }
 import ./prediction/rows
 import ./views { Model, Progress, Shot, ViewCoder, max_view_bits }
 
 pub type Geometry = container.Geometry
 pub type Detectors = container.Detectors
 pub type ViewsPerTurn = container.ViewsPerTurn
+pub type SectionLength = container.SectionLength
 pub type Damaged = container.Damaged
 
 // A place on the detector row. The middle of the first detector is 0.0, and of the second 1.0.
@@ -53,6 +56,7 @@ pub unique type Encoder {
   finder: CenterFinder,
   coder: ViewCoder,
   blocks: BlockWriter,
+  labeler: Labeler?,
 
   // The block that's being filled.
   writer: Writer,
@@ -64,22 +68,33 @@ pub unique type Encoder {
 } where coder.predictor.detectors == layout.geometry.detectors
   claim @is_on_course()
   claim @blocks.layout == @layout and @coder.geometry() == @layout.geometry
+  claim @labeler?.section_length == @layout.section_length
+
+  // A section that's complete has all been put out.
+  claim not @is_section_full() or @views_in_block == 0
 
   // No more than one block of output is held back.
   claim @views_in_block < container.views_per_block(@layout.geometry)
   claim @writer.bits_used() <= @views_in_block * max_view_bits(@layout.geometry.detectors)
 
-// The center of rotation is estimated unless you give one. A wrong one only costs space.
-pub fn Encoder.new(geometry: Geometry, center: Position? = none) -> Encoder {
-  claim result.layout == Layout { geometry } and result.added() == [] and result.written() == []
+// The center of rotation is estimated unless you give one. A wrong one only costs space. With a
+// section length, each run of that many views is packed so that it can be read without the others.
+pub fn Encoder.new(
+  geometry: Geometry,
+  center: Position? = none,
+  section_length: SectionLength? = none,
+) -> Encoder {
+  claim result.layout == Layout { geometry, section_length }
+  claim result.added() == [] and result.written() == []
 
-  layout = Layout { geometry }
+  layout = Layout { geometry, section_length }
   Encoder {
     layout,
     given_center: center.map(position => in_steps(position)),
     finder: CenterFinder.new(),
     coder: ViewCoder.new(geometry),
     blocks: BlockWriter.new(layout),
+    labeler: section_length.map(length => Labeler.new(geometry, length)),
     writer: Writer.new(),
     views_in_block: 0,
   }
@@ -107,16 +122,20 @@ pub fn Encoder.add(edit self, view: [u16], edit output: List<u8>) fails WrongWid
   // then both predictions are scored on this view.
   claim if succeeds {
     every number, was_used in @opposite_use() {
-      was_used == (old @coder).predictor.opposite_leads(number)
+      was_used == (old self).next_predictor().opposite_leads(number)
     }
   }
 
-  claim if succeeds { @coder.predictor.is_scored((old @coder).predictor, view) }
+  claim if succeeds {
+    @coder.predictor.is_scored((old self).next_predictor(), view)
+  }
 
   if view.size != @layout.geometry.detectors {
     fail WrongWidth { counts: view.size, detectors: @layout.geometry.detectors }
   }
 
+  if @is_section_full() { @add_label(edit output) }
+  spec (shots, start) = (@shots, @coder.model().at(@writer.place()))
   if @given_center is none { @finder.observe(view, @coder.predictor.history) }
   center = @known_center() else mirror.middle(view.size)
   @coder.write(view, center, edit @writer)
@@ -124,13 +143,14 @@ pub fn Encoder.add(edit self, view: [u16], edit output: List<u8>) fails WrongWid
   proof one_more_shot(
     @layout.geometry,
     @packed,
-    old @shots,
+    shots,
     Shot { view, center },
-    (old @coder).model().at((old @writer).place()),
+    start,
     @coder.model().at(@writer.place()),
   )
   @views_in_block += 1
-  if @views_in_block == container.views_per_block(@layout.geometry) {
+  if edit @labeler is some(labeler) { labeler.count_view() }
+  if @views_in_block == container.views_per_block(@layout.geometry) or @is_section_full() {
     spec end = @coder.model().at(@writer.place())
     end_block(edit @views_in_block, edit @writer, edit @blocks, edit output)
     spec block = Packed { shots: @shots, frame: @blocks.frames[@packed.size] }
@@ -140,9 +160,25 @@ pub fn Encoder.add(edit self, view: [u16], edit output: List<u8>) fails WrongWid
   }
 }
 
+fn Encoder.is_section_full(self) -> Bool { @labeler is some(labeler) and labeler.is_full() }
+
+// Writes a label, if the scan has sections. Prediction starts afresh after one.
+fn Encoder.add_label(edit self, edit output: List<u8>) {
+  proved require @views_in_block == 0
+  claim @added() == (old self).added() and @views_in_block == 0 and not @is_section_full()
+  claim (old output).is_prefix_of(output)
+    and @written() == (old self).written() + output[old output.size..]
+
+  edit labeler = @labeler else return
+  @blocks.start(edit output)
+  @blocks.add(0, labeler.next(@blocks.offset, @blocks.checksum).payload(), edit output)
+  @coder = ViewCoder.new(@layout.geometry)
+  @packed = proof_only(@packed + [Packed { shots: [], frame: @blocks.frames[@packed.size] }])
+}
+
 // Returns the center of rotation that you gave, or the latest estimate. There's no estimate until a
-// shadow has been seen from both sides, which takes just over half a turn. Blank views leave it as
-// it was.
+// shadow has been seen from both sides, which takes just over half a turn within one section. Blank
+// views and new sections leave it as it was.
 pub fn Encoder.center(self) -> F64? {
   @known_center().map(steps => F64(steps) / F64(mirror.steps_per_detector))
 }
@@ -161,17 +197,20 @@ pub fn Encoder.finish(take self, edit output: List<u8>) {
   claim (old output).is_prefix_of(output)
   claim is_packed(@written() + output[old output.size..], @layout, @added())
 
-  spec var blocks: List<Packed> = @packed
   spec (written, added) = (@written(), @added())
   if @views_in_block > 0 {
+    spec end = @coder.model().at(@writer.place())
     end_block(edit @views_in_block, edit @writer, edit @blocks, edit output)
-    spec blocks = blocks + [Packed { shots: @shots, frame: @blocks.frames[blocks.size] }]
+    spec block = Packed { shots: @shots, frame: @blocks.frames[@packed.size] }
+    proof one_more_block(@layout.geometry, @packed, block, end)
+    @packed = proof_only(@packed + [block])
+    @shots = proof_only([])
   }
 
-  prove @blocks.frames == frames_of(blocks) and model_after(@layout.geometry, blocks) is not none
+  @add_label(edit output)
   @blocks.finish(edit output)
   proof is_a_packing(
-    Packing { layout: @layout, blocks },
+    Packing { layout: @layout, blocks: @packed },
     written + output[old output.size..],
     added,
   )
@@ -282,11 +321,15 @@ pub fn Decoder.next(edit self) -> List<u16>? fails Damaged {
   claim if old @damage is not none { fails and identical(self, old self) }
 
   if @damage is some(damage) { fail damage }
-  if @ready.is_empty() {
-    @read_block() catch damage {
+  while @ready.is_empty() {
+    decreases @blocks.unread().size
+
+    has_read = @read_block() catch damage {
       @damage = damage
       fail damage
     }
+
+    if not has_read { break }
   }
 
   prove every packing: Packing {
@@ -345,17 +388,18 @@ pub fn Decoder.finish(edit self) -> ignorable Geometry fails Damaged {
   fail :truncated
 }
 
-fn Decoder.read_block(edit self) fails Damaged {
+// Returns false if there was no block to read.
+fn Decoder.read_block(edit self) -> Bool fails Damaged {
   require @ready.is_empty()
   claim if succeeds { @work_left() <= (old self).work_left() }
   claim if succeeds and (old @blocks).is_intact() { @blocks.is_intact() }
   claim if succeeds and @blocks.has_ended { @blocks.unread().size == 0 }
-  claim if succeeds and @ready.is_empty() { @blocks.unread().size < container.max_block_size }
+  claim if succeeds and result { @blocks.unread().size < (old @blocks).unread().size }
+  claim if succeeds and not result { @blocks.unread().size < container.max_block_size }
   claim @blocks.received == old @blocks.received and @returned == old @returned
   claim every packing: Packing {
     if (old self).is_given(packing) {
-      succeeds
-        and (@ready.size > 0 or @blocks.has_ended or @blocks.received.size < packing.bytes().size)
+      succeeds and (result or @blocks.has_ended or @blocks.received.size < packing.bytes().size)
     }
   }
 
@@ -364,7 +408,7 @@ fn Decoder.read_block(edit self) fails Damaged {
     if @is_given(packing) { @blocks.is_reading(packing.file()) }
   }
 
-  block = @blocks.next() else return
+  block = @blocks.next() else return false
   var coder = @coder.take() else ViewCoder.new(block.geometry)
   prove every packing: Packing {
     if (old self).is_given(packing) { packing.has_next(count, block, coder.model(), @returned) }
@@ -374,8 +418,10 @@ fn Decoder.read_block(edit self) fails Damaged {
 
   @ready = views_of(block, edit coder) else fail :corrupt(block.offset)
   @coder = coder
+  true
 }
 
+// A label has no views, and starts the coder afresh.
 fn views_of(block: Block, edit coder: ViewCoder) -> Deque<List<u16>>? {
   spec start = (old coder).model()
   claim coder.geometry() == (old coder).geometry()
@@ -392,6 +438,11 @@ fn views_of(block: Block, edit coder: ViewCoder) -> Deque<List<u16>>? {
   } by {
     block_comes_apart(packed, start)
     prove packed.shots[..packed.shots.size] == packed.shots
+  }
+
+  if block.is_label() {
+    coder = ViewCoder.new(coder.geometry())
+    return Deque()
   }
 
   var reader = try Reader.open(block.payload)
@@ -433,15 +484,19 @@ fn views_of(block: Block, edit coder: ViewCoder) -> Deque<List<u16>>? {
 pub data Scan { geometry: Geometry, counts: List<u16> }
 
 // Packs a scan whose views are one after another in `counts`.
-pub fn encode(geometry: Geometry, counts: [u16], center: Position? = none) -> List<u8>
-    fails WrongWidth {
+pub fn encode(
+  geometry: Geometry,
+  counts: [u16],
+  center: Position? = none,
+  section_length: SectionLength? = none,
+) -> List<u8> fails WrongWidth {
   claim terminates
   claim fails == (counts.size % geometry.detectors != 0)
   claim if succeeds { stands_for(result, geometry, counts) }
 
-  var encoder = Encoder.new(geometry, center), output = List<u8>()
+  var encoder = Encoder.new(geometry, center, section_length), output = List<u8>()
   for start in 0..counts.size by geometry.detectors {
-    invariant encoder.layout == Layout { geometry } and encoder.written() == output
+    invariant encoder.layout == Layout { geometry, section_length } and encoder.written() == output
     invariant start == encoder.added().size * geometry.detectors and start <= counts.size
     invariant counts_in(encoder.added()) == counts[..start]
 
@@ -450,7 +505,7 @@ pub fn encode(geometry: Geometry, counts: [u16], center: Position? = none) -> Li
 
   spec added = encoder.added()
   encoder.finish(edit output)
-  prove is_packed(output, Layout { geometry }, added) and counts_in(added) == counts
+  prove is_packed(output, Layout { geometry, section_length }, added) and counts_in(added) == counts
   output
 }
 

@@ -17,7 +17,7 @@ pub type ViewCoder { pub readonly predictor: Predictor, errors: ErrorCoder, cent
   where errors.detectors == predictor.detectors
   claim every method { @geometry() == (old self).geometry() }
 
-pub spec fn ViewCoder.geometry(self) -> Geometry { @predictor.history.geometry }
+pub fn ViewCoder.geometry(self) -> Geometry { @predictor.history.geometry }
 
 pub fn ViewCoder.new(geometry: Geometry) -> ViewCoder {
   claim result.geometry() == geometry and result.model() == Model.start(geometry)

@@ -42,9 +42,14 @@ spec fn views_in(blocks: [Packed]) -> [List<u16>] {
 
 spec fn counts_in(views: [List<u16>]) -> [u16] { views.flat_map(view => view) }
 
-// It's none unless the frame is what these shots come to, when they're coded after `model`.
+// It's none unless the frame is what these shots come to, when they're coded after `model`. A
+// label has no shots, and leads back to the first model.
 spec fn Packed.model_after(self, model: Model) -> Model? {
   opaque
+
+  if @frame.views == 0 {
+    return if @shots.size == 0 { Model.start(model.predictor.history.geometry) } else { none }
+  }
 
   end = try model.at(Place.start()).after_all(@shots)
   payload = try Payload.of(@frame.payload)
@@ -59,6 +64,11 @@ spec fn model_after(geometry: Geometry, blocks: [Packed]) -> Model? {
 // The views that an encoder has been given, and all that it has put out.
 spec fn Encoder.added(self) -> [List<u16>] { views_in(@packed) + views_shot(@shots) }
 spec fn Encoder.written(self) -> [u8] { @blocks.written() }
+
+// What the next view will be predicted by. Each section starts with a new one.
+spec fn Encoder.next_predictor(self) -> Predictor {
+  if @is_section_full() { Predictor.new(@layout.geometry) } else { @coder.predictor }
+}
 
 spec fn Encoder.is_on_course(self) -> Bool {
   @blocks.frames == frames_of(@packed)

@@ -1,0 +1,95 @@
+// The labels that let a reader start in the middle of a scan.
+//
+// The first section starts with the header, and each later one with a label. One more label comes
+// just before the last block, so it's at a known distance from the end of the file. A label's
+// payload has these, each with its lowest byte first:
+//
+//   detectors (2), views per turn (4), section length (4)
+//   how many views come before it (8)
+//   its own offset in the file (8)
+//   the offset of the section before it (8)
+//   the offset of the section that `skip_from` names (8)
+//   the checksum that comes before it (4)
+//
+// An index of every section would grow in the encoder's memory. These offsets take its place.
+
+import ./container { Geometry, SectionLength, label_size }
+
+pub data Label {
+  geometry: Geometry,
+  section_length: SectionLength,
+  views_before: u64,
+  offset: u64,
+  previous: u64,
+  skip: u64,
+  checksum_before: u32,
+}
+
+pub fn Label.payload(self) -> List<u8> {
+  claim result.size == label_size
+
+  var bytes = List<u8>()
+  bytes.put_le16(u16(@geometry.detectors))
+  bytes.put_le32(u32(@geometry.views_per_turn))
+  bytes.put_le32(u32(@section_length))
+  bytes.put_le64(@views_before)
+  bytes.put_le64(@offset)
+  bytes.put_le64(@previous)
+  bytes.put_le64(@skip)
+  bytes.put_le32(@checksum_before)
+  bytes
+}
+
+// Clears the lowest set bit of a section's number. With such skips and single steps, any earlier
+// section can be reached in about half the square of the number's width.
+pub fn skip_from(section: u64) -> u64 {
+  require section > 0
+
+  section & (section - 1)
+}
+
+// Counts an encoder's views into sections, and makes their labels. Its u64s wrap, as the format's
+// fields would, after 2^64 views or bytes.
+pub type Labeler {
+  geometry: Geometry,
+  pub readonly section_length: SectionLength,
+  pub readonly views_in_section: Size = 0,
+  section: u64 = 0,
+  views_before: u64 = 0,
+  offset: u64 = 0,
+
+  // For each count of set bits, the offset of the latest section whose number has that many. The
+  // one with a bit fewer than a new section is the one that it skips to.
+  offsets: [u64; 65] = [0; 65],
+} where views_in_section <= section_length
+
+pub fn Labeler.new(geometry: Geometry, section_length: SectionLength) -> Labeler {
+  Labeler { geometry, section_length }
+}
+
+pub fn Labeler.is_full(self) -> Bool { @views_in_section == @section_length }
+
+pub fn Labeler.count_view(edit self) {
+  require not @is_full()
+
+  @views_in_section += 1
+}
+
+// Starts a section at this offset, and returns its label.
+pub fn Labeler.next(edit self, offset: u64, checksum_before: u32) -> Label {
+  @section +%= 1
+  @views_before +%= u64(@views_in_section)
+  @views_in_section = 0
+
+  bits = @section.count_ones()
+  @offsets[bits] = offset
+  Label {
+    geometry: @geometry,
+    section_length: @section_length,
+    views_before: @views_before,
+    offset,
+    previous: replace(edit @offset, offset),
+    skip: if bits > 0 { @offsets[bits - 1] } else { 0 },
+    checksum_before,
+  }
+}

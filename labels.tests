@@ -1,0 +1,27 @@
+const geometry = Geometry { detectors: 300, views_per_turn: 720 }
+
+test "a label, worked by hand" {
+  var labeler = Labeler.new(geometry, 10)
+  for _ in 0..10 { labeler.count_view() }
+  _ = labeler.next(0x100, 0)
+  for _ in 0..3 { labeler.count_view() }
+
+  expect labeler.next(0x234, 0xaabb_ccdd).payload() == concat([
+    [0x2c, 0x01, 0xd0, 0x02, 0, 0, 10, 0, 0, 0],
+    u64(13).le_bytes(),
+    u64(0x234).le_bytes(),
+    u64(0x100).le_bytes(),
+    u64(0).le_bytes(),
+    [0xdd, 0xcc, 0xbb, 0xaa],
+  ])
+}
+
+test "each label points at the section before it, and at the one that it skips to" {
+  var labeler = Labeler.new(geometry, 1)
+  for section in u64(1)..5000 {
+    labeler.count_view()
+    label = labeler.next(100 * section, 0)
+    expect label.views_before == section and label.previous == 100 * (section - 1)
+    expect label.skip == 100 * skip_from(section)
+  }
+}

@@ -1,0 +1,55 @@
+// Scans that the tests of sections, ranges and rescues share.
+
+import codec
+import random
+import rayscan { Encoder, Geometry, SectionLength }
+
+// The ticket's scan S has 25 of these views, in sections of 10.
+pub const small = Geometry { detectors: 3, views_per_turn: 8 }
+
+pub fn small_views(from: Size, to: Size) -> List<List<u16>> {
+  List.filled_by(to - from, i => [u16(from + i), u16(100 + from + i), u16(200 + from + i)])
+}
+
+pub fn small_sections() -> (List<u8>, List<u8>, List<u8>) {
+  sections = pack(small, small_views(0, 25), 10)
+  (sections[0], sections[1], sections[2])
+}
+
+// The same views, as the last release without sections packed them.
+pub fn small_from_old_release() -> List<u8> {
+  codec.from_hex(
+    "52415953010300080000006aeb22da190000004d0000000f0000001604fe5400000000000000000000000f00000000"
+      + "00000000000000000000000000000f000000098bb3940000000000000000000000070000000000000000000000"
+      + "0019208302000000c5944f020000000000000000cc2f2dc8"
+  ) else panic("this is hex")
+}
+
+// Two of these views fill a block.
+pub const wide = Geometry { detectors: 22_000, views_per_turn: 4 }
+
+pub fn noise(geometry: Geometry, views: Size, seed: Int = 1) -> List<List<u16>> {
+  var rng = random.new(seed)
+  List.filled_by(views, _ => List.filled_by(geometry.detectors, _ => u16(rng.below(65_536))))
+}
+
+// Returns the bytes that had come out as each section's last view was added, and then the rest.
+pub fn pack(
+  geometry: Geometry,
+  views: [List<u16>],
+  section_length: SectionLength?,
+) -> List<List<u8>> {
+  var encoder = Encoder.new(geometry, none, section_length)
+  var output = List<u8>(), sections = List<List<u8>>()
+  for number, view in views {
+    encoder.add(view, edit output)
+    if section_length is some(length) and (number + 1) % length == 0 {
+      sections.push(replace(edit output, []))
+    }
+  }
+
+  encoder.finish(edit output)
+  sections + [output]
+}
+
+pub fn zeros(like: [u8]) -> List<u8> { List.filled(like.size, u8(0)) }
