@@ -14,10 +14,10 @@ test "the plain decoder reads any counts" (
   views_per_turn: FewViews,
   values: FewCounts,
   center: Position?,
+  section_length: FewViews?,
 ) {
-  counts = values.repeat(detectors)
-  expect plain_decoder.decode(encode(Geometry { detectors, views_per_turn }, counts, center))
-    == counts
+  (geometry, counts) = (Geometry { detectors, views_per_turn }, values.repeat(detectors))
+  expect plain_decoder.decode(encode(geometry, counts, center, section_length)) == counts
 }
 
 test "the plain decoder reads a simulated scan" {
@@ -35,8 +35,15 @@ test "the plain decoder reads a scan of two blocks" {
   expect plain_decoder.decode(encode(geometry, counts)) == counts
 }
 
-// Never write this file again. A change that can't read it needs a new version of the format.
+test "the plain decoder reads a simulated scan in sections" {
+  geometry = Geometry { detectors: 100, views_per_turn: 20 }
+  counts = Scanner { geometry, center: 53.3 }.scan(50)
+  expect plain_decoder.decode(encode(geometry, counts, section_length: each(1, 18, 25))) == counts
+}
+
+// Never write these files again. A change that can't read them needs a new version of the format.
 const version_1: [u8] = embed "version_1.rays"
+const version_2: [u8] = embed "version_2.rays"
 
 // A ridge that swings about detector 20.5, with a little noise. It only uses integers, so it's the
 // same in every release.
@@ -52,4 +59,10 @@ test "a file from the first release still unpacks" {
   scan = decode(version_1)
   expect scan.geometry == Geometry { detectors: 40, views_per_turn: 32 }
   expect scan.counts == ridge_scan() and plain_decoder.decode(version_1) == ridge_scan()
+}
+
+test "a file from the first release with sections still unpacks" {
+  scan = decode(version_2)
+  expect scan.geometry == Geometry { detectors: 40, views_per_turn: 32 }
+  expect scan.counts == ridge_scan() and plain_decoder.decode(version_2) == ridge_scan()
 }

@@ -1,5 +1,5 @@
-// A decoder for version 1 of the format, written the slow and obvious way. It shares no code with
-// the package, and trusts its input.
+// A decoder for both versions of the format, written the slow and obvious way. It shares no code
+// with the package, and trusts its input.
 
 import ./plain_model { Model }
 
@@ -116,19 +116,41 @@ fn State.read_view(edit self, file: [u8], edit streams: Streams, is_first: Bool)
   view
 }
 
-pub fn decode(file: [u8]) -> List<u16> {
-  (width, turn) = (Int(file.load_le16(5)), Int(file.load_le32(7)))
-  var state = State {
+fn State.new(width: Int, turn: Int) -> State {
+  State {
     model: Model.new(width, turn),
     center: 128 * (width - 1),
     spreads: List.filled(width, 32_768),
   }
+}
 
-  var counts = List<u16>(), at = 15
-  while file.load_le32(at) > 0 {
-    var streams = Streams.open(file, at + 8)
-    for _ in 0..file.load_le32(at) {
-      counts.extend(state.read_view(file, edit streams, counts.is_empty()).map(count => u16(count)))
+// `starts` has the offset of each section before this label.
+fn check_label(file: [u8], at: Int, starts: [Int], views: Int) {
+  var lowest_bit = 1
+  while starts.size % (2 * lowest_bit) == 0 { lowest_bit *= 2 }
+
+  expect file[at + 8..at + 18] == file[5..15]
+  expect [18, 26, 34, 42].map(field => Int(file.load_le64(at + field)))
+    == [views, at, starts[starts.size - 1], starts[starts.size - lowest_bit]]
+  expect file[at + 50..at + 54] == file[at - 4..at]
+}
+
+pub fn decode(file: [u8]) -> List<u16> {
+  (has_sections, width, turn) = (file[4] == 2, Int(file.load_le16(5)), Int(file.load_le32(7)))
+  var state = State.new(width, turn), counts = List<u16>(), starts: List<Int> = [0]
+  var at = if has_sections { 19 } else { 15 }
+  while file.load_le32(at + 4) > 0 {
+    if file.load_le32(at) == 0 {
+      check_label(file, at, starts, counts.size / width)
+      starts.push(at)
+      state = State.new(width, turn)
+    } else {
+      var streams = Streams.open(file, at + 8)
+      for _ in 0..file.load_le32(at) {
+        number = counts.size / width
+        place = if has_sections { number % Int(file.load_le32(11)) } else { number }
+        counts.extend(state.read_view(file, edit streams, place == 0).map(count => u16(count)))
+      }
     }
 
     at += 12 + Int(file.load_le32(at + 4))
