@@ -17,9 +17,12 @@ import crc
 const magic = "RAYS"
 const whole_version: u8 = 1
 const sectioned_version: u8 = 2
-const block_header_size = 8
+pub const block_header_size = 8
 const checksum_size = 4
 const last_offset = 1 << 56
+
+// What a block takes beside its payload.
+pub const frame_size = block_header_size + checksum_size
 
 // The size of a label's payload.
 pub const label_size = 46
@@ -164,6 +167,25 @@ pub type BlockReader {
   claim @layout is not none or not @has_ended
 
 pub fn BlockReader.new() -> BlockReader { BlockReader {} }
+
+// Starts at the block that's at `offset`, given the checksum that comes before it.
+pub fn BlockReader.resume(layout: Layout, offset: Size, checksum: u32) -> BlockReader {
+  BlockReader { layout, offset, checksum }
+}
+
+// Reads the header that these bytes start with.
+pub fn layout_of(bytes: [u8]) -> Layout fails Damaged {
+  var reader = BlockReader.new()
+  reader.push(bytes.first_items(max_header_size))
+  reader.read_header()
+  reader.layout else fail :truncated
+}
+
+// Whether a whole block ends with the right checksum, given the one that comes before it.
+pub fn is_sealed(block: [u8], checksum_before: u32) -> Bool {
+  end = block.size - checksum_size
+  end >= 0 and block.load_le32(end) == crc.crc32(checksum_before, block[..end])
+}
 
 pub spec fn BlockReader.unread(self) -> [u8] { @input[@used..] }
 pub spec fn BlockReader.bytes_kept(self) -> Int { @input.size }

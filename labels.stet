@@ -13,7 +13,10 @@
 //
 // An index of every section would grow in the encoder's memory. These offsets take its place.
 
-import ./container { Geometry, SectionLength, label_size }
+import ./container { Detectors, Geometry, Layout, SectionLength, ViewsPerTurn, label_size }
+
+// What a label takes in the file.
+pub const block_size = container.frame_size + label_size
 
 pub data Label {
   geometry: Geometry,
@@ -38,6 +41,39 @@ pub fn Label.payload(self) -> List<u8> {
   bytes.put_le64(@skip)
   bytes.put_le32(@checksum_before)
   bytes
+}
+
+// Returns the label that these bytes start with, if they do and it's intact.
+pub fn Label.read(bytes: [u8]) -> Label? {
+  claim if result is not none { bytes.size >= block_size }
+
+  block = try bytes.slice(0, block_size)
+  if block.load_le32(0) != 0 or block.load_le32(4) != label_size { return none }
+
+  payload = block[container.block_header_size..]
+  label = Label {
+    geometry: Geometry {
+      detectors: try Detectors.of(payload.load_le16(0)),
+      views_per_turn: try ViewsPerTurn.of(payload.load_le32(2)),
+    },
+    section_length: try SectionLength.of(payload.load_le32(6)),
+    views_before: payload.load_le64(10),
+    offset: payload.load_le64(18),
+    previous: payload.load_le64(26),
+    skip: payload.load_le64(34),
+    checksum_before: payload.load_le32(42),
+  }
+
+  if container.is_sealed(block, label.checksum_before) { label } else { none }
+}
+
+pub fn Label.layout(self) -> Layout {
+  Layout { geometry: @geometry, section_length: @section_length }
+}
+
+// Whether it was written at this offset, in a scan with this layout.
+pub fn Label.belongs(self, layout: Layout, offset: Size) -> Bool {
+  @layout() == layout and @offset == u64(offset)
 }
 
 // Clears the lowest set bit of a section's number. With such skips and single steps, any earlier

@@ -1,3 +1,5 @@
+import crc
+
 const geometry = Geometry { detectors: 300, views_per_turn: 720 }
 
 test "a label, worked by hand" {
@@ -24,4 +26,13 @@ test "each label points at the section before it, and at the one that it skips t
     expect label.views_before == section and label.previous == 100 * (section - 1)
     expect label.skip == 100 * skip_from(section)
   }
+}
+
+test "a label reads back, unless a bit is flipped" (label: Label, bit: u16) {
+  var block = concat([u32(0).le_bytes(), u32(label_size).le_bytes(), label.payload()])
+  block.put_le32(crc.crc32(label.checksum_before, block))
+  expect Label.read(block) == label
+
+  block[bit / 8 % block_size] ^= u8(1) << (bit % 8)
+  expect Label.read(block) is none
 }

@@ -18,6 +18,7 @@ import ./prediction/center { CenterFinder }
 import ./prediction/mirror { Center }
 import ./prediction/predictor { Predictor }
 import ./prediction/rows
+import ./ranges
 import ./views { Model, Progress, Shot, ViewCoder, max_view_bits }
 
 pub type Geometry = container.Geometry
@@ -25,6 +26,7 @@ pub type Detectors = container.Detectors
 pub type ViewsPerTurn = container.ViewsPerTurn
 pub type SectionLength = container.SectionLength
 pub type Damaged = container.Damaged
+pub type ScanFile = ranges.ScanFile
 
 // A place on the detector row. The middle of the first detector is 0.0, and of the second 1.0.
 pub type Position = F64 where 0.0 <= it <= 65_535.0
