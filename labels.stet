@@ -71,6 +71,9 @@ pub fn Label.layout(self) -> Layout {
   Layout { geometry: @geometry, section_length: @section_length }
 }
 
+// The number of the section that it starts. The last label comes after every section.
+pub fn Label.section(self) -> u64 { @views_before.ceil_div(u64(@section_length)) }
+
 // Whether it was written at this offset, in a scan with this layout.
 pub fn Label.belongs(self, layout: Layout, offset: Size) -> Bool {
   @layout() == layout and @offset == u64(offset)

@@ -5,6 +5,8 @@
 
 import ./container { Block, BlockReader, Damaged, Geometry, Layout, SectionLength }
 import ./labels { Label }
+import ./rayscan
+import ./views { ViewCoder }
 
 // Blocks are fetched in pieces of this size.
 const piece_size = 1 << 16
@@ -21,7 +23,7 @@ pub type ScanFile {
 
   // The label at the end, if there are sections.
   last_label: Label?,
-}
+} where last_label is none or size >= ending_size
 
 // Learns about a file of `size` bytes. One with sections is only read at its two ends, and one
 // without is read whole.
@@ -69,6 +71,115 @@ fn read_ending<E>(layout: Layout, size: Size, fetch: fn(Size, Size) -> List<u8> 
   _ = blocks.next()
   if not blocks.has_ended { fail Damaged.truncated }
   label
+}
+
+// A range ran past the end of a scan, which has this many views.
+pub data PastTheEnd { views: Size }
+
+PastTheEnd is Shown {
+  fn text(self) -> Text {
+    "the range runs past the end of the scan, which has {@views.with_noun("view", "views")}"
+  }
+}
+
+pub type RangeReader {
+  feed: Feed,
+  coder: ViewCoder,
+
+  // The views that come before the range in its first section. They're only decoded to predict it.
+  to_skip: Size,
+  pub readonly views_left: Size,
+
+  // The views of the latest block that haven't been handed out.
+  ready: Deque<List<u16>> = Deque(),
+  damage: Damaged? = none,
+}
+
+// Finds the section that has view `first`, and returns a reader for `count` views from that one on.
+pub fn ScanFile.range<E>(
+  self,
+  first: Size,
+  count: Size,
+  fetch: fn(Size, Size) -> List<u8> fails E,
+) -> RangeReader fails PastTheEnd | Damaged | E {
+  claim terminates
+  claim if first + count > @views { fails PastTheEnd { views } and views == @views }
+  claim if first <= @views and count == 0 { succeeds }
+  claim if succeeds { result.views_left == count }
+
+  if first + count > @views { fail PastTheEnd { views: @views } }
+
+  var feed = Feed { blocks: BlockReader.new(), at: 0, size: @size }, to_skip = first
+  if count > 0 and @last_label is some(last) and first >= last.section_length {
+    to_skip = first % last.section_length
+    feed = find_section(u64(first / last.section_length), last, @size, fetch)
+  }
+
+  RangeReader { feed, coder: ViewCoder.new(@geometry), to_skip, views_left: count }
+}
+
+// Follows the labels back from the last, and returns a feed that starts at this section's.
+fn find_section<E>(
+  wanted: u64,
+  last: Label,
+  size: Size,
+  fetch: fn(Size, Size) -> List<u8> fails E,
+) -> Feed fails Damaged | E {
+  require size >= ending_size
+
+  var label = last, section = last.section()
+  var at = size - ending_size
+  while section > wanted {
+    decreases section
+
+    (number, offset) = if labels.skip_from(section) >= wanted {
+      (labels.skip_from(section), label.skip)
+    } else {
+      (section - 1, label.previous)
+    }
+
+    if i128(offset) + labels.block_size > at { fail Damaged.corrupt(at) }
+    (section, at) = (number, Int(offset))
+    label = Label.read(fetch_exactly(at, labels.block_size, fetch)) else fail Damaged.corrupt(at)
+    if not label.belongs(last.layout(), at) or label.section() != section {
+      fail Damaged.corrupt(at)
+    }
+  }
+
+  Feed { blocks: BlockReader.resume(last.layout(), at, label.checksum_before), at, size }
+}
+
+// Returns the next view, or none after the last. Once it has failed as damaged, every call does. If
+// it's `fetch` that failed, you may try again.
+pub fn RangeReader.next<E>(edit self, fetch: fn(Size, Size) -> List<u8> fails E) -> List<u16>?
+    fails Damaged | E {
+  claim terminates
+
+  // It never stops early without failing, and never gives more views than were asked for.
+  claim if succeeds { (result is none) == (old @views_left == 0) }
+  claim @views_left == old @views_left - Int(succeeds and result is not none)
+  claim if old @damage is not none { fails and identical(self, old self) }
+
+  if @damage is some(damage) { fail damage }
+  if @views_left == 0 { return none }
+  while @ready.is_empty() {
+    decreases @feed.bytes_left()
+
+    @read_block(fetch) catch Damaged(damage) {
+      @damage = damage
+      fail damage
+    }
+  }
+
+  @views_left -= 1
+  @ready.pop_front()
+}
+
+fn RangeReader.read_block<E>(edit self, fetch: fn(Size, Size) -> List<u8> fails E)
+    fails Damaged | E {
+  block = @feed.next(fetch) else fail Damaged.truncated
+  @ready = rayscan.views_of(block, edit @coder) else fail Damaged.corrupt(block.offset)
+  while @to_skip > 0 and @ready.pop_front() is not none { @to_skip -= 1 }
 }
 
 // Fetches a file's bytes from `at` on, as `blocks` needs them.

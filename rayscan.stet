@@ -27,6 +27,8 @@ pub type ViewsPerTurn = container.ViewsPerTurn
 pub type SectionLength = container.SectionLength
 pub type Damaged = container.Damaged
 pub type ScanFile = ranges.ScanFile
+pub type RangeReader = ranges.RangeReader
+pub type PastTheEnd = ranges.PastTheEnd
 
 // A place on the detector row. The middle of the first detector is 0.0, and of the second 1.0.
 pub type Position = F64 where 0.0 <= it <= 65_535.0
@@ -424,7 +426,7 @@ fn Decoder.read_block(edit self) -> Bool fails Damaged {
 }
 
 // A label has no views, and starts the coder afresh.
-fn views_of(block: Block, edit coder: ViewCoder) -> Deque<List<u16>>? {
+internal fn views_of(block: Block, edit coder: ViewCoder) -> Deque<List<u16>>? {
   spec start = (old coder).model()
   claim coder.geometry() == (old coder).geometry()
   claim if result is some(views) {
