@@ -14,11 +14,11 @@ part proofs/container
 
 import crc
 
-const magic = "RAYS"
+pub const magic = "RAYS"
 const whole_version: u8 = 1
 const sectioned_version: u8 = 2
 pub const block_header_size = 8
-const checksum_size = 4
+pub const checksum_size = 4
 const last_offset = 1 << 56
 
 // What a block takes beside its payload.
@@ -50,6 +50,9 @@ fn header_size(version: u8) -> Size {
   if version == whole_version { 11 } else { 15 }
 }
 
+// What the header takes in the file, with its checksum.
+pub fn Layout.header_size(self) -> Size { header_size(@version()) + checksum_size }
+
 // A number is the offset of the header or block that's corrupt, or of the first extra byte.
 pub type Damaged =
   | not_a_scan
@@ -76,6 +79,10 @@ pub fn views_per_block(geometry: Geometry) -> Int { block_counts / geometry.dete
 // writes a block has to prove that it's within this, so the limit can't refuse a good one.
 pub fn max_payload_size(geometry: Geometry, views: u32) -> Int {
   4 * Int(views) * (geometry.detectors + 1) + 64
+}
+
+pub fn is_possible(geometry: Geometry, views: u32, payload_size: Size) -> Bool {
+  views <= views_per_block(geometry) and payload_size <= max_payload_size(geometry, views)
 }
 
 // The header is written along with the first block.
@@ -285,9 +292,7 @@ fn BlockReader.read_block(edit self, layout: Layout) -> Block? fails Damaged {
   geometry = layout.geometry
   views = try @input.le32(@used)
   size = Int(try @input.le32(@used + 4))
-  if views > views_per_block(geometry) or size > max_payload_size(geometry, views) {
-    fail :corrupt(@offset)
-  }
+  if not is_possible(geometry, views, size) { fail :corrupt(@offset) }
 
   offset = @offset
   start = block_header_size + try @take_sealed(block_header_size + size)
