@@ -19,6 +19,7 @@ import ./prediction/mirror { Center }
 import ./prediction/predictor { Predictor }
 import ./prediction/rows
 import ./ranges
+import ./rescue
 import ./views { Model, Progress, Shot, ViewCoder, max_view_bits }
 
 pub type Geometry = container.Geometry
@@ -29,6 +30,9 @@ pub type Damaged = container.Damaged
 pub type ScanFile = ranges.ScanFile
 pub type RangeReader = ranges.RangeReader
 pub type PastTheEnd = ranges.PastTheEnd
+pub type Rescue = rescue.Rescue
+pub type Rescued = rescue.Rescued
+pub type Gap = rescue.Gap
 
 // A place on the detector row. The middle of the first detector is 0.0, and of the second 1.0.
 pub type Position = F64 where 0.0 <= it <= 65_535.0

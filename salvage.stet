@@ -35,6 +35,7 @@ pub fn Salvager.new() -> Salvager { Salvager {} }
 
 pub spec fn Salvager.bytes_kept(self) -> Int { @input.size }
 pub fn Salvager.bytes_left(self) -> Size { @input.size - @at }
+pub fn Salvager.is_through(self) -> Bool { @has_all_input and @bytes_left() == 0 }
 
 pub fn Salvager.push(edit self, bytes: [u8]) {
   // Input that has been searched is dropped once there's as much of it as there is left.

@@ -1,0 +1,120 @@
+// Gets every view that can be vouched for out of a damaged scan.
+
+import ./container { Geometry }
+import ./rayscan
+import ./salvage { Find, Point, Salvager }
+import ./views { ViewCoder }
+
+// A run of views that are missing, from `first` to `last` and including both.
+pub data Gap { first: Size, last: Size } where first <= last
+
+// A view comes with its number, and the end with the scan's number of views.
+pub type Rescued = | view(Size, List<u16>) | missing(Gap) | end(Size) | end_not_found
+
+pub type Rescue {
+  salvager: Salvager,
+
+  // The point after the latest block that was accepted, and the coder that can go on from there.
+  reached: Point? = none,
+  coder: ViewCoder? = none,
+
+  // The views just before that point that haven't been handed out.
+  ready: Deque<List<u16>> = Deque(),
+
+  // Each view before this one has been given, or reported as missing.
+  pub readonly next_number: Size = 0,
+
+  // The first end that was found, of those that fit the views so far.
+  end: Point? = none,
+  has_reported_end: Bool = false,
+}
+
+pub fn Rescue.new() -> Rescue { Rescue { salvager: Salvager.new() } }
+
+// Takes the next piece of the file, of any size. It's kept until `next` has used it.
+pub fn Rescue.push(edit self, bytes: [u8]) {
+  require not @is_finished()
+
+  @salvager.push(bytes)
+}
+
+// Call this when the input has run out, and then `next` until it returns none. It may have more
+// views, and its last answer is `end` or `end_not_found`.
+pub fn Rescue.finish(edit self) { @salvager.end_input() }
+
+// Whether `finish` has been called.
+pub fn Rescue.is_finished(self) -> Bool { @salvager.has_all_input }
+
+// Returns the scan's shape, once `next` has returned anything. It stays none if no scan is found.
+pub fn Rescue.geometry(self) -> Geometry? {
+  if @reached is some(point) { return point.layout.geometry }
+  if not @salvager.is_through() { return none }
+  (@end?.layout else @salvager.first_layout)?.geometry
+}
+
+// Returns what comes next in the scan, or none if more input is needed or all has been reported.
+pub fn Rescue.next(edit self) -> Rescued? {
+  claim terminates
+
+  // Each number is accounted for once, in rising order, and the end comes just after the last.
+  claim match result {
+    some(:view(number, _)) => number == old @next_number and @next_number == number + 1
+    some(:missing(gap)) => gap.first == old @next_number and @next_number == gap.last + 1
+    some(:end(views)) => views == old @next_number and @next_number == views
+    some(:end_not_found) | none => @next_number == old @next_number
+  }
+
+  if @has_reported_end { return none }
+  while @ready.is_empty() {
+    decreases @salvager.bytes_left()
+
+    find = @salvager.next() else return if @is_finished() { @report_end() } else { none }
+    @consider(find)
+  }
+
+  number = @views_reached() - @ready.size
+  if @next_number < number { return @pass_gap(number) }
+  @next_number = number + 1
+  :view(number, try @ready.pop_front())
+}
+
+fn Rescue.views_reached(self) -> Size { @reached?.views else 0 }
+
+// Whether a point could come after the views so far, in the same scan.
+fn Rescue.leads_to(self, point: Point) -> Bool {
+  reached = @reached else return true
+  point.layout == reached.layout and point.views >= reached.views
+}
+
+fn Rescue.consider(edit self, find: Find) {
+  if not @leads_to(find.start) { return }
+  if find.block.views == 0 {
+    if @end is none { @end = find.start }
+    return
+  }
+
+  // Within a section, the checksum shows that a block follows the very ones that were decoded. So
+  // a whole copy of a damaged section can carry on from where that stopped.
+  if find.starts_section {
+    @coder = ViewCoder.new(find.block.geometry)
+  } else if @reached != find.start {
+    return
+  }
+
+  var coder = @coder.take() else return
+  @ready = rayscan.views_of(find.block, edit coder) else return
+  (@coder, @reached) = (coder, find.end)
+  if @end is some(end) and not @leads_to(end) { @end = none }
+}
+
+fn Rescue.pass_gap(edit self, up_to: Size) -> Rescued {
+  require @next_number < up_to
+
+  :missing(Gap { first: replace(edit @next_number, up_to), last: up_to - 1 })
+}
+
+fn Rescue.report_end(edit self) -> Rescued {
+  if @end is some(end) and @next_number < end.views { return @pass_gap(end.views) }
+  @has_reported_end = true
+  if @end is some(end) { :end(end.views) } else { :end_not_found }
+}
