@@ -60,14 +60,14 @@ test "a file that's shorter than its size is cut short" {
 }
 
 // What reading a range came to, and how many bytes it asked for.
-data Outcome { views: List<List<u16>> = [], damage: Damaged? = none, asked: Int = 0 }
+pub data Outcome { views: List<List<u16>> = [], damage: Damaged? = none, asked: Int = 0 }
 
 fn Outcome.fetch(edit self, file: [u8], offset: Size, size: Size) -> List<u8> {
   @asked += size
   copy file[offset..offset + size]
 }
 
-fn read_range(file: [u8], first: Size, count: Size) -> Outcome fails PastTheEnd {
+pub fn read_range(file: [u8], first: Size, count: Size) -> Outcome fails PastTheEnd {
   var outcome = Outcome {}
   {
     scan = ScanFile.open(file.size, (offset, size) => outcome.fetch(file, offset, size))
