@@ -91,6 +91,7 @@ pub fn Salvager.next(edit self) -> Find? {
 
 // Starts a trail at the next header or label. Returns false if the input runs out first.
 fn Salvager.find_section(edit self) -> Bool {
+  require @trail is none
   claim if result {
     @bytes_left() < (old self).bytes_left()
   } else {

@@ -7,9 +7,9 @@ import unix { Machine, Process }
 import ../demo/phantom { Scanner }
 
 // Each scan takes over 4 MB even when it's packed, so keeping any form of it is far beyond this.
-const allowed_growth = 1_000_000
+pub const allowed_growth = 1_000_000
 
-fn memory_in_use() -> Int {
+pub fn memory_in_use() -> Int {
   :ok(process) = Machine.process(Process.pid()) else panic("this process is running")
   process.memory else panic("the system reports memory")
 }
