@@ -108,10 +108,12 @@ pub fn Labeler.new(geometry: Geometry, section_length: SectionLength) -> Labeler
 
 pub fn Labeler.is_full(self) -> Bool { @views_in_section == @section_length }
 
-pub fn Labeler.count_view(edit self) {
+// Returns whether that was the section's last.
+pub fn Labeler.count_view(edit self) -> ignorable Bool {
   require not @is_full()
 
   @views_in_section += 1
+  @is_full()
 }
 
 // Starts a section at this offset, and returns its label.

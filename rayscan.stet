@@ -77,9 +77,10 @@ pub unique type Encoder {
   claim @is_on_course()
   claim @blocks.layout == @layout and @coder.geometry() == @layout.geometry
   claim @labeler?.section_length == @layout.section_length
+  claim if @labeler is some(labeler) { @is_counted_by(labeler) }
 
-  // A section that's complete has all been put out.
-  claim not @is_section_full() or @views_in_block == 0
+  // Once a section's last view is added, none of it is held back.
+  claim not @is_between_sections() or @views_in_block == 0
 
   // No more than one block of output is held back.
   claim @views_in_block < container.views_per_block(@layout.geometry)
@@ -142,8 +143,22 @@ pub fn Encoder.add(edit self, view: [u16], edit output: List<u8>) fails WrongWid
     fail WrongWidth { counts: view.size, detectors: @layout.geometry.detectors }
   }
 
-  if @is_section_full() { @add_label(edit output) }
-  spec (shots, start) = (@shots, @coder.model().at(@writer.place()))
+  @start_section_if_due(edit output)
+  @add_to_section(view, edit output)
+}
+
+fn Encoder.add_to_section(edit self, view: [u16], edit output: List<u8>) {
+  require view.size == @layout.geometry.detectors
+  proved require not @is_section_full()
+  claim @added() == (old self).added() + [view] and @layout == old @layout
+  claim (old output).is_prefix_of(output)
+    and @written() == (old self).written() + output[old output.size..]
+  claim every number, was_used in @opposite_use() {
+    was_used == (old @coder).predictor.opposite_leads(number)
+  }
+
+  claim @coder.predictor.is_scored((old @coder).predictor, view)
+
   if @given_center is none { @finder.observe(view, @coder.predictor.history) }
   center = @known_center() else mirror.middle(view.size)
   @coder.write(view, center, edit @writer)
@@ -151,14 +166,14 @@ pub fn Encoder.add(edit self, view: [u16], edit output: List<u8>) fails WrongWid
   proof one_more_shot(
     @layout.geometry,
     @packed,
-    shots,
+    old @shots,
     Shot { view, center },
-    start,
+    (old @coder).model().at((old @writer).place()),
     @coder.model().at(@writer.place()),
   )
   @views_in_block += 1
-  if edit @labeler is some(labeler) { labeler.count_view() }
-  if @views_in_block == container.views_per_block(@layout.geometry) or @is_section_full() {
+  ends_section = if edit @labeler is some(labeler) { labeler.count_view() } else { false }
+  if ends_section or @views_in_block == container.views_per_block(@layout.geometry) {
     spec end = @coder.model().at(@writer.place())
     end_block(edit @views_in_block, edit @writer, edit @blocks, edit output)
     spec block = Packed { shots: @shots, frame: @blocks.frames[@packed.size] }
@@ -168,20 +183,34 @@ pub fn Encoder.add(edit self, view: [u16], edit output: List<u8>) fails WrongWid
   }
 }
 
-fn Encoder.is_section_full(self) -> Bool { @labeler is some(labeler) and labeler.is_full() }
-
-// Writes a label, if the scan has sections. Prediction starts afresh after one.
-fn Encoder.add_label(edit self, edit output: List<u8>) {
-  proved require @views_in_block == 0
-  claim @added() == (old self).added() and @views_in_block == 0 and not @is_section_full()
+// If a section has just been filled, this writes the next one's label, and starts to predict
+// afresh.
+fn Encoder.start_section_if_due(edit self, edit output: List<u8>) {
+  claim @added() == (old self).added() and @layout == old @layout and not @is_section_full()
+  claim @coder.predictor == (old self).next_predictor()
   claim (old output).is_prefix_of(output)
     and @written() == (old self).written() + output[old output.size..]
 
   edit labeler = @labeler else return
-  @blocks.start(edit output)
-  @blocks.add(0, labeler.next(@blocks.offset, @blocks.checksum).payload(), edit output)
+  if not labeler.is_full() { return }
+  write_label(edit labeler, edit @blocks, edit output)
   @coder = ViewCoder.new(@layout.geometry)
-  @packed = proof_only(@packed + [Packed { shots: [], frame: @blocks.frames[@packed.size] }])
+  spec label = Packed { shots: [], frame: @blocks.frames[@packed.size] }
+  proof one_more_label(@layout.geometry, @packed, label, (old @coder).model())
+  @packed = proof_only(@packed + [label])
+}
+
+fn write_label(edit labeler: Labeler, edit blocks: BlockWriter, edit output: List<u8>) {
+  claim labeler.views_in_section == 0 and labeler.section_length == old labeler.section_length
+  claim (old output).is_prefix_of(output)
+    and blocks.written() == (old blocks).written() + output[old output.size..]
+  claim blocks.frames.last() is some(frame)
+    and blocks.frames == old blocks.frames + [frame]
+    and frame.views == 0
+    and frame.payload.size == container.label_size
+
+  blocks.start(edit output)
+  blocks.add(0, labeler.next(blocks.offset, blocks.checksum).payload(), edit output)
 }
 
 // Returns the center of rotation that you gave, or the latest estimate. There's no estimate until a
@@ -205,20 +234,28 @@ pub fn Encoder.finish(take self, edit output: List<u8>) {
   claim (old output).is_prefix_of(output)
   claim is_packed(@written() + output[old output.size..], @layout, @added())
 
+  spec var blocks: List<Packed> = @packed
   spec (written, added) = (@written(), @added())
   if @views_in_block > 0 {
     spec end = @coder.model().at(@writer.place())
     end_block(edit @views_in_block, edit @writer, edit @blocks, edit output)
-    spec block = Packed { shots: @shots, frame: @blocks.frames[@packed.size] }
-    proof one_more_block(@layout.geometry, @packed, block, end)
-    @packed = proof_only(@packed + [block])
-    @shots = proof_only([])
+    spec block = Packed { shots: @shots, frame: @blocks.frames[blocks.size] }
+    proof one_more_block(@layout.geometry, blocks, block, end)
+    spec blocks = blocks + [block]
   }
 
-  @add_label(edit output)
+  prove model_after(@layout.geometry, blocks) == some(@coder.model())
+  if edit @labeler is some(labeler) {
+    write_label(edit labeler, edit @blocks, edit output)
+    spec label = Packed { shots: [], frame: @blocks.frames[blocks.size] }
+    proof one_more_label(@layout.geometry, blocks, label, @coder.model())
+    spec blocks = blocks + [label]
+  }
+
+  prove @blocks.frames == frames_of(blocks) and model_after(@layout.geometry, blocks) is not none
   @blocks.finish(edit output)
   proof is_a_packing(
-    Packing { layout: @layout, blocks: @packed },
+    Packing { layout: @layout, blocks },
     written + output[old output.size..],
     added,
   )
@@ -277,7 +314,7 @@ pub type Decoder {
   claim @ready.size == 0
     or (@blocks.layout is some(layout) and fit_one_block(@ready.items(), layout.geometry))
 
-spec fn fit_one_block(views: [List<u16>], geometry: Geometry) -> Bool {
+internal spec fn fit_one_block(views: [List<u16>], geometry: Geometry) -> Bool {
   views.size * geometry.detectors <= 65_536
     and every view in views { view.size == geometry.detectors }
 }
@@ -444,7 +481,12 @@ internal fn views_of(block: Block, edit coder: ViewCoder) -> Deque<List<u16>>? {
         and packed.model_after(start) == some(coder.model())
     }
   } by {
-    block_comes_apart(packed, start)
+    if block.is_label() {
+      label_comes_apart(packed, start)
+    } else {
+      block_comes_apart(packed, start)
+    }
+
     prove packed.shots[..packed.shots.size] == packed.shots
   }
 

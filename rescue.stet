@@ -9,7 +9,7 @@ import ./views { ViewCoder }
 pub data Gap { first: Size, last: Size } where first <= last
 
 // A view comes with its number, and the end with the scan's number of views.
-pub type Rescued = | view(Size, List<u16>) | missing(Gap) | end(Size) | end_not_found
+pub type Rescued = view(Size, List<u16>) | missing(Gap) | end(Size) | end_not_found
 
 pub type Rescue {
   salvager: Salvager,
@@ -28,12 +28,22 @@ pub type Rescue {
   end: Point? = none,
   has_reported_end: Bool = false,
 }
+  // Only the last missing run goes beyond the views that were found.
+  claim @next_number + @ready.size <= @views_reached()
+    or (@salvager.is_through() and @ready.size == 0)
+  claim if @end is some(end) { may_follow(end, @reached) and @next_number <= end.views }
+
+  // No more than one block of views is held back.
+  claim @ready.size == 0
+    or (@reached is some(point) and rayscan.fit_one_block(@ready.items(), point.layout.geometry))
+  claim if @coder is some(coder) { @reached?.layout.geometry == coder.geometry() }
 
 pub fn Rescue.new() -> Rescue { Rescue { salvager: Salvager.new() } }
 
 // Takes the next piece of the file, of any size. It's kept until `next` has used it.
 pub fn Rescue.push(edit self, bytes: [u8]) {
   require not @is_finished()
+  claim @salvager.bytes_kept() <= 2 * (old @salvager).bytes_left() + bytes.size
 
   @salvager.push(bytes)
 }
@@ -64,6 +74,17 @@ pub fn Rescue.next(edit self) -> Rescued? {
     some(:end_not_found) | none => @next_number == old @next_number
   }
 
+  // Every view has the geometry that's reported, and no later section can change that.
+  claim if result is some(:view(_, view)) { @geometry()?.detectors == view.size }
+  claim if old @reached is some(point) { @reached?.layout == point.layout }
+
+  // Once it's finished, it doesn't stop before saying whether there was an end.
+  claim @has_reported_end == (old @has_reported_end or result is some(:end(_) | :end_not_found))
+  claim if result is none and @is_finished() { @has_reported_end }
+
+  // If it asks for more input, it has no more than a block that's still to be read.
+  claim if result is none and not @has_reported_end { @salvager.bytes_left() < salvage.max_unread }
+
   if @has_reported_end { return none }
   while @ready.is_empty() {
     decreases @salvager.bytes_left()
@@ -72,6 +93,7 @@ pub fn Rescue.next(edit self) -> Rescued? {
     @consider(find)
   }
 
+  prove @next_number + @ready.size <= @views_reached()
   number = @views_reached() - @ready.size
   if @next_number < number { return @pass_gap(number) }
   @next_number = number + 1
@@ -81,13 +103,15 @@ pub fn Rescue.next(edit self) -> Rescued? {
 fn Rescue.views_reached(self) -> Size { @reached?.views else 0 }
 
 // Whether a point could come after the views so far, in the same scan.
-fn Rescue.leads_to(self, point: Point) -> Bool {
-  reached = @reached else return true
+fn may_follow(point: Point, so_far: Point?) -> Bool {
+  reached = so_far else return true
   point.layout == reached.layout and point.views >= reached.views
 }
 
 fn Rescue.consider(edit self, find: Find) {
-  if not @leads_to(find.start) { return }
+  proved require @ready.size == 0 and @next_number <= @views_reached()
+
+  if not may_follow(find.start, @reached) { return }
   if find.block.views == 0 {
     if @end is none { @end = find.start }
     return
@@ -104,16 +128,21 @@ fn Rescue.consider(edit self, find: Find) {
   var coder = @coder.take() else return
   @ready = rayscan.views_of(find.block, edit coder) else return
   (@coder, @reached) = (coder, find.end)
-  if @end is some(end) and not @leads_to(end) { @end = none }
+  if @end is some(end) and not may_follow(end, @reached) { @end = none }
 }
 
 fn Rescue.pass_gap(edit self, up_to: Size) -> Rescued {
   require @next_number < up_to
+  proved require up_to + @ready.size <= @views_reached()
+    or (@salvager.is_through() and @ready.size == 0)
+  proved require if @end is some(end) { up_to <= end.views }
 
   :missing(Gap { first: replace(edit @next_number, up_to), last: up_to - 1 })
 }
 
 fn Rescue.report_end(edit self) -> Rescued {
+  proved require @salvager.is_through() and @ready.size == 0
+
   if @end is some(end) and @next_number < end.views { return @pass_gap(end.views) }
   @has_reported_end = true
   if @end is some(end) { :end(end.views) } else { :end_not_found }

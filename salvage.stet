@@ -7,11 +7,17 @@
 import ./container { Block, Layout, block_header_size, checksum_size }
 import ./labels { Label }
 
+pub const max_unread = checksum_size + container.max_block_size
+
 // A point between two blocks of a scan, with how many views and what checksum come before it.
 pub data Point { layout: Layout, views: Size, checksum: u32 }
 
 // An intact block. It has no views if it's the last of its scan.
 pub data Find { block: Block, start: Point, end: Point, starts_section: Bool }
+  where end.layout == start.layout,
+    end.views == start.views + block.views,
+    block.geometry == start.layout.geometry,
+    block.views <= container.views_per_block(block.geometry)
 
 // Where the next block should be.
 data Trail { point: Point, starts_section: Bool }
@@ -54,15 +60,11 @@ pub fn Salvager.end_input(edit self) { @has_all_input = true }
 
 // Returns the next intact block that isn't a label, or none if the input has run out.
 pub fn Salvager.next(edit self) -> Find? {
-  claim if result is some(find) {
-    @bytes_left() < (old self).bytes_left()
-      and find.end.layout == find.start.layout
-      and find.end.views == find.start.views + find.block.views
-      and find.block.views <= container.views_per_block(find.start.layout.geometry)
-  }
+  claim if result is not none { @bytes_left() < (old self).bytes_left() }
+  claim if result is none and @has_all_input { @is_through() }
 
   // It never waits for more than one block.
-  claim if result is none { @bytes_left() < checksum_size + container.max_block_size }
+  claim if result is none { @bytes_left() < max_unread }
   claim @bytes_kept() == (old self).bytes_kept()
 
   loop {
@@ -97,6 +99,8 @@ fn Salvager.find_section(edit self) -> Bool {
   } else {
     @bytes_left() < labels.block_size
   }
+
+  claim result or not @has_all_input or @is_through()
 
   // Waiting for enough bytes keeps the answer from depending on how the input is divided.
   least = if @has_all_input { 1 } else { labels.block_size }

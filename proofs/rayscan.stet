@@ -65,9 +65,23 @@ spec fn model_after(geometry: Geometry, blocks: [Packed]) -> Model? {
 spec fn Encoder.added(self) -> [List<u16>] { views_in(@packed) + views_shot(@shots) }
 spec fn Encoder.written(self) -> [u8] { @blocks.written() }
 
+// Whether the views so far make a whole number of sections.
+spec fn Encoder.is_between_sections(self) -> Bool {
+  @layout.section_length is some(length) and @added().size % length == 0
+}
+
+spec fn Encoder.is_section_full(self) -> Bool { @labeler is some(labeler) and labeler.is_full() }
+
+// Whether the labeler knows how far into a section the views have come.
+spec fn Encoder.is_counted_by(self, labeler: Labeler) -> Bool {
+  @added().size % labeler.section_length
+      == if labeler.is_full() { 0 } else { labeler.views_in_section }
+    and (labeler.views_in_section > 0 or @coder.predictor == Predictor.new(@layout.geometry))
+}
+
 // What the next view will be predicted by. Each section starts with a new one.
 spec fn Encoder.next_predictor(self) -> Predictor {
-  if @is_section_full() { Predictor.new(@layout.geometry) } else { @coder.predictor }
+  if @is_between_sections() { Predictor.new(@layout.geometry) } else { @coder.predictor }
 }
 
 spec fn Encoder.is_on_course(self) -> Bool {
@@ -99,13 +113,24 @@ proof fn one_more_shot(
 
 proof fn one_more_block(geometry: Geometry, blocks: [Packed], block: Packed, end: Progress) {
   require progress_after(geometry, blocks, block.shots) == some(end),
-    block.frame.views == block.shots.size
+    block.frame.views == block.shots.size > 0
   require Payload.of(block.frame.payload) is some(payload) and end.place.is_written_as(payload)
   claim progress_after(geometry, blocks + [block], []) == some(end.model.at(Place.start()))
   claim views_in(blocks + [block]) == views_in(blocks) + views_shot(block.shots)
   claim frames_of(blocks + [block]) == frames_of(blocks) + [block.frame]
 
   prove (blocks + [block])[..blocks.size] == blocks
+}
+
+proof fn one_more_label(geometry: Geometry, blocks: [Packed], label: Packed, model: Model) {
+  require model_after(geometry, blocks) == some(model), model.predictor.history.geometry == geometry
+  require label.frame.views == 0, label.shots.size == 0
+  claim progress_after(geometry, blocks + [label], [])
+    == some(Model.start(geometry).at(Place.start()))
+  claim views_in(blocks + [label]) == views_in(blocks)
+  claim frames_of(blocks + [label]) == frames_of(blocks) + [label.frame]
+
+  prove (blocks + [label])[..blocks.size] == blocks
 }
 
 proof fn is_a_packing(packing: Packing, bytes: [u8], views: [List<u16>]) {
@@ -160,8 +185,14 @@ spec fn Packed.is_next(self, block: Block, model: Model) -> Bool {
     and @model_after(model) is not none
 }
 
+proof fn label_comes_apart(packed: Packed, model: Model) {
+  require packed.model_after(model) is not none, packed.frame.views == 0
+  claim packed.shots.size == 0
+  claim packed.model_after(model) == some(Model.start(model.predictor.history.geometry))
+}
+
 proof fn block_comes_apart(packed: Packed, model: Model) {
-  require packed.model_after(model) is not none
+  require packed.model_after(model) is not none, packed.frame.views > 0
   claim packed.frame.views == packed.shots.size
   claim model.at(Place.start()).after_all(packed.shots) is some(end)
     and Payload.of(packed.frame.payload) is some(payload)

@@ -36,10 +36,15 @@ fn each_job_keeps_half_a_turn() -> Bool {
   ].all(passed => passed)
 }
 
+// The range fails as cut short if it asks for bytes that aren't there.
+fn part_of(file: [u8], at: Size, size: Size) -> List<u8> {
+  copy (file.slice(at, at + size) else [])
+}
+
 fn peak_of_range(file: [u8]) -> Int {
-  scan = ScanFile.open(file.size, (at, size) => copy file[at..at + size])
-  var range = scan.range(100, large_views - 100, (at, size) => copy file[at..at + size]), peak = 0
-  while range.next((at, size) => copy file[at..at + size]) is not none {
+  scan = ScanFile.open(file.size, (at, size) => part_of(file, at, size))
+  var range = scan.range(100, large_views - 100, (at, size) => part_of(file, at, size)), peak = 0
+  while range.next((at, size) => part_of(file, at, size)) is not none {
     if range.views_left % 100 == 0 { peak = max(peak, memory_in_use()) }
   }
 
@@ -81,18 +86,19 @@ fn stays_level() -> Bool {
   exact == narrow_views and peak - settled < allowed_growth
 }
 
-fn fetch(file: [u8], at: Size, size: Size, edit asked: Int) -> List<u8> {
-  asked += size
-  copy file[at..at + size]
+fn fetch(file: [u8], at: Size, size: Size, edit sizes: List<Size>) -> List<u8> {
+  sizes.push(size)
+  part_of(file, at, size)
 }
 
 fn one_view_is_cheap() -> Bool {
   file = rayscan.encode(narrow.geometry, narrow.scan(narrow_views), section_length: 1)
-  var asked = 0
-  scan = ScanFile.open(file.size, (at, size) => fetch(file, at, size, edit asked))
-  var range = scan.range(234_567, 1, (at, size) => fetch(file, at, size, edit asked))
-  view = range.next((at, size) => fetch(file, at, size, edit asked))
+  var sizes = List<Size>()
+  scan = ScanFile.open(file.size, (at, size) => fetch(file, at, size, edit sizes))
+  var range = scan.range(234_567, 1, (at, size) => fetch(file, at, size, edit sizes))
+  view = range.next((at, size) => fetch(file, at, size, edit sizes))
 
+  asked = sizes.sum()
   Console.print("one view took {asked.with_commas()} of the file's {file.size.with_commas()} bytes")
   view == narrow.view(234_567) and asked <= 1 << 20
 }
@@ -104,9 +110,9 @@ fn widest_comes_back() -> Bool {
   var file = rayscan.encode(geometry, scanner.scan(80), section_length: 40)
   file[rayscan.encode(geometry, scanner.scan(40), section_length: 40).size - 100] ^= 1
 
-  scan = ScanFile.open(file.size, (at, size) => copy file[at..at + size])
-  var range = scan.range(79, 1, (at, size) => copy file[at..at + size])
-  last = range.next((at, size) => copy file[at..at + size])
+  scan = ScanFile.open(file.size, (at, size) => part_of(file, at, size))
+  var range = scan.range(79, 1, (at, size) => part_of(file, at, size))
+  last = range.next((at, size) => part_of(file, at, size))
 
   var rescue = Rescue.new(), exact = 0
   rescue.push(file)
