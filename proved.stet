@@ -1,7 +1,9 @@
-// The laws that take both `encode` and `decode`. This file has no `pub module` line, so it's only
-// here for its proofs and its tests.
+// The laws that take several calls. This file has no `pub module` line, so it's only here for its
+// proofs and its tests.
 
-import ./rayscan { Damaged, Geometry, Position, Scan, SectionLength, decode, encode }
+import ./rayscan {
+  Damaged, Geometry, PastTheEnd, Position, Scan, ScanFile, SectionLength, decode, encode,
+}
 
 // Every count comes back exactly, whatever the counts, the length of the scan, the center and the
 // section length.
@@ -35,3 +37,33 @@ pub fn is_refused_if_cut(
   _ = decode(packed[..size]) catch problem { return problem is Damaged(:truncated) }
   false
 }
+
+type NoAnswer {}
+
+// Whatever bytes it's supplied with, a range gives as many views as were asked for, or else fails.
+// The claims in ranges.stet are only proved for a given `fetch`, and this one can answer anything.
+pub fn gives_all_or_fails(
+  size: Size,
+  first: Size,
+  count: Size,
+  take answers: Deque<List<u8>>,
+) -> Bool {
+  claim result
+  claim terminates
+
+  scan = ScanFile.open(size, (_, _) => next_of(edit answers)) catch _ { return true }
+  var range = scan.range(first, count, (_, _) => next_of(edit answers)) catch problem {
+    return (problem is PastTheEnd(_)) == (first + count > scan.views)
+  }
+
+  for given in 0..count {
+    invariant range.views_left == count - given
+
+    view = range.next((_, _) => next_of(edit answers)) catch _ { return true }
+    if view is none { return false }
+  }
+
+  (range.next((_, _) => next_of(edit answers)) catch _ { return true }) is none
+}
+
+fn next_of(edit answers: Deque<List<u8>>) -> List<u8> { answers.pop_front() else fail NoAnswer {} }

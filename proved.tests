@@ -15,3 +15,10 @@ test "the laws hold when they're run" (
   expect comes_back(geometry, counts, center, section_length)
   expect is_refused_if_cut(geometry, counts, center, section_length, size)
 }
+
+test "the law of ranges holds when it's run" (first: FewViews, count: FewViews) {
+  file = encode(Geometry { detectors: 1, views_per_turn: 4 }, List.filled(12, u16(7)))
+  var answers = Deque<List<u8>>()
+  for answer in [copy file[..19], file, file] { answers.push_back(answer) }
+  expect gives_all_or_fails(file.size, first, count, answers)
+}
