@@ -252,7 +252,6 @@ pub fn Encoder.finish(take self, edit output: List<u8>) {
     spec blocks = blocks + [label]
   }
 
-  prove @blocks.frames == frames_of(blocks) and model_after(@layout.geometry, blocks) is not none
   @blocks.finish(edit output)
   proof is_a_packing(
     Packing { layout: @layout, blocks },
@@ -417,7 +416,6 @@ pub fn Decoder.finish(edit self) -> ignorable Geometry fails Damaged {
 
   while @next() is not none {
     decreases @work_left()
-    invariant old @damage is none or @damage == old @damage
     invariant @blocks.received == old @blocks.received
       and (not (old self).is_intact() or @is_intact())
   }

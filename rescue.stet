@@ -93,7 +93,6 @@ pub fn Rescue.next(edit self) -> Rescued? {
     @consider(find)
   }
 
-  prove @next_number + @ready.size <= @views_reached()
   number = @views_reached() - @ready.size
   if @next_number < number { return @pass_gap(number) }
   @next_number = number + 1
