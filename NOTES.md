@@ -46,7 +46,8 @@
 - A decoder returns the views before the first damaged block, and nothing after it. Bytes after the
   end of a scan count as damage.
 - A range may fail as damaged even if its own views are intact. It needs the file's start and end, and
-  every byte to be at the offset where it was packed.
+  every byte to be at the offset where it was packed. If a file with sections doesn't finish with an
+  intact label, it's said to be cut short.
 - A rescue reads on past the end of a scan. It reports the first end that fits the views it gave.
 - A geometry, a center or a section length outside its type's range is the caller's mistake, and
   panics. Check one that comes from outside with `Detectors.of`, `ViewsPerTurn.of`, `Position.of` or
