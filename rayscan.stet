@@ -1,8 +1,8 @@
 // A lossless coder for the raw counts of a rotating X-ray scanner.
 //
 // A scan is a series of views, and a view has one count for each detector. `Encoder` and `Decoder`
-// work a view at a time, and `encode` and `decode` on a whole scan that's in memory. `ScanFile` reads
-// a range of views, and `Rescue` gets what it can from a damaged scan.
+// work a view at a time, and `encode` and `decode` on a whole scan that's in memory. `ScanFile`
+// reads a range of views, and `Rescue` gets what it can from a damaged scan.
 
 pub module
 

@@ -91,8 +91,21 @@ fn fetch(file: [u8], at: Size, size: Size, edit sizes: List<Size>) -> List<u8> {
   part_of(file, at, size)
 }
 
-fn one_view_is_cheap() -> Bool {
-  file = rayscan.encode(narrow.geometry, narrow.scan(narrow_views), section_length: 1)
+fn long_range_stays_level(file: [u8]) -> Bool {
+  scan = ScanFile.open(file.size, (at, size) => part_of(file, at, size))
+  var range = scan.range(0, narrow_views, (at, size) => part_of(file, at, size))
+  var settled = 0, peak = 0
+  for number in 0..narrow_views {
+    if range.next((at, size) => part_of(file, at, size)) != narrow.view(number) { return false }
+    if number % 3000 == 0 { peak = max(peak, memory_in_use()) }
+    if number == 3000 { settled = peak }
+  }
+
+  Console.print("they were all read as one range, and memory grew by {peak - settled}")
+  peak - settled < allowed_growth
+}
+
+fn one_view_is_cheap(file: [u8]) -> Bool {
   var sizes = List<Size>()
   scan = ScanFile.open(file.size, (at, size) => fetch(file, at, size, edit sizes))
   var range = scan.range(234_567, 1, (at, size) => fetch(file, at, size, edit sizes))
@@ -129,7 +142,9 @@ fn main() -> u8 {
   // This comes first, so that it can't reuse memory that the others have freed.
   half = each_job_keeps_half_a_turn()
   level = stays_level()
-  cheap = one_view_is_cheap()
+  file = rayscan.encode(narrow.geometry, narrow.scan(narrow_views), section_length: 1)
+  long = long_range_stays_level(file)
+  cheap = one_view_is_cheap(file)
   widest = widest_comes_back()
-  if half and level and cheap and widest { 0 } else { 1 }
+  if half and level and long and cheap and widest { 0 } else { 1 }
 }
