@@ -1,11 +1,11 @@
 # Notes
 
 ## Open questions about the spec
-- **Is an empty range that starts beyond the end refused?** The ticket only allows one at the end. It's
-  refused, as a range that runs past the end.
-- **What if a damaged section is followed by a whole copy of itself?** A section that comes again is
-  skipped, but one that's intact comes back whole. The rescue takes from the copy just the views that
-  it hasn't given yet.
+- **Whose memo does a rescue give, if a file mixes scans?** It has to answer by its first view, so it
+  gives the memo that was packed with that view, or with the end if there are no views. If a whole
+  first section is from another scan of the same geometry and section length, that's the other scan's.
+- **Should a rescue give an intact memo whose first block is damaged?** Nothing then shows that it
+  belongs to the views that follow. The rescue says that it wasn't found, as the ticket allows.
 
 ## Rules that must always hold
 1. I get every count back exactly, whether the center was right, wrong or never found.
@@ -20,7 +20,10 @@
 6. A scan that I pack today unpacks the same on any machine, and with any later release.
 7. A view from a range or a rescue is exactly the one that I packed under that number. They needn't
    recognize a section from another scan of the same geometry and section length.
-8. In a rescue, damage costs me only the sections that it touches.
+8. In a rescue, damage costs me only the sections that it touches. The memo is part of the first.
+9. A memo that I get back is exactly the one that I gave. One that's damaged or lost is never taken
+   for an empty one.
+10. Without a memo, or with an empty one, the packed bytes are as they were before there were memos.
 
 ## Other rules
 - Counts are 16 bits, and the caller says how many views make a turn.
@@ -45,9 +48,14 @@
   full, its section is complete or the scan is finished.
 - A decoder returns the views before the first damaged block, and nothing after it. Bytes after the
   end of a scan count as damage.
-- A range may fail as damaged even if its own views are intact. It needs the file's start and end, and
-  every byte to be at the offset where it was packed. If a file with sections doesn't finish with an
-  intact label, it's said to be cut short.
+- A range may fail as damaged even if its own views are intact. It needs the file's start, memo and
+  end, and every byte to be at the offset where it was packed. If a file with sections doesn't finish
+  with an intact label, it's said to be cut short.
+- Asking about a file fails as damaged if its end was packed with another memo than its start has.
+- An empty range that starts beyond the end is refused.
+- If a damaged section is followed by a whole copy of itself, a rescue takes from the copy the views
+  that it hasn't given yet.
+- A memo may itself be a packed scan. A rescue never takes that scan's views or memo for mine.
 - A rescue reads on past the end of a scan. It reports the first end that fits the views it gave.
 - A geometry, a center or a section length outside its type's range is the caller's mistake, and
   panics. Check one that comes from outside with `Detectors.of`, `ViewsPerTurn.of`, `Position.of` or
