@@ -9,14 +9,16 @@
 // A scan without sections is in version 1. One with sections is in version 2, whose header has the
 // section length (4) before its checksum, and which also has labels. A label is a block that has a
 // payload but no views, and labels.stet says what's in it.
+//
+// Versions 3 and 4 are those two with a memo. Just before its checksum, the header then has the
+// stored memo's size (4), which isn't 0, and the stored memo. memos.stet says how that's made.
 
 part proofs/container
 
 import crc
+import ./memos { StoredMemo }
 
 pub const magic = "RAYS"
-const whole_version: u8 = 1
-const sectioned_version: u8 = 2
 pub const block_header_size = 8
 pub const checksum_size = 4
 const last_offset = 1 << 56
@@ -38,20 +40,39 @@ pub type SectionLength = Int where 1 <= it <= 4_294_967_295
 // The shape of a scan. Its views are evenly spaced, and there may be any number of them.
 pub data Geometry { detectors: Detectors, views_per_turn: ViewsPerTurn }
 
-// What a header says.
+// What the header and every label say.
 pub data Layout { geometry: Geometry, section_length: SectionLength? = none }
 
-fn Layout.version(self) -> u8 {
-  if @section_length is none { whole_version } else { sectioned_version }
+pub data Header { layout: Layout, memo: StoredMemo = [] }
+
+fn Header.version(self) -> u8 {
+  version: u8 = if @layout.section_length is none { 1 } else { 2 }
+  if @memo.is_empty() { version } else { version + 2 }
 }
 
-// This leaves out the checksum.
-fn header_size(version: u8) -> Size {
-  if version == whole_version { 11 } else { 15 }
+fn has_sections(version: u8) -> Bool { version is 2 | 4 }
+fn has_memo(version: u8) -> Bool { version is 3 | 4 }
+
+// What a header takes before its memo and its checksum.
+fn fields_size(version: u8) -> Size {
+  11 + 4 * Int(has_sections(version)) + 4 * Int(has_memo(version))
 }
 
-// What the header takes in the file, with its checksum.
-pub fn Layout.header_size(self) -> Size { header_size(@version()) + checksum_size }
+// This many bytes are enough to tell any header's size.
+pub const max_fields_size = fields_size(4)
+
+// Returns the size of the header that these bytes start with, checksum and all, or none if they're
+// too few to tell. A memo's size is limited as a payload's is.
+pub fn header_size(bytes: [u8]) -> Size? fails Damaged {
+  if not magic.bytes.starts_with(bytes.first_items(magic.size)) { fail :not_a_scan }
+  version = try bytes.get(magic.size)
+  if version is not 1..=4 { fail :unknown_version(version) }
+  if not has_memo(version) { return fields_size(version) + checksum_size }
+
+  memo_size = try bytes.le32(fields_size(version) - 4)
+  if memo_size == 0 or memo_size > memos.max_stored_size { fail :corrupt(0) }
+  fields_size(version) + memo_size + checksum_size
+}
 
 // A number is the offset of the header or block that's corrupt, or of the first extra byte.
 pub type Damaged =
@@ -87,7 +108,7 @@ pub fn is_possible(geometry: Geometry, views: u32, payload_size: Size) -> Bool {
 
 // The header is written along with the first block.
 pub type BlockWriter {
-  pub readonly layout: Layout,
+  pub readonly header: Header,
   has_started: Bool = false,
   pub readonly checksum: u32 = 0,
 
@@ -96,16 +117,16 @@ pub type BlockWriter {
   pub readonly frames: ProofOnly<List<Frame>> = proof_only([]),
 }
   claim if @has_started {
-    @checksum == framed(@layout, @frames).checksum
+    @checksum == framed(@header, @frames).checksum
   } else {
     @checksum == 0 and @frames.size == 0
   }
 
-pub fn BlockWriter.new(layout: Layout) -> BlockWriter { BlockWriter { layout } }
+pub fn BlockWriter.new(take header: Header) -> BlockWriter { BlockWriter { header } }
 
 pub fn BlockWriter.add(edit self, views: u32, payload: [u8], edit output: List<u8>) {
-  proved require views <= views_per_block(@layout.geometry)
-  proved require payload.size <= max_payload_size(@layout.geometry, views)
+  proved require views <= views_per_block(@header.layout.geometry)
+  proved require payload.size <= max_payload_size(@header.layout.geometry, views)
   claim @frames == old @frames + [Frame { views, payload }] and @has_started
   claim (old output).is_prefix_of(output)
     and @written() == (old self).written() + output[old output.size..]
@@ -125,7 +146,7 @@ pub fn BlockWriter.add(edit self, views: u32, payload: [u8], edit output: List<u
 pub fn BlockWriter.finish(edit self, edit output: List<u8>) {
   claim (old output).is_prefix_of(output)
   claim (old self).written() + output[old output.size..]
-    == File { layout: @layout, frames: old @frames }.bytes()
+    == File { header: @header, frames: old @frames }.bytes()
 
   @add(0, [], edit output)
 }
@@ -136,12 +157,17 @@ pub fn BlockWriter.start(edit self, edit output: List<u8>) {
   claim @written() == (old self).written() + output[old output.size..]
 
   if @has_started { return }
-  from = output.size
+  (from, layout) = (output.size, @header.layout)
   output.extend(magic)
-  output.push(@layout.version())
-  output.put_le16(u16(@layout.geometry.detectors))
-  output.put_le32(u32(@layout.geometry.views_per_turn))
-  if @layout.section_length is some(length) { output.put_le32(u32(length)) }
+  output.push(@header.version())
+  output.put_le16(u16(layout.geometry.detectors))
+  output.put_le32(u32(layout.geometry.views_per_turn))
+  if layout.section_length is some(length) { output.put_le32(u32(length)) }
+  if not @header.memo.is_empty() {
+    output.put_le32(u32(@header.memo.size))
+    output.extend(@header.memo)
+  }
+
   seal(from, edit @checksum, edit output)
   @offset +%= u64(output.size - from)
   @has_started = true
@@ -160,7 +186,7 @@ pub fn Block.is_label(self) -> Bool { @views == 0 }
 
 // `input[used..]` is yet to be read, and starts at `offset` in the scan.
 pub type BlockReader {
-  pub readonly layout: Layout? = none,
+  pub readonly header: Header? = none,
   pub readonly has_ended: Bool = false,
   input: List<u8> = [],
   used: Size = 0,
@@ -171,21 +197,23 @@ pub type BlockReader {
   pub readonly received: ProofOnly<List<u8>> = proof_only([]),
   pub readonly frames: ProofOnly<List<Frame>> = proof_only([]),
 } where used <= input.size
-  claim @layout is not none or not @has_ended
+  claim @header is not none or not @has_ended
 
 pub fn BlockReader.new() -> BlockReader { BlockReader {} }
 
 // Starts at the block that's at `offset`, given the checksum that comes before it.
 pub fn BlockReader.resume(layout: Layout, offset: Size, checksum: u32) -> BlockReader {
-  BlockReader { layout, offset, checksum }
+  BlockReader { header: Header { layout }, offset, checksum }
 }
 
+pub fn BlockReader.layout(self) -> Layout? { @header?.layout }
+
 // Reads the header that these bytes start with.
-pub fn layout_of(bytes: [u8]) -> Layout fails Damaged {
+pub fn Header.read(bytes: [u8]) -> Header fails Damaged {
   var reader = BlockReader.new()
-  reader.push(bytes.first_items(max_header_size))
+  reader.push(bytes.first_items(header_size(bytes) else fail :truncated))
   reader.read_header()
-  reader.layout else fail :truncated
+  reader.header else fail :truncated
 }
 
 // Whether a whole block ends with the right checksum, given the one that comes before it.
@@ -197,7 +225,7 @@ pub fn is_sealed(block: [u8], checksum_before: u32) -> Bool {
 pub spec fn BlockReader.unread(self) -> [u8] { @input[@used..] }
 pub spec fn BlockReader.bytes_kept(self) -> Int { @input.size }
 
-pub const max_header_size = header_size(sectioned_version) + checksum_size
+pub const max_header_size = max_fields_size + memos.max_stored_size + checksum_size
 
 // The most that a block can take, with its frame. That's for one detector, and is about 512 KiB.
 pub const max_block_size = block_header_size + 8 * block_counts + 64 + checksum_size
@@ -221,12 +249,12 @@ pub fn BlockReader.push(edit self, bytes: [u8]) {
 // Returns the next block of views or label, or none if more input is needed or the scan has ended.
 pub fn BlockReader.next(edit self) -> Block? fails Damaged {
   claim if succeeds and result is some(block) {
-    @layout?.geometry == block.geometry
+    @layout()?.geometry == block.geometry
       and block.views <= views_per_block(block.geometry)
       and block.payload.size <= max_payload_size(block.geometry, block.views)
   }
 
-  claim if old @layout is not none { @layout == old @layout }
+  claim if old @header is not none { @header == old @header }
 
   claim @unread().size <= (old self).unread().size
   claim if succeeds and result is not none { @unread().size < (old self).unread().size }
@@ -249,15 +277,15 @@ pub fn BlockReader.next(edit self) -> Block? fails Damaged {
     }
   }
 
-  if @layout is none { @read_header() }
-  layout = try @layout
+  if @header is none { @read_header() }
+  layout = try @layout()
   if not @has_ended and @read_block(layout) is some(block) { return block }
   if @has_ended and @used < @input.size { fail :trailing_bytes(@offset) }
   none
 }
 
 fn BlockReader.read_block(edit self, layout: Layout) -> Block? fails Damaged {
-  proved require @layout == layout and not @has_ended
+  proved require @layout() == layout and not @has_ended
   claim if succeeds and result is some(block) {
     block.geometry == layout.geometry
       and block.views <= views_per_block(layout.geometry)
@@ -312,44 +340,42 @@ fn BlockReader.read_block(edit self, layout: Layout) -> Block? fails Damaged {
   none
 }
 
-// Sets `layout`, unless the header hasn't all arrived.
+// Sets `header`, unless the header hasn't all arrived.
 fn BlockReader.read_header(edit self) fails Damaged {
-  proved require @layout is none
+  proved require @header is none
   claim @unread().size <= (old self).unread().size
-  claim if succeeds and @layout is none { @unread().size < max_header_size }
+  claim if succeeds and @header is none { @unread().size < max_header_size }
   claim if succeeds and (old self).is_intact() { @is_intact() }
   claim every file: File {
     if (old self).is_reading(file) {
-      succeeds and @is_reading(file) and (@layout is not none or @received.size < file.bytes().size)
+      succeeds and @is_reading(file) and (@header is not none or @received.size < file.bytes().size)
     }
   }
 
   prove every file: File {
     if @is_reading(file) {
-      has_header(@unread(), file.layout)
-        and file.bytes().size > header_of(file.layout).size + checksum_size
+      has_header(@unread(), file.header)
+        and file.bytes().size > header_of(file.header).size + checksum_size
     }
   } by {
     header_is_next(self, file)
   }
 
-  if not magic.bytes.starts_with(@input.first_items(magic.size)) { fail :not_a_scan }
-  version = @input.get(magic.size) else return
-  if version != whole_version and version != sectioned_version { fail :unknown_version(version) }
-
-  start = @take_sealed(header_size(version)) else return
+  size = (header_size(@input[@used..]) else return) - checksum_size
+  start = @take_sealed(size) else return
+  version = @input[start + magic.size]
   geometry = Geometry {
     detectors: Detectors.of(@input.load_le16(start + 5)) else fail :corrupt(0),
     views_per_turn: ViewsPerTurn.of(@input.load_le32(start + 7)) else fail :corrupt(0),
   }
 
   var layout = Layout { geometry }
-  if version == sectioned_version {
+  if has_sections(version) {
     length = SectionLength.of(@input.load_le32(start + 11)) else fail :corrupt(0)
     layout.section_length = length
   }
 
-  @layout = layout
+  @header = Header { layout, memo: @input[start + fields_size(version)..start + size] }
 }
 
 // Moves past this many bytes and their checksum, and returns where they start in `input`. Returns

@@ -2,8 +2,8 @@ const geometry = Geometry { detectors: 300, views_per_turn: 720 }
 const whole = Layout { geometry }
 const sectioned = Layout { geometry, section_length: 1000 }
 
-fn framed(payloads: [Str], layout: Layout = whole) -> List<u8> {
-  var writer = BlockWriter.new(layout), output = List<u8>()
+fn framed(payloads: [Str], layout: Layout = whole, memo: [u8] = []) -> List<u8> {
+  var writer = BlockWriter.new(Header { layout, memo }), output = List<u8>()
   for payload in payloads { writer.add(1, payload, edit output) }
   writer.finish(edit output)
   output
@@ -17,7 +17,7 @@ fn payloads_of(input: [u8], piece_size: Int = 1000) -> List<Text> {
   }
 
   if not reader.has_ended { fail Damaged.truncated }
-  expect reader.layout?.geometry == geometry
+  expect reader.layout()?.geometry == geometry
   payloads
 }
 
@@ -78,7 +78,7 @@ test "an impossible size is refused before its payload arrives" {
 
 test "a last block that has a payload is refused" {
   (layout, start) = each((whole, 15), (sectioned, 19))
-  var writer = BlockWriter.new(layout), input = List<u8>()
+  var writer = BlockWriter.new(Header { layout }), input = List<u8>()
   writer.add(0, "lost", edit input)
   expect payloads_of(input) fails :corrupt(start)
 }
@@ -90,7 +90,7 @@ test "the header of a scan with sections, worked by hand" {
 
   var reader = BlockReader.new()
   reader.push(header)
-  expect reader.next() is none and reader.layout == sectioned
+  expect reader.next() is none and reader.layout() == sectioned
 }
 
 test "a header with a section length of zero is refused" {
@@ -101,7 +101,7 @@ test "a header with a section length of zero is refused" {
 }
 
 fn with_label(layout: Layout) -> List<u8> {
-  var writer = BlockWriter.new(layout), output = List<u8>()
+  var writer = BlockWriter.new(Header { layout }), output = List<u8>()
   writer.add(0, "x".repeat(label_size), edit output)
   writer.add(1, "one", edit output)
   writer.finish(edit output)
@@ -111,4 +111,27 @@ fn with_label(layout: Layout) -> List<u8> {
 test "only a scan with sections may have a label" {
   expect payloads_of(with_label(sectioned), each(1, 1000)) == ["x".repeat(label_size), "one"]
   expect payloads_of(with_label(whole)) fails :corrupt(15)
+}
+
+test "the headers of scans with a memo, worked by hand" {
+  expect framed([], whole, "kV")[..17]
+    == ['R', 'A', 'Y', 'S', 3, 0x2c, 0x01, 0xd0, 0x02, 0, 0, 2, 0, 0, 0, 'k', 'V']
+
+  header = framed([], sectioned, "kV")[..25]
+  expect header[..15] == ['R', 'A', 'Y', 'S', 4, 0x2c, 0x01, 0xd0, 0x02, 0, 0, 0xe8, 0x03, 0, 0]
+  expect header[15..21] == [2, 0, 0, 0, 'k', 'V']
+  expect header.le32(21) == crc.crc32(0, header[..21])
+}
+
+test "a header with a memo is read back, and so are the blocks after it" {
+  layout = each(whole, sectioned)
+  input = framed(["one", "two"], layout, "kV")
+  expect Header.read(input) == Header { layout, memo: "kV".bytes }
+  expect payloads_of(input, each(1, 7, 1000)) == ["one", "two"]
+}
+
+test "a memo's size that's zero or impossible is refused before the memo arrives" {
+  var input = copy framed([], whole, "kV")[..11]
+  input.put_le32(each(0, u32(memos.max_stored_size + 1)))
+  expect payloads_of(input) fails :corrupt(0)
 }

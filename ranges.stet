@@ -3,7 +3,7 @@
 // The calls here take a function `fetch`, which is given an offset and a size, and returns those
 // bytes of the file. Its failures are passed on.
 
-import ./container { Block, BlockReader, Damaged, Geometry, Layout, SectionLength }
+import ./container { Block, BlockReader, Damaged, Geometry, Header, Layout, SectionLength }
 import ./labels { Label }
 import ./rayscan
 import ./views { ViewCoder }
@@ -31,7 +31,7 @@ pub fn ScanFile.open<E>(size: Size, fetch: fn(Size, Size) -> List<u8> fails E) -
     fails Damaged | E {
   claim terminates
 
-  layout = container.layout_of(fetch_exactly(0, min(size, container.max_header_size), fetch))
+  layout = Header.read(fetch_exactly(0, min(size, container.max_fields_size), fetch)).layout
   Layout { geometry, section_length } = layout
   if section_length is none {
     views = count_views(size, fetch)

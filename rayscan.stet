@@ -13,7 +13,7 @@ part proofs/rayscan
 
 import system
 import ./coding/streams { Payload, Place, Reader, Writer }
-import ./container { Block, BlockReader, BlockWriter, File, Frame, Layout }
+import ./container { Block, BlockReader, BlockWriter, File, Frame, Header, Layout }
 import ./labels { Labeler }
 import ./prediction/center { CenterFinder }
 import ./prediction/mirror { Center }
@@ -76,7 +76,7 @@ pub unique type Encoder {
   shots: ProofOnly<List<Shot>> = proof_only([]),
 } where coder.predictor.detectors == layout.geometry.detectors
   claim @is_on_course()
-  claim @blocks.layout == @layout and @coder.geometry() == @layout.geometry
+  claim @blocks.header.layout == @layout and @coder.geometry() == @layout.geometry
   claim @labeler?.section_length == @layout.section_length
   claim if @labeler is some(labeler) { @is_counted_by(labeler) }
 
@@ -103,7 +103,7 @@ pub fn Encoder.new(
     given_center: center.map(position => in_steps(position)),
     finder: CenterFinder.new(),
     coder: ViewCoder.new(geometry),
-    blocks: BlockWriter.new(layout),
+    blocks: BlockWriter.new(Header { layout }),
     labeler: section_length.map(length => Labeler.new(geometry, length)),
     writer: Writer.new(),
     views_in_block: 0,
@@ -267,9 +267,9 @@ fn end_block(
   edit blocks: BlockWriter,
   edit output: List<u8>,
 ) {
-  proved require views_in_block <= container.views_per_block(blocks.layout.geometry)
+  proved require views_in_block <= container.views_per_block(blocks.header.layout.geometry)
   proved require writer.bits_used()
-    <= views_in_block * max_view_bits(blocks.layout.geometry.detectors)
+    <= views_in_block * max_view_bits(blocks.header.layout.geometry.detectors)
   proved require views_in_block > 0
   claim views_in_block == 0 and writer.bits_used() == 0 and writer.place() == Place.start()
   claim (old output).is_prefix_of(output)
@@ -277,7 +277,7 @@ fn end_block(
   claim blocks.frames.last() is some(frame)
     and blocks.frames == old blocks.frames + [frame]
     and frame.views == old views_in_block
-    and frame.is_within_limits(blocks.layout)
+    and frame.is_within_limits(blocks.header.layout)
     and Payload.of(frame.payload) is some(payload)
     and (old writer).place().is_written_as(payload)
 
@@ -301,7 +301,7 @@ pub type Decoder {
     if @is_given(packing) { @is_in_step(packing) }
   }
 
-  claim if @coder is some(coder) { @blocks.layout?.geometry == coder.geometry() }
+  claim if @coder is some(coder) { @blocks.layout()?.geometry == coder.geometry() }
 
   claim every pub method {
     if (old self).is_intact() { @is_intact() }
@@ -312,7 +312,7 @@ pub type Decoder {
 
   // No more than one block of views is held back.
   claim @ready.size == 0
-    or (@blocks.layout is some(layout) and fit_one_block(@ready.items(), layout.geometry))
+    or (@blocks.layout() is some(layout) and fit_one_block(@ready.items(), layout.geometry))
 
 internal spec fn fit_one_block(views: [List<u16>], geometry: Geometry) -> Bool {
   views.size * geometry.detectors <= 65_536
@@ -394,7 +394,7 @@ pub fn Decoder.next(edit self) -> List<u16>? fails Damaged {
 }
 
 // Returns the scan's shape, once `next` has read its header.
-pub fn Decoder.geometry(self) -> Geometry? { @blocks.layout?.geometry }
+pub fn Decoder.geometry(self) -> Geometry? { @blocks.layout()?.geometry }
 
 // Call this when the input has run out. It fails unless that was one whole scan. Any views that you
 // haven't taken are checked and dropped.
@@ -421,12 +421,12 @@ pub fn Decoder.finish(edit self) -> ignorable Geometry fails Damaged {
       and (not (old self).is_intact() or @is_intact())
   }
 
-  if @blocks.has_ended and @blocks.layout is some(layout) {
+  if @blocks.has_ended and @blocks.header is some(header) {
     prove if @blocks.is_intact() {
-      @blocks.received == File { layout, frames: @blocks.frames }.bytes()
+      @blocks.received == File { header, frames: @blocks.frames }.bytes()
     }
 
-    return layout.geometry
+    return header.layout.geometry
   }
 
   fail :truncated

@@ -103,7 +103,7 @@ test "damage loses its own block and those after it, and none before" {
 }
 
 fn sealed(geometry: Geometry, views: u32, payload: [u8]) -> List<u8> {
-  var blocks = BlockWriter.new(Layout { geometry }), output = List<u8>()
+  var blocks = BlockWriter.new(Header { layout: Layout { geometry } }), output = List<u8>()
   blocks.add(views, payload, edit output)
   blocks.finish(edit output)
   output

@@ -4,7 +4,7 @@
 // label, which can be checked alone, and follows the blocks after it until one fails. It then
 // searches again from there, and never trusts a size that hasn't passed a checksum.
 
-import ./container { Block, Layout, block_header_size, checksum_size }
+import ./container { Block, Header, Layout, block_header_size, checksum_size }
 import ./labels { Label }
 
 pub const max_unread = checksum_size + container.max_block_size
@@ -125,8 +125,8 @@ fn section_start(bytes: [u8]) -> (Point, Size)? {
   claim if result is some((_, size)) { checksum_size < size <= bytes.size }
 
   (layout, views, size) = if bytes.starts_with(container.magic) {
-    found = container.layout_of(bytes) catch _ { return none }
-    (found, 0, found.header_size())
+    found = Header.read(bytes) catch _ { return none }
+    (found.layout, 0, try (container.header_size(bytes) catch _ { return none }))
   } else {
     label = try Label.read(bytes)
     (label.layout(), try Size.of(label.views_before), labels.block_size)

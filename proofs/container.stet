@@ -23,12 +23,14 @@ spec fn four_bytes(n: u32) -> [u8] {
   [u8.wrap(n), u8.wrap(n >> 8), u8.wrap(n >> 16), u8.wrap(n >> 24)]
 }
 
-spec fn header_of(layout: Layout) -> [u8] {
+spec fn header_of(header: Header) -> [u8] {
+  Header { layout, memo } = header
   detectors = u16(layout.geometry.detectors)
   magic.bytes
-    + [layout.version(), u8.wrap(detectors), u8.wrap(detectors >> 8)]
+    + [header.version(), u8.wrap(detectors), u8.wrap(detectors >> 8)]
     + four_bytes(u32(layout.geometry.views_per_turn))
-    + if layout.section_length is some(length) { four_bytes(u32(length)) } else { [] }
+    + (if layout.section_length is some(length) { four_bytes(u32(length)) } else { [] })
+    + (if memo.size > 0 { four_bytes(u32(memo.size)) + memo } else { [] })
 }
 
 spec fn Frame.body(self) -> [u8] {
@@ -40,33 +42,33 @@ spec fn Sealed.followed_by(self, body: [u8]) -> Sealed {
   Sealed { bytes: @bytes + body + four_bytes(checksum), checksum }
 }
 
-pub spec fn framed(layout: Layout, frames: [Frame]) -> Sealed {
-  last = frames.last() else return Sealed { bytes: [], checksum: 0 }.followed_by(header_of(layout))
-  framed(layout, frames[..frames.size - 1]).followed_by(last.body())
+pub spec fn framed(header: Header, frames: [Frame]) -> Sealed {
+  last = frames.last() else return Sealed { bytes: [], checksum: 0 }.followed_by(header_of(header))
+  framed(header, frames[..frames.size - 1]).followed_by(last.body())
 }
 
 // A whole file. Its frames leave out the last one, which has no views.
-pub spec data File { layout: Layout, frames: List<Frame> }
+pub spec data File { header: Header, frames: List<Frame> }
 
-pub spec fn File.bytes(self) -> [u8] { framed(@layout, @frames + [Frame.last()]).bytes }
+pub spec fn File.bytes(self) -> [u8] { framed(@header, @frames + [Frame.last()]).bytes }
 
 pub spec fn File.is_within_limits(self) -> Bool {
-  every frame in @frames { frame.is_within_limits(@layout) }
+  every frame in @frames { frame.is_within_limits(@header.layout) }
 }
 
 pub spec fn BlockWriter.written(self) -> [u8] {
-  if @has_started { framed(@layout, @frames).bytes } else { [] }
+  if @has_started { framed(@header, @frames).bytes } else { [] }
 }
 
 // Whether all the input that has been read is a header and whole blocks, with the right checksums.
 pub spec fn BlockReader.is_intact(self) -> Bool {
-  layout = @layout
+  header = @header
     else return @used == 0
       and @received == @input
       and @checksum == 0
       and @frames.size == 0
       and not @has_ended
-  read = framed(layout, if @has_ended { @frames + [Frame.last()] } else { @frames })
+  read = framed(header, if @has_ended { @frames + [Frame.last()] } else { @frames })
   @received == read.bytes + @unread() and @checksum == read.checksum
 }
 
@@ -79,17 +81,17 @@ pub spec fn BlockReader.is_reading(self, file: File) -> Bool {
 }
 
 pub spec fn BlockReader.agrees_with(self, file: File) -> Bool {
-  (@layout is none or @layout == file.layout)
+  (@header is none or @header == file.header)
     and @frames.is_prefix_of(file.frames)
     and (not @has_ended or @frames.size == file.frames.size)
 }
 
-proof fn framing_appends(layout: Layout, frames: [Frame], count: Int) {
+proof fn framing_appends(header: Header, frames: [Frame], count: Int) {
   require 0 <= count <= frames.size
   decreases frames.size
-  claim framed(layout, frames[..count]).bytes.is_prefix_of(framed(layout, frames).bytes)
+  claim framed(header, frames[..count]).bytes.is_prefix_of(framed(header, frames).bytes)
 
-  if count < frames.size { framing_appends(layout, frames[..frames.size - 1], count) }
+  if count < frames.size { framing_appends(header, frames[..frames.size - 1], count) }
 }
 
 // Whether `input` is the start of `whole`, or all of it and more.
@@ -102,11 +104,11 @@ spec fn with_checksum(checksum: u32, body: [u8]) -> [u8] {
 }
 
 proof fn header_is_next(reader: BlockReader, file: File) {
-  require reader.is_reading(file), reader.layout is none
-  claim starts_like(reader.unread(), with_checksum(0, header_of(file.layout)))
-  claim file.bytes().size > header_of(file.layout).size + checksum_size
+  require reader.is_reading(file), reader.header is none
+  claim starts_like(reader.unread(), with_checksum(0, header_of(file.header)))
+  claim file.bytes().size > header_of(file.header).size + checksum_size
 
-  framing_appends(file.layout, file.frames, 0)
+  framing_appends(file.header, file.frames, 0)
 }
 
 // The frame that comes after those that have been read.
@@ -115,7 +117,7 @@ spec fn BlockReader.next_frame(self, file: File) -> Frame {
 }
 
 proof fn frame_is_next(reader: BlockReader, file: File) {
-  require reader.is_reading(file), reader.layout is not none, not reader.has_ended
+  require reader.is_reading(file), reader.header is not none, not reader.has_ended
 
   spec bytes = with_checksum(reader.checksum, reader.next_frame(file).body())
   claim starts_like(reader.unread(), bytes)
@@ -123,7 +125,7 @@ proof fn frame_is_next(reader: BlockReader, file: File) {
 
   all = file.frames + [Frame.last()]
   count = reader.frames.size
-  framing_appends(file.layout, all, count + 1)
+  framing_appends(file.header, all, count + 1)
 }
 
 pub spec fn frames_in(block: Block?) -> [Frame] {
@@ -149,10 +151,10 @@ proof fn frame_reads_back(input: [u8], checksum: u32, frame: Frame) {
   claim has_frame(input, checksum, frame)
 }
 
-spec fn has_header(input: [u8], layout: Layout) -> Bool {
-  end = header_size(layout.version())
-  starts_like(input, header_of(layout))
+spec fn has_header(input: [u8], header: Header) -> Bool {
+  end = fields_size(header.version()) + header.memo.size
+  starts_like(input, header_of(header))
     and (input.size < end + checksum_size
-      or (input[..end] == header_of(layout)
-        and input[end..end + 4] == four_bytes(crc.crc32_of(0, header_of(layout)))))
+      or (input[..end] == header_of(header)
+        and input[end..end + 4] == four_bytes(crc.crc32_of(0, header_of(header)))))
 }

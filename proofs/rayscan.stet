@@ -9,7 +9,10 @@ spec data Packed { shots: List<Shot>, frame: Frame }
 // One way to pack a scan. The centers and the lengths of the blocks are the encoder's to choose.
 spec data Packing { layout: Layout, blocks: List<Packed> }
 
-spec fn Packing.file(self) -> File { File { layout: @layout, frames: frames_of(@blocks) } }
+spec fn Packing.file(self) -> File {
+  File { header: Header { layout: @layout }, frames: frames_of(@blocks) }
+}
+
 spec fn Packing.bytes(self) -> [u8] { @file().bytes() }
 spec fn Packing.views(self) -> [List<u16>] { views_in(@blocks) }
 
@@ -86,7 +89,7 @@ spec fn Encoder.next_predictor(self) -> Predictor {
 
 spec fn Encoder.is_on_course(self) -> Bool {
   @blocks.frames == frames_of(@packed)
-    and File { layout: @layout, frames: @blocks.frames }.is_within_limits()
+    and File { header: @blocks.header, frames: @blocks.frames }.is_within_limits()
     and @shots.size == @views_in_block
     and progress_after(@layout.geometry, @packed, @shots)
       == some(@coder.model().at(@writer.place()))
@@ -176,7 +179,7 @@ spec fn Decoder.is_in_step(self, packing: Packing) -> Bool {
 
 // Whether it has returned every view of the packing, and has reached its end.
 spec fn Decoder.is_through(self, packing: Packing) -> Bool {
-  @blocks.has_ended and @blocks.layout == packing.layout and @returned == packing.views()
+  @blocks.has_ended and @blocks.layout() == packing.layout and @returned == packing.views()
 }
 
 spec fn Packed.is_next(self, block: Block, model: Model) -> Bool {
@@ -272,7 +275,7 @@ proof fn next_block(
   model: Model,
 ) {
   require packing.is_valid(), decoder.is_in_step(packing), decoder.ready.size == 0
-  require after.agrees_with(packing.file()), after.layout?.geometry == block.geometry
+  require after.agrees_with(packing.file()), after.layout()?.geometry == block.geometry
   require after.frames == decoder.blocks.frames + container.frames_in(block),
     block.payload.size <= u32.max_value()
   require model
