@@ -188,6 +188,9 @@ pub fn Block.is_label(self) -> Bool { @views == 0 }
 pub type BlockReader {
   pub readonly header: Header? = none,
   pub readonly has_ended: Bool = false,
+
+  // Whether a block's checksum has shown that it was written after this very header.
+  pub readonly is_header_confirmed: Bool = false,
   input: List<u8> = [],
   used: Size = 0,
   offset: Size = 0,
@@ -198,6 +201,7 @@ pub type BlockReader {
   pub readonly frames: ProofOnly<List<Frame>> = proof_only([]),
 } where used <= input.size
   claim @header is not none or not @has_ended
+  claim @is_header_confirmed or (@frames.size == 0 and not @has_ended)
 
 pub fn BlockReader.new() -> BlockReader { BlockReader {} }
 
@@ -330,6 +334,7 @@ fn BlockReader.read_block(edit self, layout: Layout) -> Block? fails Damaged {
     if (old self).is_reading(file) { frame == (old self).next_frame(file) }
   }
 
+  @is_header_confirmed = true
   if views > 0 or (size == label_size and layout.section_length is not none) {
     @frames = proof_only(@frames + [frame])
     return Block { geometry, views, payload: @input[start..start + size], offset }

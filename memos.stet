@@ -33,9 +33,9 @@ pub fn Memo.new(bytes: [u8]) -> Memo fails MemoTooLong {
 
 pub fn Memo.empty() -> Memo { Memo { bytes: [] } }
 
-pub fn Memo.stored(self) -> StoredMemo {
+pub fn store(memo: Memo) -> StoredMemo {
   var stored = List<u8>()
-  for at, byte in @bytes {
+  for at, byte in memo.bytes {
     invariant stored.size <= 2 * at
 
     if needs_escape(stored.last(), byte) {

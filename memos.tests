@@ -1,7 +1,7 @@
 test "a stored memo, worked by hand" {
-  expect Memo.new("120.5 kV, 3 mA").stored() == "120.5 kV, 3 mA".bytes
-  expect Memo.new("RAYS").stored() == ['R', 0xc0, 0xc1, 'Y', 'S']
-  expect Memo.new([0, 46, 46, 0xc0]).stored() == [0, 0xc0, 0xae, 46, 0xc0, 0x40]
+  expect store(Memo.new("120.5 kV, 3 mA")) == "120.5 kV, 3 mA".bytes
+  expect store(Memo.new("RAYS")) == ['R', 0xc0, 0xc1, 'Y', 'S']
+  expect store(Memo.new([0, 46, 46, 0xc0])) == [0, 0xc0, 0xae, 46, 0xc0, 0x40]
 }
 
 // These are the bytes that escaping looks for or writes, which any others would drown out.
@@ -9,14 +9,14 @@ const special: [u8] = ['R', 'A', 0, 46, 0xc0, 0xc1, 0xae, 0x40]
 
 test "a memo is restored, and is stored with nothing like a header or a label" (picks: List<u8>) {
   bytes = picks.map(pick => special[pick % special.size])
-  stored = Memo.new(bytes).stored()
+  stored = store(Memo.new(bytes))
   expect restore(stored) == bytes
   expect not stored.contains("RA") and not stored.contains([0, 46])
 }
 
 test "the longest memo is restored, even if every byte is escaped" {
   bytes = List.filled(65_535, escape)
-  stored = Memo.new(bytes).stored()
+  stored = store(Memo.new(bytes))
   expect stored.size == max_stored_size and restore(stored) == bytes
 }
 

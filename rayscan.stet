@@ -15,6 +15,7 @@ import system
 import ./coding/streams { Payload, Place, Reader, Writer }
 import ./container { Block, BlockReader, BlockWriter, File, Frame, Header, Layout }
 import ./labels { Labeler }
+import ./memos
 import ./prediction/center { CenterFinder }
 import ./prediction/mirror { Center }
 import ./prediction/predictor { Predictor }
@@ -27,6 +28,8 @@ pub type Geometry = container.Geometry
 pub type Detectors = container.Detectors
 pub type ViewsPerTurn = container.ViewsPerTurn
 pub type SectionLength = container.SectionLength
+pub type Memo = memos.Memo
+pub type MemoTooLong = memos.MemoTooLong
 pub type Damaged = container.Damaged
 pub type ScanFile = ranges.ScanFile
 pub type RangeReader = ranges.RangeReader
@@ -89,10 +92,12 @@ pub unique type Encoder {
 
 // The center of rotation is estimated unless you give one. A wrong one only costs space. With a
 // section length, each run of that many views is packed so that it can be read without the others.
+// A memo is stored once, as part of the first section.
 pub fn Encoder.new(
   geometry: Geometry,
   center: Position? = none,
   section_length: SectionLength? = none,
+  memo: Memo = Memo.empty(),
 ) -> Encoder {
   claim result.layout == Layout { geometry, section_length }
   claim result.added() == [] and result.written() == []
@@ -103,7 +108,7 @@ pub fn Encoder.new(
     given_center: center.map(position => in_steps(position)),
     finder: CenterFinder.new(),
     coder: ViewCoder.new(geometry),
-    blocks: BlockWriter.new(Header { layout }),
+    blocks: BlockWriter.new(Header { layout, memo: memos.store(memo) }),
     labeler: section_length.map(length => Labeler.new(geometry, length)),
     writer: Writer.new(),
     views_in_block: 0,
@@ -396,6 +401,13 @@ pub fn Decoder.next(edit self) -> List<u16>? fails Damaged {
 // Returns the scan's shape, once `next` has read its header.
 pub fn Decoder.geometry(self) -> Geometry? { @blocks.layout()?.geometry }
 
+// Returns the scan's memo, which is empty if it has none. It's known once `next` has returned a
+// view, or `finish` has succeeded.
+pub fn Decoder.memo(self) -> List<u8>? {
+  if not @blocks.is_header_confirmed { return none }
+  memos.restore(try @blocks.header?.memo)
+}
+
 // Call this when the input has run out. It fails unless that was one whole scan. Any views that you
 // haven't taken are checked and dropped.
 pub fn Decoder.finish(edit self) -> ignorable Geometry fails Damaged {
@@ -403,7 +415,7 @@ pub fn Decoder.finish(edit self) -> ignorable Geometry fails Damaged {
   claim if succeeds and (old self).is_intact() { is_whole_file(@blocks.received) }
 
   // It never passes a scan that `next` has refused, even one whose checksums are right.
-  claim if succeeds { @damage is none }
+  claim if succeeds { @damage is none and @memo() is not none }
   claim @blocks.received == old @blocks.received
   claim every packing: Packing {
     if (old self).is_given(packing) {
@@ -530,7 +542,7 @@ internal fn views_of(block: Block, edit coder: ViewCoder) -> Deque<List<u16>>? {
 }
 
 // `counts` has one view after another.
-pub data Scan { geometry: Geometry, counts: List<u16> }
+pub data Scan { geometry: Geometry, counts: List<u16>, memo: List<u8> = [] }
 
 // Packs a scan whose views are one after another in `counts`.
 pub fn encode(
@@ -538,12 +550,13 @@ pub fn encode(
   counts: [u16],
   center: Position? = none,
   section_length: SectionLength? = none,
+  memo: Memo = Memo.empty(),
 ) -> List<u8> fails WrongWidth {
   claim terminates
   claim fails == (counts.size % geometry.detectors != 0)
   claim if succeeds { stands_for(result, geometry, counts) }
 
-  var encoder = Encoder.new(geometry, center, section_length), output = List<u8>()
+  var encoder = Encoder.new(geometry, center, section_length, memo), output = List<u8>()
   for start in 0..counts.size by geometry.detectors {
     invariant encoder.layout == Layout { geometry, section_length } and encoder.written() == output
     invariant start == encoder.added().size * geometry.detectors and start <= counts.size
@@ -618,5 +631,6 @@ pub fn decode(packed: [u8], max_bytes: Size = system.default_decode_limit) -> Sc
     }
   }
 
-  Scan { geometry: decoder.finish(), counts }
+  geometry = decoder.finish()
+  Scan { geometry, counts, memo: decoder.memo() else never }
 }

@@ -2,7 +2,7 @@
 
 import codec
 import random
-import rayscan { Encoder, Geometry, SectionLength }
+import rayscan { Encoder, Geometry, Memo, SectionLength }
 
 // The ticket's scan S has 25 of these views, in sections of 10.
 pub const small = Geometry { detectors: 3, views_per_turn: 8 }
@@ -25,6 +25,22 @@ pub fn small_from_old_release() -> List<u8> {
   ) else panic("this is hex")
 }
 
+// And in sections of 10, as the last release without memos did.
+pub fn small_sections_from_old_release() -> List<u8> {
+  codec.from_hex(
+    "52415953020300080000000a000000b50c83e70a0000003f0000000b0000001604fe54000000000000000b00"
+      + "000000000000000000000000000b000000098bb3940000000000000007000000000000000000000000192083"
+      + "02007da46f98000000002e0000000300080000000a0000000a000000000000005e0000000000000000000000"
+      + "0000000000000000000000007da46f985518c49d0a0000003f0000000b0000001604fe54000000000000000b"
+      + "00000000000000000000000000000b000000098bb39400000000000000070000000000000000000028801b48"
+      + "83020013f335ec000000002e0000000300080000000a0000001400000000000000e3000000000000005e0000"
+      + "0000000000000000000000000013f335ec5b3c2b140500000033000000070000000d65117800000007000000"
+      + "0000000000000007000000098bb394000000070000000000000000000050001e70430500b371df7400000000"
+      + "2e0000000300080000000a00000019000000000000005c01000000000000e300000000000000e30000000000"
+      + "0000b371df74cc95ac750000000000000000a06a37aa"
+  ) else panic("this is hex")
+}
+
 // Two of these views fill a block.
 pub const wide = Geometry { detectors: 22_000, views_per_turn: 4 }
 
@@ -38,8 +54,9 @@ pub fn pack(
   geometry: Geometry,
   views: [List<u16>],
   section_length: SectionLength?,
+  memo: [u8] = [],
 ) -> List<List<u8>> {
-  var encoder = Encoder.new(geometry, none, section_length)
+  var encoder = Encoder.new(geometry, none, section_length, Memo.new(memo))
   var output = List<u8>(), sections = List<List<u8>>()
   for number, view in views {
     encoder.add(view, edit output)
