@@ -6,13 +6,15 @@
 //
 //   detectors (2), views per turn (4), section length (4)
 //   how many views come before it (8)
-//   its own offset in the file (8)
+//   its own offset in the file, plus the stored memo's CRC-32, which is 0 if there's none (8)
 //   the offset of the section before it (8)
 //   the offset of the section that `skip_from` names (8)
 //   the checksum that comes before it (4)
 //
-// An index of every section would grow in the encoder's memory. These offsets take its place.
+// An index of every section would grow in the encoder's memory. These offsets take its place. The
+// memo's CRC-32 lets a reader of just the file's two ends tell that the memo is this scan's.
 
+import crc
 import ./container { Detectors, Geometry, Layout, SectionLength, ViewsPerTurn, label_size }
 
 // What a label takes in the file.
@@ -22,7 +24,7 @@ pub data Label {
   geometry: Geometry,
   section_length: SectionLength,
   views_before: u64,
-  offset: u64,
+  stamp: u64,
   previous: u64,
   skip: u64,
   checksum_before: u32,
@@ -36,7 +38,7 @@ pub fn Label.payload(self) -> List<u8> {
   bytes.put_le32(u32(@geometry.views_per_turn))
   bytes.put_le32(u32(@section_length))
   bytes.put_le64(@views_before)
-  bytes.put_le64(@offset)
+  bytes.put_le64(@stamp)
   bytes.put_le64(@previous)
   bytes.put_le64(@skip)
   bytes.put_le32(@checksum_before)
@@ -58,7 +60,7 @@ pub fn Label.read(bytes: [u8]) -> Label? {
     },
     section_length: try SectionLength.of(payload.load_le32(6)),
     views_before: payload.load_le64(10),
-    offset: payload.load_le64(18),
+    stamp: payload.load_le64(18),
     previous: payload.load_le64(26),
     skip: payload.load_le64(34),
     checksum_before: payload.load_le32(42),
@@ -74,10 +76,12 @@ pub fn Label.layout(self) -> Layout {
 // The number of the section that it starts. The last label comes after every section.
 pub fn Label.section(self) -> u64 { @views_before.ceil_div(u64(@section_length)) }
 
-// Whether it was written at this offset, in a scan with this layout.
-pub fn Label.belongs(self, layout: Layout, offset: Size) -> Bool {
-  @layout() == layout and @offset == u64(offset)
+// Whether it was written at this offset, in a scan with this layout and this memo.
+pub fn Label.belongs(self, layout: Layout, memo_checksum: u32, offset: Size) -> Bool {
+  @layout() == layout and @stamp == u64(offset) + memo_checksum
 }
+
+pub fn checksum_of(stored_memo: [u8]) -> u32 { crc.crc32(0, stored_memo) }
 
 // Clears the lowest set bit of a section's number. With such skips and single steps, any earlier
 // section can be reached in about half the square of the number's width.
@@ -92,6 +96,7 @@ pub fn skip_from(section: u64) -> u64 {
 pub type Labeler {
   geometry: Geometry,
   pub readonly section_length: SectionLength,
+  memo_checksum: u32,
   pub readonly views_in_section: Size = 0,
   section: u64 = 0,
   views_before: u64 = 0,
@@ -102,8 +107,12 @@ pub type Labeler {
   offsets: [u64; 65] = [0; 65],
 } where views_in_section <= section_length
 
-pub fn Labeler.new(geometry: Geometry, section_length: SectionLength) -> Labeler {
-  Labeler { geometry, section_length }
+pub fn Labeler.new(
+  geometry: Geometry,
+  section_length: SectionLength,
+  stored_memo: [u8] = [],
+) -> Labeler {
+  Labeler { geometry, section_length, memo_checksum: checksum_of(stored_memo) }
 }
 
 pub fn Labeler.is_full(self) -> Bool { @views_in_section == @section_length }
@@ -128,7 +137,7 @@ pub fn Labeler.next(edit self, offset: u64, checksum_before: u32) -> Label {
     geometry: @geometry,
     section_length: @section_length,
     views_before: @views_before,
-    offset,
+    stamp: offset +% u64(@memo_checksum),
     previous: replace(edit @offset, offset),
     skip: if bits > 0 { @offsets[bits - 1] } else { 0 },
     checksum_before,

@@ -1,5 +1,3 @@
-import crc
-
 const geometry = Geometry { detectors: 300, views_per_turn: 720 }
 
 test "a label, worked by hand" {
@@ -35,4 +33,14 @@ test "a label reads back, unless a bit is flipped" (label: Label, bit: u16) {
 
   block[bit / 8 % block_size] ^= u8(1) << (bit % 8)
   expect Label.read(block) is none
+}
+
+test "a label belongs only at its offset, and with its memo" {
+  var labeler = Labeler.new(geometry, 1, "120 kV")
+  labeler.count_view()
+  label = labeler.next(0x100, 0)
+  expect label.stamp == 0x100 + u64(crc.crc32(0, "120 kV"))
+  expect label.belongs(label.layout(), checksum_of("120 kV"), 0x100)
+  expect not label.belongs(label.layout(), checksum_of("120 kV"), 0x101)
+  expect not label.belongs(label.layout(), checksum_of(each("", "140 kV")), 0x100)
 }

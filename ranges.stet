@@ -5,6 +5,7 @@
 
 import ./container { Block, BlockReader, Damaged, Geometry, Header, Layout, SectionLength }
 import ./labels { Label }
+import ./memos
 import ./rayscan
 import ./views { ViewCoder }
 
@@ -19,10 +20,14 @@ pub type ScanFile {
   pub readonly geometry: Geometry,
   pub readonly section_length: SectionLength?,
   pub readonly views: Size,
+
+  // It's empty if the scan has none.
+  pub readonly memo: List<u8>,
   size: Size,
 
-  // The label at the end, if there are sections.
+  // The label at the end, if there are sections, and what each label should have of the memo.
   last_label: Label?,
+  memo_checksum: u32,
 } where last_label is none or size >= ending_size
 
 // Learns about a file of `size` bytes. One with sections is only read at its two ends, and one
@@ -31,16 +36,30 @@ pub fn ScanFile.open<E>(size: Size, fetch: fn(Size, Size) -> List<u8> fails E) -
     fails Damaged | E {
   claim terminates
 
-  layout = Header.read(fetch_exactly(0, min(size, container.max_fields_size), fetch)).layout
-  Layout { geometry, section_length } = layout
+  header = fetch_header(size, fetch)
+  Layout { geometry, section_length } = header.layout
+  (memo, memo_checksum) = (memos.restore(header.memo), labels.checksum_of(header.memo))
   if section_length is none {
     views = count_views(size, fetch)
-    return ScanFile { geometry, section_length, views, size, last_label: none }
+    return ScanFile { geometry, section_length, views, memo, size, last_label: none, memo_checksum }
   }
 
-  label = read_ending(layout, size, fetch)
+  label = read_ending(header.layout, memo_checksum, size, fetch)
   views = Size.of(label.views_before) else fail Damaged.corrupt(size - ending_size)
-  ScanFile { geometry, section_length, views, size, last_label: label }
+  ScanFile { geometry, section_length, views, memo, size, last_label: label, memo_checksum }
+}
+
+// Only a header with a memo takes a second fetch.
+fn fetch_header<E>(size: Size, fetch: fn(Size, Size) -> List<u8> fails E) -> Header
+    fails Damaged | E {
+  var bytes = fetch_exactly(0, min(size, container.max_fields_size), fetch)
+  end = container.header_size(bytes) else fail Damaged.truncated
+  if end > size { fail Damaged.truncated }
+  if end > bytes.size {
+    bytes.append(fetch_exactly(bytes.size, end - bytes.size, fetch))
+  }
+
+  Header.read(bytes)
 }
 
 fn count_views<E>(size: Size, fetch: fn(Size, Size) -> List<u8> fails E) -> Size fails Damaged | E {
@@ -56,14 +75,18 @@ fn count_views<E>(size: Size, fetch: fn(Size, Size) -> List<u8> fails E) -> Size
 
 // Returns the last label. It has to agree with the header, and be where it was written, or else it
 // could be from another scan.
-fn read_ending<E>(layout: Layout, size: Size, fetch: fn(Size, Size) -> List<u8> fails E) -> Label
-    fails Damaged | E {
+fn read_ending<E>(
+  layout: Layout,
+  memo_checksum: u32,
+  size: Size,
+  fetch: fn(Size, Size) -> List<u8> fails E,
+) -> Label fails Damaged | E {
   claim if succeeds { size >= ending_size }
 
   offset = Size.of(size - ending_size) else fail Damaged.truncated
   bytes = fetch_exactly(offset, ending_size, fetch)
   label = Label.read(bytes) else fail Damaged.truncated
-  if not label.belongs(layout, offset) { fail Damaged.corrupt(offset) }
+  if not label.belongs(layout, memo_checksum, offset) { fail Damaged.corrupt(offset) }
 
   var blocks = BlockReader.resume(layout, offset, label.checksum_before)
   blocks.push(bytes)
@@ -112,7 +135,7 @@ pub fn ScanFile.range<E>(
   var feed = Feed { blocks: BlockReader.new(), at: 0, size: @size }, to_skip = first
   if count > 0 and @last_label is some(last) and first >= last.section_length {
     to_skip = first % last.section_length
-    feed = find_section(u64(first / last.section_length), last, @size, fetch)
+    feed = find_section(u64(first / last.section_length), last, @memo_checksum, @size, fetch)
   }
 
   RangeReader { feed, coder: ViewCoder.new(@geometry), to_skip, views_left: count }
@@ -122,6 +145,7 @@ pub fn ScanFile.range<E>(
 fn find_section<E>(
   wanted: u64,
   last: Label,
+  memo_checksum: u32,
   size: Size,
   fetch: fn(Size, Size) -> List<u8> fails E,
 ) -> Feed fails Damaged | E {
@@ -141,7 +165,7 @@ fn find_section<E>(
     if i128(offset) + labels.block_size > at { fail Damaged.corrupt(at) }
     (section, at) = (number, Int(offset))
     label = Label.read(fetch_exactly(at, labels.block_size, fetch)) else fail Damaged.corrupt(at)
-    if not label.belongs(last.layout(), at) or label.section() != section {
+    if not label.belongs(last.layout(), memo_checksum, at) or label.section() != section {
       fail Damaged.corrupt(at)
     }
   }

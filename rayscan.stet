@@ -102,14 +102,14 @@ pub fn Encoder.new(
   claim result.layout == Layout { geometry, section_length }
   claim result.added() == [] and result.written() == []
 
-  layout = Layout { geometry, section_length }
+  (layout, stored_memo) = (Layout { geometry, section_length }, memos.store(memo))
   Encoder {
     layout,
     given_center: center.map(position => in_steps(position)),
     finder: CenterFinder.new(),
     coder: ViewCoder.new(geometry),
-    blocks: BlockWriter.new(Header { layout, memo: memos.store(memo) }),
-    labeler: section_length.map(length => Labeler.new(geometry, length)),
+    blocks: BlockWriter.new(Header { layout, memo: stored_memo }),
+    labeler: section_length.map(length => Labeler.new(geometry, length, stored_memo)),
     writer: Writer.new(),
     views_in_block: 0,
   }

@@ -4,7 +4,7 @@ import crc
 import rayscan { Damaged, Geometry, PastTheEnd, ScanFile }
 import ./scans { noise, pack, small, small_sections, small_views, wide, zeros }
 
-fn open(file: [u8]) -> ScanFile {
+pub fn open(file: [u8]) -> ScanFile {
   ScanFile.open(file.size, (offset, size) => copy file[offset..offset + size])
 }
 
