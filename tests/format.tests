@@ -1,23 +1,26 @@
 // The encoder and the decoder share their predictor, so a round trip would pass if that changed,
 // and old files would be unreadable. These tests hold the format still.
 
-import rayscan { Geometry, Position, decode, encode }
+import rayscan { Geometry, Memo, Position, Scan, decode, encode }
 import ../demo/phantom { Scanner }
 import ./plain_decoder
+import ./ranges { open }
 
 type FewDetectors = Int where 1 <= it <= 70
 type FewViews = Int where 1 <= it <= 9
 type FewCounts = List<u16> where it.size <= 16
 
-test "the plain decoder reads any counts" (
+test "the plain decoder reads any counts and any memo" (
   detectors: FewDetectors,
   views_per_turn: FewViews,
   values: FewCounts,
   center: Position?,
   section_length: FewViews?,
+  memo: List<u8>,
 ) {
   (geometry, counts) = (Geometry { detectors, views_per_turn }, values.repeat(detectors))
-  expect plain_decoder.decode(encode(geometry, counts, center, section_length)) == counts
+  file = encode(geometry, counts, center, section_length, Memo.new(memo))
+  expect plain_decoder.decode(file) == counts and plain_decoder.memo(file) == memo
 }
 
 test "the plain decoder reads a simulated scan" {
@@ -44,6 +47,8 @@ test "the plain decoder reads a simulated scan in sections" {
 // Never write these files again. A change that can't read them needs a new version of the format.
 const version_1: [u8] = embed "version_1.rays"
 const version_2: [u8] = embed "version_2.rays"
+const version_3: [u8] = embed "version_3.rays"
+const version_4: [u8] = embed "version_4.rays"
 
 // A ridge that swings about detector 20.5, with a little noise. It only uses integers, so it's the
 // same in every release.
@@ -65,4 +70,12 @@ test "a file from the first release with sections still unpacks" {
   scan = decode(version_2)
   expect scan.geometry == Geometry { detectors: 40, views_per_turn: 32 }
   expect scan.counts == ridge_scan() and plain_decoder.decode(version_2) == ridge_scan()
+}
+
+test "files from the first release with memos still unpack, and tell their memo" {
+  file = each(version_3, version_4)
+  memo = concat(["RAYS at 120 kV", [0, 46, 0xc0, 0xff]])
+  geometry = Geometry { detectors: 40, views_per_turn: 32 }
+  expect decode(file) == Scan { geometry, counts: ridge_scan(), memo } and open(file).memo == memo
+  expect plain_decoder.decode(file) == ridge_scan() and plain_decoder.memo(file) == memo
 }

@@ -1,6 +1,7 @@
-// A decoder for both versions of the format, written the slow and obvious way. It shares no code
+// A decoder for every version of the format, written the slow and obvious way. It shares no code
 // with the package, and trusts its input.
 
+import crc
 import ./plain_model { Model }
 
 // Reads a number whose lowest bit is first.
@@ -124,21 +125,47 @@ fn State.new(width: Int, turn: Int) -> State {
   }
 }
 
+// Where the memo's size is, in a version that has one.
+fn memo_at(file: [u8]) -> Int {
+  if file[4] % 2 == 0 { 15 } else { 11 }
+}
+
+fn stored_memo(file: [u8]) -> [u8] {
+  if file[4] < 3 { return [] }
+  file[memo_at(file) + 4..][..file.load_le32(memo_at(file))]
+}
+
+pub fn memo(file: [u8]) -> List<u8> {
+  var rest = stored_memo(file), bytes = List<u8>()
+  while rest.size > 0 {
+    (byte, size) = if rest[0] == 192 { (rest[1] +% 128, 2) } else { (rest[0], 1) }
+    bytes.push(byte)
+    rest = rest[size..]
+  }
+
+  bytes
+}
+
 // `starts` has the offset of each section before this label.
 fn check_label(file: [u8], at: Int, starts: [Int], views: Int) {
   var lowest_bit = 1
   while starts.size % (2 * lowest_bit) == 0 { lowest_bit *= 2 }
 
   expect file[at + 8..at + 18] == file[5..15]
-  expect [18, 26, 34, 42].map(field => Int(file.load_le64(at + field)))
-    == [views, at, starts[starts.size - 1], starts[starts.size - lowest_bit]]
+  expect [18, 26, 34, 42].map(field => Int(file.load_le64(at + field))) == [
+    views,
+    at + crc.crc32(0, stored_memo(file)),
+    starts[starts.size - 1],
+    starts[starts.size - lowest_bit],
+  ]
   expect file[at + 50..at + 54] == file[at - 4..at]
 }
 
 pub fn decode(file: [u8]) -> List<u16> {
-  (has_sections, width, turn) = (file[4] == 2, Int(file.load_le16(5)), Int(file.load_le32(7)))
+  (has_sections, width, turn) = (file[4] % 2 == 0, Int(file.load_le16(5)), Int(file.load_le32(7)))
   var state = State.new(width, turn), counts = List<u16>(), starts: List<Int> = [0]
   var at = if has_sections { 19 } else { 15 }
+  if file[4] >= 3 { at += 4 + stored_memo(file).size }
   while file.load_le32(at + 4) > 0 {
     if file.load_le32(at) == 0 {
       check_label(file, at, starts, counts.size / width)
