@@ -27,6 +27,9 @@ pub type Rescue {
   // The first end that was found, of those that fit the views so far.
   end: Point? = none,
   has_reported_end: Bool = false,
+
+  // What the first view was packed with. Until there's a view, it's what the end was.
+  found_memo: List<u8>? = none,
 }
   // Only the last missing run goes beyond the views that were found.
   claim @next_number + @ready.size <= @views_reached()
@@ -60,6 +63,13 @@ pub fn Rescue.geometry(self) -> Geometry? {
   if @reached is some(point) { return point.layout.geometry }
   if not @salvager.is_through() { return none }
   (@end?.layout else @salvager.first_layout)?.geometry
+}
+
+// Returns the scan's memo, once `next` has returned anything. It's empty if the scan has none, and
+// stays none if it wasn't found, since the first section is damaged or lost.
+pub fn Rescue.memo(self) -> List<u8>? {
+  if @reached is none and not @salvager.is_through() { return none }
+  @found_memo
 }
 
 // Returns what comes next in the scan, or none if more input is needed or all has been reported.
@@ -113,6 +123,12 @@ fn Rescue.consider(edit self, find: Find) {
   if not may_follow(find.start, @reached) { return }
   if find.block.views == 0 {
     if @end is none { @end = find.start }
+
+    // A whole copy of a scan with no views has the same end, and may have a memo that was lost.
+    if @reached is none and @end == find.start and @found_memo is none {
+      @found_memo = @salvager.memo_of(find)
+    }
+
     return
   }
 
@@ -126,6 +142,7 @@ fn Rescue.consider(edit self, find: Find) {
 
   var coder = @coder.take() else return
   @ready = rayscan.views_of(find.block, edit coder) else return
+  if @reached is none { @found_memo = @salvager.memo_of(find) }
   (@coder, @reached) = (coder, find.end)
   if @end is some(end) and not may_follow(end, @reached) { @end = none }
 }

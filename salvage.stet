@@ -6,6 +6,7 @@
 
 import ./container { Block, Header, Layout, block_header_size, checksum_size }
 import ./labels { Label }
+import ./memos { StoredMemo }
 
 pub const max_unread = checksum_size + container.max_block_size
 
@@ -22,7 +23,11 @@ pub data Find { block: Block, start: Point, end: Point, starts_section: Bool }
 // Where the next block should be.
 data Trail { point: Point, starts_section: Bool }
 
-type Reading = intact(Find) | incomplete | bad
+// An intact header or label, with the point after it. A label also knows the point before it.
+data Start { point: Point, size: Size, kind: StartKind }
+type StartKind = header(StoredMemo) | label(Point)
+
+type Reading<T> = intact(T) | incomplete | bad
 
 // `input[at..]` is yet to be searched. On a trail, that starts with the checksum that was last
 // passed. If some of that checksum was cut out, and the next section starts with the same bytes,
@@ -35,6 +40,10 @@ pub type Salvager {
 
   // From the first header or label that was found.
   pub readonly first_layout: Layout? = none,
+
+  // The latest header's memo, and the point where that scan's first view or its end should be.
+  memo: StoredMemo = [],
+  memo_point: Point? = none,
 } where at <= input.size, trail is none or at + checksum_size <= input.size
 
 pub fn Salvager.new() -> Salvager { Salvager {} }
@@ -57,6 +66,12 @@ pub fn Salvager.push(edit self, bytes: [u8]) {
 
 // After this, a block that's incomplete is given up on.
 pub fn Salvager.end_input(edit self) { @has_all_input = true }
+
+// Returns the memo that the latest block was packed with, if it came before any view of its scan
+// and the header was found. The checksum in its point shows that it follows that very header.
+pub fn Salvager.memo_of(self, latest: Find) -> List<u8>? {
+  if @memo_point == latest.start { memos.restore(@memo) } else { none }
+}
 
 // Returns the next intact block that isn't a label, or none if the input has run out.
 pub fn Salvager.next(edit self) -> Find? {
@@ -97,7 +112,7 @@ fn Salvager.find_section(edit self) -> Bool {
   claim if result {
     @bytes_left() < (old self).bytes_left()
   } else {
-    @bytes_left() < labels.block_size
+    @bytes_left() < container.max_header_size
   }
 
   claim result or not @has_all_input or @is_through()
@@ -107,36 +122,54 @@ fn Salvager.find_section(edit self) -> Bool {
   while @bytes_left() >= least {
     decreases @bytes_left()
 
-    if section_start(@input[@at..]) is some((point, size)) {
-      @at += size - checksum_size
-      @trail = Trail { point, starts_section: true }
-      if @first_layout is none { @first_layout = point.layout }
-      return true
+    match section_start(@input[@at..]) {
+      :intact(start) => {
+        @at += start.size - checksum_size
+        @trail = Trail { point: start.point, starts_section: true }
+        if @first_layout is none { @first_layout = start.point.layout }
+        @keep_memo(start)
+        return true
+      }
+      :incomplete if not @has_all_input => return false
+      :incomplete | :bad => @at += 1
     }
-
-    @at += 1
   }
 
   false
 }
 
-// If the bytes start with an intact header or label, returns the point after it, and its size.
-fn section_start(bytes: [u8]) -> (Point, Size)? {
-  claim if result is some((_, size)) { checksum_size < size <= bytes.size }
-
-  (layout, views, size) = if bytes.starts_with(container.magic) {
-    found = Header.read(bytes) catch _ { return none }
-    (found.layout, 0, try (container.header_size(bytes) catch _ { return none }))
-  } else {
-    label = try Label.read(bytes)
-    (label.layout(), try Size.of(label.views_before), labels.block_size)
+// A header starts a new memo. A label right after it, as in a scan with no views, carries that on.
+fn Salvager.keep_memo(edit self, start: Start) {
+  match start.kind {
+    :header(memo) => (@memo, @memo_point) = (memo, start.point)
+    :label(before) => if @memo_point == before { @memo_point = start.point }
   }
+}
 
-  (Point { layout, views, checksum: try bytes.le32(size - checksum_size) }, size)
+// Reads the header or label that these bytes start with.
+fn section_start(bytes: [u8]) -> Reading<Start> {
+  claim if result is :intact(start) { checksum_size < start.size <= bytes.size }
+  claim if result is :incomplete { bytes.size < container.max_header_size }
+
+  if bytes.starts_with(container.magic) { return header_start(bytes) }
+
+  label = Label.read(bytes) else return :bad
+  views = Size.of(label.views_before) else return :bad
+  before = Point { layout: label.layout(), views, checksum: label.checksum_before }
+  point = Point { ..before, checksum: bytes.load_le32(labels.block_size - checksum_size) }
+  :intact(Start { point, size: labels.block_size, kind: :label(before) })
+}
+
+fn header_start(bytes: [u8]) -> Reading<Start> {
+  size = (container.header_size(bytes) catch _ { return :bad }) else return :incomplete
+  whole = bytes.slice(0, size) else return :incomplete
+  header = Header.read(whole) catch _ { return :bad }
+  point = Point { layout: header.layout, views: 0, checksum: whole.load_le32(size - checksum_size) }
+  :intact(Start { point, size, kind: :header(header.memo) })
 }
 
 // A label counts as bad here, and is then found by the search.
-fn read_block(bytes: [u8], trail: Trail) -> Reading {
+fn read_block(bytes: [u8], trail: Trail) -> Reading<Find> {
   views = bytes.le32(0) else return :incomplete
   size = bytes.le32(4) else return :incomplete
   (start, geometry) = (trail.point, trail.point.layout.geometry)

@@ -2,7 +2,8 @@
 
 import rayscan { Damaged, Decoder, Memo, Scan, decode, encode }
 import ./ranges { open, read_range }
-import ./scans { pack, small, small_views }
+import ./rescue { rescue_in_pieces }
+import ./scans { noise, pack, small, small_views, zeros }
 
 const settings: [u8] = "120 kV".bytes
 
@@ -30,6 +31,14 @@ fn memo_by_asking(file: [u8]) -> List<u8>? {
   scan.memo
 }
 
+// Checks that the pieces don't matter, and that the views are those of S.
+fn rescued(file: [u8]) -> (Text, List<u8>?) {
+  report = rescue_in_pieces(file, 1 << 30)
+  expect rescue_in_pieces(file, 1) == report and rescue_in_pieces(file, 61) == report
+  for (number, view) in report.views { expect [view] == small_views(number, number + 1) }
+  (report.story, report.memo)
+}
+
 test "a memo comes back in each way of reading, packed whole or by the view" {
   (memo, length, views) = (each(copy settings, [], longest()), each(none, some(10)), each(0, 25))
   counts = small_views(0, views).flat_map(view => view)
@@ -37,6 +46,7 @@ test "a memo comes back in each way of reading, packed whole or by the view" {
   expect file == file_with(memo, length, views)
   expect decode(file) == Scan { geometry: small, counts, memo }
   expect memo_by_decoder(file) == memo
+  expect rescued(file) == (if views == 0 { "end 0" } else { "0-24 end 25" }, some(memo))
 
   scan = open(file)
   expect (scan.geometry, scan.section_length, scan.views, scan.memo) == (small, length, views, memo)
@@ -67,7 +77,9 @@ test "with an empty memo or none, the bytes are those of the last release" {
   )
   expect file_with([], length) == old_file
   expect encode(small, counts, section_length: length) == old_file
-  expect decode(old_file).memo == [] and open(old_file).memo == []
+  expect decode(old_file).memo == []
+    and open(old_file).memo == []
+    and rescued(old_file).1 == some([])
 }
 
 test "a memo of 65,536 bytes is refused, with an error that says 65,535" {
@@ -87,7 +99,11 @@ test "if any one byte is changed, unpacking fails, and nothing gives another mem
       var damaged = copy file
       damaged[at] ^= bits
       expect decode(damaged) fails Damaged(_)
-      for memo in [memo_by_decoder(damaged), memo_by_asking(damaged)] {
+      for memo in [
+        memo_by_decoder(damaged),
+        memo_by_asking(damaged),
+        rescue_in_pieces(damaged, 61).memo,
+      ] {
         expect memo is none or memo == settings
       }
     }
@@ -123,4 +139,53 @@ test "asking fails if the file's start was overwritten by a scan with another me
   length = each(none, some(10))
   start = file_with(other.bytes, length)[..each(30, 100)]
   expect open(start + file_with(own.bytes, length)[start.size..]) fails Damaged(_)
+}
+
+test "a rescue doesn't find the memo without the first section, and needs no other" {
+  memo = each(copy settings, [])
+  [first, second, third] = sections_with(memo) else panic("S has three sections")
+  expect rescued(zeros(first) + second + third) == ("lost 0-9 10-24 end 25", none)
+  expect rescued(first + third) == ("0-9 lost 10-19 20-24 end 25", some(memo))
+  expect rescued(first) == ("0-9 no end", some(memo))
+
+  // This section comes too late, and is skipped.
+  expect rescued(second + first + third) == ("lost 0-9 10-24 end 25", none)
+}
+
+test "a whole copy of a damaged start gives the memo" {
+  (length, views) = (each(none, some(10)), each(0, 25))
+  file = file_with(settings, length, views)
+  var damaged = copy file[..min(file.size, 130)]
+  damaged[20] ^= 1
+  expect rescued(damaged + file).1 == settings and rescued(file + damaged).1 == settings
+}
+
+test "a rescue never takes the memo of another scan that gave no views" {
+  [first, second, third] = sections_with(settings) else panic("S has three sections")
+  (memo, length) = (each("140 kV", "").bytes, each(none, some(10)))
+  other = each(file_with(memo, length, 0), copy file_with(memo, length)[..each(22, 50)])
+  expect rescued(other + first + other + second + third + other) == ("0-24 end 25", settings)
+  expect rescued(other + second + third) == ("lost 0-9 10-24 end 25", none)
+}
+
+test "with no views, a rescue gives the memo that its end was packed with, or none" {
+  (length, other) = (each(none, some(10)), file_with("140 kV")[..50])
+  expect rescued(other + file_with(settings, length, 0) + other) == ("end 0", settings)
+  expect rescued(other + file_with(settings, length, 0)[1..]).1 is none
+  expect rescued(other + file_with(settings).last_items(70)) == ("lost 0-24 end 25", none)
+}
+
+// Its header and labels would be the first that a search came to, if they were stored as they are.
+test "a memo that's a packed scan is never rescued in place of its own scan" {
+  memo = pack(small, noise(small, 12), each(none, some(10), some(5)), each("", "140 kV")).join([])
+  sections = sections_with(memo)
+  (first, rest) = (sections[0], sections[1] + sections[2])
+  expect rescued(first + rest) == ("0-24 end 25", memo)
+
+  for at in 0..first.size {
+    for middle in [[first[at] ^ 1][..], []] {
+      report = rescue_in_pieces(concat([first[..at], middle, first[at + 1..], rest]), 1 << 30)
+      expect (report.story, report.memo) == ("lost 0-9 10-24 end 25", none)
+    }
+  }
 }

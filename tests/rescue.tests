@@ -5,13 +5,18 @@ import rayscan { Encoder, Gap, Geometry, Rescue }
 import ./scans { noise, pack, small, small_sections, small_views, wide, zeros }
 
 // `story` tells what was reported, as in "0-9 lost 10-19 20-24 end 25".
-pub data Report { geometry: Geometry? = none, views: List<(Int, List<u16>)> = [], story: Text = "" }
+pub data Report {
+  geometry: Geometry? = none,
+  views: List<(Int, List<u16>)> = [],
+  story: Text = "",
+  memo: List<u8>? = none,
+}
 
 fn Report.drain(edit self, edit rescue: Rescue) {
   while rescue.next() is some(rescued) {
-    // The geometry is known from the first answer on, and never changes.
-    if @story == "" { @geometry = rescue.geometry() }
-    expect rescue.geometry() == @geometry
+    // The geometry and the memo are known from the first answer on, and never change.
+    if @story == "" { (@geometry, @memo) = (rescue.geometry(), rescue.memo()) }
+    expect rescue.geometry() == @geometry and rescue.memo() == @memo
 
     match rescued {
       :view(number, view) => {
@@ -28,6 +33,8 @@ fn Report.drain(edit self, edit rescue: Rescue) {
       :end_not_found => @story.add("no end")
     }
   }
+
+  expect rescue.memo() == @memo
 }
 
 pub fn rescue_in_pieces(file: [u8], piece_size: Int) -> Report {
