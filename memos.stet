@@ -1,16 +1,17 @@
 // The caller's own bytes, which are kept with a scan.
 //
-// A rescue searches damaged bytes for headers and labels, and a memo may hold some, as when it's a
-// packed scan itself. So it's stored without the "RA" that starts a header, or the 0 and 46 in
-// every label. The second byte of such a pair is escaped, as is the escape byte itself: it's
-// replaced by the escape byte, and then itself with its top bit flipped.
+// A rescue searches damaged bytes for blocks, and a memo may hold some, as when it's a packed scan
+// itself. Every block and label has zeros in its first eight bytes, so a memo is stored with none.
+// Each byte has 64 added to it, wrapping around. A result of 0 is stored as 1, 1, and 1 as 1, 2.
 
 // This limit comes from the requirements.
 pub const max_size = 65_535
 pub const max_stored_size = 2 * max_size
 
-// UTF-8 never has this byte.
-const escape: u8 = 0xc0
+// Zeros are common in a memo. With this, the bytes that take two are 0xc0 and 0xc1, which UTF-8
+// never has.
+const shift: u8 = 64
+const escape: u8 = 1
 
 pub type Memo { pub readonly bytes: List<u8> } where bytes.size <= max_size
 
@@ -38,26 +39,27 @@ pub fn store(memo: Memo) -> StoredMemo {
   for at, byte in memo.bytes {
     invariant stored.size <= 2 * at
 
-    if needs_escape(stored.last(), byte) {
+    shifted = byte +% shift
+    if shifted <= escape {
       stored.push(escape)
-      stored.push(byte ^ 0x80)
+      stored.push(shifted + 1)
     } else {
-      stored.push(byte)
+      stored.push(shifted)
     }
   }
 
   stored
 }
 
-fn needs_escape(previous: u8?, byte: u8) -> Bool {
-  byte == escape or (previous == 'R' and byte == 'A') or (previous == 0 and byte == 46)
-}
-
 // Returns the bytes of the memo that was stored as these.
 pub fn restore(stored: [u8]) -> List<u8> {
   var bytes = List<u8>(), is_escaped = false
   for byte in stored {
-    if is_escaped { bytes.push(byte ^ 0x80) } else if byte != escape { bytes.push(byte) }
+    if is_escaped {
+      bytes.push(byte -% 1 -% shift)
+    } else if byte != escape {
+      bytes.push(byte -% shift)
+    }
 
     is_escaped = not is_escaped and byte == escape
   }

@@ -1,21 +1,19 @@
 test "a stored memo, worked by hand" {
-  expect store(Memo.new("120.5 kV, 3 mA")) == "120.5 kV, 3 mA".bytes
-  expect store(Memo.new("RAYS")) == ['R', 0xc0, 0xc1, 'Y', 'S']
-  expect store(Memo.new([0, 46, 46, 0xc0])) == [0, 0xc0, 0xae, 46, 0xc0, 0x40]
+  expect store(Memo.new("120 kV")) == [0x71, 0x72, 0x70, 0x60, 0xab, 0x96]
+  expect store(Memo.new([0, 0xbf, 0xc0, 0xc1, 0xc2])) == [0x40, 0xff, 1, 1, 1, 2, 2]
 }
 
 // These are the bytes that escaping looks for or writes, which any others would drown out.
-const special: [u8] = ['R', 'A', 0, 46, 0xc0, 0xc1, 0xae, 0x40]
+const special: [u8] = [0, 1, 2, 0xbf, 0xc0, 0xc1, 0xc2]
 
-test "a memo is restored, and is stored with nothing like a header or a label" (picks: List<u8>) {
-  bytes = picks.map(pick => special[pick % special.size])
+test "a memo is restored, and is stored with no zeros" (picks: List<u8>) {
+  bytes = each(picks, picks.map(pick => special[pick % special.size]))
   stored = store(Memo.new(bytes))
-  expect restore(stored) == bytes
-  expect not stored.contains("RA") and not stored.contains([0, 46])
+  expect restore(stored) == bytes and not stored.has(0)
 }
 
 test "the longest memo is restored, even if every byte is escaped" {
-  bytes = List.filled(65_535, escape)
+  bytes = List.filled(65_535, u8(0xc0))
   stored = store(Memo.new(bytes))
   expect stored.size == max_stored_size and restore(stored) == bytes
 }

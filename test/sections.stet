@@ -2,7 +2,7 @@
 // keeps more than about half a turn, if memory grows with the number of sections, or if a range
 // asks for too much of the file.
 
-import rayscan { Encoder, Geometry, Rescue, ScanFile }
+import rayscan { Encoder, Geometry, Memo, Rescue, ScanFile }
 import ../demo/phantom { Scanner }
 import ./memory { allowed_growth, memory_in_use }
 
@@ -138,6 +138,29 @@ fn widest_comes_back() -> Bool {
   exact == 79 and last == scanner.view(79)
 }
 
+// Every byte of this memo is escaped, so its header is the largest that there can be.
+fn longest_memo_comes_back() -> Bool {
+  scanner = Scanner {
+    geometry: Geometry { detectors: 65_535, views_per_turn: 61 },
+    center: 33_000.0,
+  }
+
+  memo = List.filled(65_535, u8(0xc0))
+  file = rayscan.encode(scanner.geometry, scanner.scan(3), none, 2, Memo.new(memo))
+  scan = ScanFile.open(file.size, (at, size) => part_of(file, at, size))
+
+  var rescue = Rescue.new()
+  for byte in file {
+    rescue.push([byte])
+    while rescue.next() is not none {}
+  }
+
+  exact =
+    [some(rayscan.decode(file).memo), some(scan.memo), rescue.memo()].count(got => got == memo)
+  Console.print("the longest memo came back in {exact} of 3 ways")
+  exact == 3
+}
+
 fn main() -> u8 {
   // This comes first, so that it can't reuse memory that the others have freed.
   half = each_job_keeps_half_a_turn()
@@ -146,5 +169,6 @@ fn main() -> u8 {
   long = long_range_stays_level(file)
   cheap = one_view_is_cheap(file)
   widest = widest_comes_back()
-  if half and level and long and cheap and widest { 0 } else { 1 }
+  memo = longest_memo_comes_back()
+  if half and level and long and cheap and widest and memo { 0 } else { 1 }
 }

@@ -1,7 +1,7 @@
 // Draws scans and damage to them, and checks the three ways to read against what was packed.
 
 import rayscan { Damaged, Geometry, decode }
-import ./ranges { read_range }
+import ./ranges { open, read_range }
 import ./rescue { rescue_in_pieces }
 import ./scans { noise, pack }
 
@@ -53,17 +53,25 @@ fn Section.suffer(edit self, harm: Harm, so_far: [u8]) {
   }
 }
 
-test "damage costs only the sections that it touches, and never gives a wrong view" (
+test "damage costs only the sections that it touches, and never gives a wrong view or memo" (
   detectors: Few,
   count: FewViews,
   length: Few?,
+  note: Junk,
+  is_memo_a_scan: Bool,
   harms: Harms,
   after: Junk,
   piece_size: Few,
 ) {
   geometry = Geometry { detectors, views_per_turn: 4 }
   views = noise(geometry, count)
-  packed = pack(geometry, views, length)
+  memo = if is_memo_a_scan {
+    pack(geometry, noise(geometry, 7, 2), length, note).join([])
+  } else {
+    note
+  }
+
+  packed = pack(geometry, views, length, memo)
   var sections = packed.map(bytes => Section { bytes })
   for (place, harm) in harms {
     number = place % sections.size
@@ -78,6 +86,9 @@ test "damage costs only the sections that it touches, and never gives a wrong vi
   for (number, view) in report.views { expect view == views[number] }
   expect report.story.ends_with("end {count}")
     or (report.story.ends_with("no end") and sections.last()?.bytes != packed.last())
+
+  expect report.memo == memo or (report.memo is none and sections[0].bytes != packed[0])
+  expect (open(file).memo == memo) catch Damaged(_) { file != packed.join([]) }
 
   for number, view in views {
     section = if length is some(each_has) { number / each_has } else { 0 }

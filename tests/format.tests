@@ -74,7 +74,7 @@ test "a file from the first release with sections still unpacks" {
 
 test "files from the first release with memos still unpack, and tell their memo" {
   file = each(version_3, version_4)
-  memo = concat(["RAYS at 120 kV", [0, 46, 0xc0, 0xff]])
+  memo = concat(["RAYS at 120 kV", [0, 0xc0, 0xc1, 0xff]])
   geometry = Geometry { detectors: 40, views_per_turn: 32 }
   expect decode(file) == Scan { geometry, counts: ridge_scan(), memo } and open(file).memo == memo
   expect plain_decoder.decode(file) == ridge_scan() and plain_decoder.memo(file) == memo

@@ -66,7 +66,7 @@ test "fed a byte at a time, a decoder has the memo when view 0 comes out" {
 test "a memo is stored once, in the first section" {
   sizes = sections_with([]).map(section => section.size)
   expect sections_with(settings).map(section => section.size) == [sizes[0] + 10, sizes[1], sizes[2]]
-  expect file_with(longest(), 1).size < file_with([], 1).size + 66_000
+  expect file_with(longest(), 1).size == file_with([], 1).size + 4 + 65_535 + 2 * 256
 }
 
 test "with an empty memo or none, the bytes are those of the last release" {
@@ -126,8 +126,9 @@ test "a range is read past the longest memo, which is asked for once beyond its 
 }
 
 test "asking fails as damaged if the memo is changed or cut short" {
-  var file = file_with(settings, each(none, some(10)))
-  at = try file.find_bytes(settings) + each(0..6)
+  (length, start) = each<(Int?, Int)>((none, 15), (some(10), 19))
+  var file = file_with(settings, length)
+  at = start + each(0..6)
   expect open(file[..at]) fails Damaged.truncated
   file[at] ^= 1
   expect open(file) fails Damaged.corrupt(0)
@@ -186,6 +187,18 @@ test "a memo that's a packed scan is never rescued in place of its own scan" {
     for middle in [[first[at] ^ 1][..], []] {
       report = rescue_in_pieces(concat([first[..at], middle, first[at + 1..], rest]), 1 << 30)
       expect (report.story, report.memo) == ("lost 0-9 10-24 end 25", none)
+    }
+  }
+}
+
+// Cutting 16 bytes from byte 2 once joined this header's "RA" to the "YS" of the one in its memo.
+test "no cut joins a header to the packed scan in its memo" {
+  memo = pack(small, noise(small, 7), none)[0]
+  file = file_with(memo, each(none, some(10)), each(0, 25))
+  for from in 0..20 {
+    for to in from + 1..60 {
+      report = rescue_in_pieces(file[..from] + file[to..], 1 << 30)
+      expect report.memo is none and report.views.all(((number, _)) => number >= 10)
     }
   }
 }

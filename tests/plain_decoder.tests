@@ -138,7 +138,7 @@ fn stored_memo(file: [u8]) -> [u8] {
 pub fn memo(file: [u8]) -> List<u8> {
   var rest = stored_memo(file), bytes = List<u8>()
   while rest.size > 0 {
-    (byte, size) = if rest[0] == 192 { (rest[1] +% 128, 2) } else { (rest[0], 1) }
+    (byte, size) = if rest[0] == 1 { (191 + rest[1], 2) } else { (rest[0] +% 192, 1) }
     bytes.push(byte)
     rest = rest[size..]
   }
