@@ -28,6 +28,9 @@ MemoTooLong is Shown {
 }
 
 pub fn Memo.new(bytes: [u8]) -> Memo fails MemoTooLong {
+  claim fails == (bytes.size > 65_535)
+  claim if succeeds { result.bytes == bytes }
+
   if bytes.size > max_size { fail MemoTooLong { size: bytes.size, max_size } }
   Memo { bytes }
 }
@@ -35,9 +38,16 @@ pub fn Memo.new(bytes: [u8]) -> Memo fails MemoTooLong {
 pub fn Memo.empty() -> Memo { Memo { bytes: [] } }
 
 pub fn store(memo: Memo) -> StoredMemo {
+  claim restored(result) == memo.bytes
+  claim result.is_empty() == memo.bytes.is_empty()
+
+  // So no block or label can start and end within it.
+  claim every byte in result { byte != 0 }
+
   var stored = List<u8>()
   for at, byte in memo.bytes {
-    invariant stored.size <= 2 * at
+    invariant at <= stored.size <= 2 * at and every each_stored in stored { each_stored != 0 }
+    invariant restored(stored) == memo.bytes[..at] and not ends_in_escape(stored)
 
     shifted = byte +% shift
     if shifted <= escape {
@@ -53,8 +63,12 @@ pub fn store(memo: Memo) -> StoredMemo {
 
 // Returns the bytes of the memo that was stored as these.
 pub fn restore(stored: [u8]) -> List<u8> {
+  claim result == restored(stored)
+
   var bytes = List<u8>(), is_escaped = false
-  for byte in stored {
+  for at, byte in stored {
+    invariant bytes == restored(stored[..at]) and is_escaped == ends_in_escape(stored[..at])
+
     if is_escaped {
       bytes.push(byte -% 1 -% shift)
     } else if byte != escape {
@@ -65,4 +79,15 @@ pub fn restore(stored: [u8]) -> List<u8> {
   }
 
   bytes
+}
+
+pub spec fn restored(stored: [u8]) -> [u8] {
+  last = stored.last() else return []
+  before = stored[..stored.size - 1]
+  if ends_in_escape(before) { return restored(before) + [last -% 1 -% shift] }
+  if last == escape { restored(before) } else { restored(before) + [last -% shift] }
+}
+
+spec fn ends_in_escape(stored: [u8]) -> Bool {
+  stored.last() == escape and not ends_in_escape(stored[..stored.size - 1])
 }

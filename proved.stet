@@ -2,23 +2,24 @@
 // proofs and its tests.
 
 import ./rayscan {
-  Damaged, Geometry, PastTheEnd, Position, Scan, ScanFile, SectionLength, decode, encode,
+  Damaged, Geometry, Memo, PastTheEnd, Position, Scan, ScanFile, SectionLength, decode, encode,
 }
 
-// Every count comes back exactly, whatever the counts, the length of the scan, the center and the
-// section length.
+// Every count and the memo come back exactly, whatever they are, and whatever the length of the
+// scan, the center and the section length.
 pub fn comes_back(
   geometry: Geometry,
   counts: [u16],
   center: Position?,
   section_length: SectionLength?,
+  memo: Memo,
 ) -> Bool {
   require counts.size % geometry.detectors == 0
   claim result
 
-  packed = encode(geometry, counts, center, section_length) catch _ { return false }
+  packed = encode(geometry, counts, center, section_length, memo) catch _ { return false }
   scan = decode(packed) catch _ { return false }
-  scan.geometry == geometry and scan.counts == counts
+  scan.geometry == geometry and scan.counts == counts and scan.memo == memo.bytes
 }
 
 // A file that's cut short is refused as that, wherever the cut is.
@@ -27,12 +28,13 @@ pub fn is_refused_if_cut(
   counts: [u16],
   center: Position?,
   section_length: SectionLength?,
+  memo: Memo,
   size: Size,
 ) -> Bool {
   require counts.size % geometry.detectors == 0
   claim result
 
-  packed = encode(geometry, counts, center, section_length) catch _ { return false }
+  packed = encode(geometry, counts, center, section_length, memo) catch _ { return false }
   if size >= packed.size { return true }
   _ = decode(packed[..size]) catch problem { return problem is Damaged(:truncated) }
   false

@@ -9,11 +9,12 @@ test "the laws hold when they're run" (
   values: List<u16>,
   center: Position?,
   section_length: FewViews?,
+  memo: List<u8>,
   size: u8,
 ) {
   (geometry, counts) = (Geometry { detectors, views_per_turn }, values.repeat(detectors))
-  expect comes_back(geometry, counts, center, section_length)
-  expect is_refused_if_cut(geometry, counts, center, section_length, size)
+  expect comes_back(geometry, counts, center, section_length, Memo.new(memo))
+  expect is_refused_if_cut(geometry, counts, center, section_length, Memo.new(memo), size)
 }
 
 test "the law of ranges holds when it's run" (first: FewViews, count: FewViews) {

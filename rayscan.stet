@@ -15,7 +15,7 @@ import system
 import ./coding/streams { Payload, Place, Reader, Writer }
 import ./container { Block, BlockReader, BlockWriter, File, Frame, Header, Layout }
 import ./labels { Labeler }
-import ./memos
+import ./memos { StoredMemo }
 import ./prediction/center { CenterFinder }
 import ./prediction/mirror { Center }
 import ./prediction/predictor { Predictor }
@@ -100,6 +100,7 @@ pub fn Encoder.new(
   memo: Memo = Memo.empty(),
 ) -> Encoder {
   claim result.layout == Layout { geometry, section_length }
+  claim memos.restored(result.blocks.header.memo) == memo.bytes
   claim result.added() == [] and result.written() == []
 
   (layout, stored_memo) = (Layout { geometry, section_length }, memos.store(memo))
@@ -127,7 +128,7 @@ pub fn Encoder.add(edit self, view: [u16], edit output: List<u8>) fails WrongWid
   claim fails == (view.size != old @layout.geometry.detectors)
   claim if fails { identical(self, old self) and output == old output }
   claim if succeeds {
-    @added() == (old self).added() + [view] and @layout == old @layout
+    @added() == (old self).added() + [view] and @blocks.header == old @blocks.header
   }
 
   claim (old output).is_prefix_of(output)
@@ -156,7 +157,7 @@ pub fn Encoder.add(edit self, view: [u16], edit output: List<u8>) fails WrongWid
 fn Encoder.add_to_section(edit self, view: [u16], edit output: List<u8>) {
   require view.size == @layout.geometry.detectors
   proved require not @is_section_full()
-  claim @added() == (old self).added() + [view] and @layout == old @layout
+  claim @added() == (old self).added() + [view] and @blocks.header == old @blocks.header
   claim (old output).is_prefix_of(output)
     and @written() == (old self).written() + output[old output.size..]
   claim every number, was_used in @opposite_use() {
@@ -192,7 +193,9 @@ fn Encoder.add_to_section(edit self, view: [u16], edit output: List<u8>) {
 // If a section has just been filled, this writes the next one's label, and starts to predict
 // afresh.
 fn Encoder.start_section_if_due(edit self, edit output: List<u8>) {
-  claim @added() == (old self).added() and @layout == old @layout and not @is_section_full()
+  claim @added() == (old self).added()
+    and @blocks.header == old @blocks.header
+    and not @is_section_full()
   claim @coder.predictor == (old self).next_predictor()
   claim (old output).is_prefix_of(output)
     and @written() == (old self).written() + output[old output.size..]
@@ -238,7 +241,7 @@ pub fn Encoder.opposite_use(self) -> List<Bool> {
 // Appends the rest of the packed scan to `output`. Without that, the scan counts as cut short.
 pub fn Encoder.finish(take self, edit output: List<u8>) {
   claim (old output).is_prefix_of(output)
-  claim is_packed(@written() + output[old output.size..], @layout, @added())
+  claim is_packed(@written() + output[old output.size..], @blocks.header, @added())
 
   spec var blocks: List<Packed> = @packed
   spec (written, added) = (@written(), @added())
@@ -260,7 +263,7 @@ pub fn Encoder.finish(take self, edit output: List<u8>) {
 
   @blocks.finish(edit output)
   proof is_a_packing(
-    Packing { layout: @layout, blocks },
+    Packing { layout: @layout, stored_memo: @blocks.header.memo, blocks },
     written + output[old output.size..],
     added,
   )
@@ -404,6 +407,13 @@ pub fn Decoder.geometry(self) -> Geometry? { @blocks.layout()?.geometry }
 // Returns the scan's memo, which is empty if it has none. It's known once `next` has returned a
 // view, or `finish` has succeeded.
 pub fn Decoder.memo(self) -> List<u8>? {
+  // Given any part of a packed scan, it has that scan's memo by its first view, and never another.
+  claim every packing: Packing {
+    if @is_given(packing) {
+      if result is some(memo) { memo == packing.memo() } else { @returned.size == 0 }
+    }
+  }
+
   if not @blocks.is_header_confirmed { return none }
   memos.restore(try @blocks.header?.memo)
 }
@@ -420,7 +430,7 @@ pub fn Decoder.finish(edit self) -> ignorable Geometry fails Damaged {
   claim every packing: Packing {
     if (old self).is_given(packing) {
       if @blocks.received == packing.bytes() {
-        succeeds and result == packing.layout.geometry
+        succeeds and result == packing.layout.geometry and @blocks.header == packing.header()
       } else {
         fails :truncated
       }
@@ -554,11 +564,12 @@ pub fn encode(
 ) -> List<u8> fails WrongWidth {
   claim terminates
   claim fails == (counts.size % geometry.detectors != 0)
-  claim if succeeds { stands_for(result, geometry, counts) }
+  claim if succeeds { stands_for(result, geometry, counts, memo.bytes) }
 
   var encoder = Encoder.new(geometry, center, section_length, memo), output = List<u8>()
+  spec header = encoder.blocks.header
   for start in 0..counts.size by geometry.detectors {
-    invariant encoder.layout == Layout { geometry, section_length } and encoder.written() == output
+    invariant encoder.blocks.header == header and encoder.written() == output
     invariant start == encoder.added().size * geometry.detectors and start <= counts.size
     invariant counts_in(encoder.added()) == counts[..start]
 
@@ -567,7 +578,7 @@ pub fn encode(
 
   spec added = encoder.added()
   encoder.finish(edit output)
-  prove is_packed(output, Layout { geometry, section_length }, added) and counts_in(added) == counts
+  prove is_packed(output, header, added) and counts_in(added) == counts
   output
 }
 
@@ -589,6 +600,7 @@ pub fn decode(packed: [u8], max_bytes: Size = system.default_decode_limit) -> Sc
         succeeds
           and result.geometry == packing.layout.geometry
           and result.counts == counts_in(packing.views())
+          and result.memo == packing.memo()
       } else {
         fails Damaged.truncated
       }

@@ -88,6 +88,9 @@ pub fn Rescue.next(edit self) -> Rescued? {
   claim if result is some(:view(_, view)) { @geometry()?.detectors == view.size }
   claim if old @reached is some(point) { @reached?.layout == point.layout }
 
+  // Nor can one change the memo, or whether it was found.
+  claim if old @reached is not none { @memo() == (old self).memo() }
+
   // Once it's finished, it doesn't stop before saying whether there was an end.
   claim @has_reported_end == (old @has_reported_end or result is some(:end(_) | :end_not_found))
   claim if result is none and @is_finished() { @has_reported_end }

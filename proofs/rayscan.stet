@@ -7,11 +7,12 @@ part of rayscan
 spec data Packed { shots: List<Shot>, frame: Frame }
 
 // One way to pack a scan. The centers and the lengths of the blocks are the encoder's to choose.
-spec data Packing { layout: Layout, blocks: List<Packed> }
+spec data Packing { layout: Layout, stored_memo: StoredMemo, blocks: List<Packed> }
 
-spec fn Packing.file(self) -> File {
-  File { header: Header { layout: @layout }, frames: frames_of(@blocks) }
-}
+spec fn Packing.header(self) -> Header { Header { layout: @layout, memo: @stored_memo } }
+spec fn Packing.memo(self) -> [u8] { memos.restored(@stored_memo) }
+
+spec fn Packing.file(self) -> File { File { header: @header(), frames: frames_of(@blocks) } }
 
 spec fn Packing.bytes(self) -> [u8] { @file().bytes() }
 spec fn Packing.views(self) -> [List<u16>] { views_in(@blocks) }
@@ -26,11 +27,11 @@ spec fn Packing.starts_with(self, bytes: [u8]) -> Bool {
 
 spec fn Packing.fits_in(self, max_bytes: Int) -> Bool { 2 * counts_in(@views()).size <= max_bytes }
 
-spec fn is_packed(bytes: [u8], layout: Layout, views: [List<u16>]) -> Bool {
+spec fn is_packed(bytes: [u8], header: Header, views: [List<u16>]) -> Bool {
   any packing: Packing {
     packing.is_valid()
       and packing.bytes() == bytes
-      and packing.layout == layout
+      and packing.header() == header
       and packing.views() == views
   }
 }
@@ -138,15 +139,16 @@ proof fn one_more_label(geometry: Geometry, blocks: [Packed], label: Packed, mod
 
 proof fn is_a_packing(packing: Packing, bytes: [u8], views: [List<u16>]) {
   require packing.is_valid(), packing.bytes() == bytes, packing.views() == views
-  claim is_packed(bytes, packing.layout, views)
+  claim is_packed(bytes, packing.header(), views)
 }
 
-pub spec fn stands_for(bytes: [u8], geometry: Geometry, counts: [u16]) -> Bool {
+pub spec fn stands_for(bytes: [u8], geometry: Geometry, counts: [u16], memo: [u8]) -> Bool {
   any packing: Packing {
     packing.is_valid()
       and packing.bytes() == bytes
       and packing.layout.geometry == geometry
       and counts_in(packing.views()) == counts
+      and packing.memo() == memo
   }
 }
 
@@ -179,7 +181,7 @@ spec fn Decoder.is_in_step(self, packing: Packing) -> Bool {
 
 // Whether it has returned every view of the packing, and has reached its end.
 spec fn Decoder.is_through(self, packing: Packing) -> Bool {
-  @blocks.has_ended and @blocks.layout() == packing.layout and @returned == packing.views()
+  @blocks.has_ended and @blocks.header == packing.header() and @returned == packing.views()
 }
 
 spec fn Packed.is_next(self, block: Block, model: Model) -> Bool {
