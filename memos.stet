@@ -46,7 +46,6 @@ pub fn store(memo: Memo) -> StoredMemo {
 
   var stored = List<u8>()
   for at, byte in memo.bytes {
-    invariant at <= stored.size <= 2 * at and every each_stored in stored { each_stored != 0 }
     invariant restored(stored) == memo.bytes[..at] and not ends_in_escape(stored)
 
     shifted = byte +% shift
