@@ -122,6 +122,7 @@ fn Salvager.find_section(edit self) -> Bool {
   while @bytes_left() >= least {
     decreases @bytes_left()
 
+    @at += junk_size(@input[@at..])
     match section_start(@input[@at..]) {
       :intact(start) => {
         @at += start.size - checksum_size
@@ -144,6 +145,20 @@ fn Salvager.keep_memo(edit self, start: Start) {
     :header(memo) => (@memo, @memo_point) = (memo, start.point)
     :label(before) => if @memo_point == before { @memo_point = start.point }
   }
+}
+
+// Counts bytes that plainly start no header or label, and always leaves a label's worth. Without
+// this, a search through junk is three times as slow.
+fn junk_size(bytes: [u8]) -> Size {
+  claim result == 0 or result <= bytes.size - labels.block_size
+
+  end = max(bytes.size - labels.block_size, 0)
+  magic = container.magic.bytes.load_le32(0)
+  for at in 0..end {
+    if bytes.load_le32(at) == magic or bytes.load_le32(at + 4) == container.label_size { return at }
+  }
+
+  end
 }
 
 // Reads the header or label that these bytes start with.
