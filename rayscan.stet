@@ -101,6 +101,7 @@ pub fn Encoder.new(
 ) -> Encoder {
   claim result.layout == Layout { geometry, section_length }
   claim memos.restored(result.blocks.header.memo) == memo.bytes
+  claim every byte in result.blocks.header.memo { byte != 0 }
   claim result.added() == [] and result.written() == []
 
   (layout, stored_memo) = (Layout { geometry, section_length }, memos.store(memo))
