@@ -490,6 +490,8 @@ fn Decoder.read_block(edit self) -> Bool fails Damaged {
 
 // A label has no views, and starts the coder afresh.
 internal fn views_of(block: Block, edit coder: ViewCoder) -> Deque<List<u16>>? {
+  // With another geometry, a block can decode to counts that nobody packed.
+  proved require block.geometry == coder.geometry()
   spec start = (old coder).model()
   claim coder.geometry() == (old coder).geometry()
   claim if result is some(views) {

@@ -2,7 +2,7 @@
 
 import rayscan { Damaged, Geometry, ScanFile }
 import ./ranges { Outcome }
-import ./scans { pack, small, small_views }
+import ./scans { noise, pack, small, small_views }
 
 // The first `fetches_left` fetches get the bytes of `before`, and the rest those of `after`.
 data ReplacedFile { before: List<u8>, after: List<u8>, fetches_left: Int = Int.max_value() }
@@ -61,4 +61,76 @@ test "a range is read from an exact copy that has replaced the file" {
   scan = file.open()
   file.fetches_left = 0
   expect file.read(scan, 0, 10) == Outcome { views: small_views(0, 10) }
+}
+
+type Few = Int where 1 <= it <= 3
+type FewViews = Int where 0 <= it <= 9
+
+data Kind { detectors: Few, views_per_turn: Few, length: Few?, memo: Few? }
+
+fn Kind.geometry(self) -> Geometry {
+  Geometry { detectors: @detectors, views_per_turn: 4 * @views_per_turn }
+}
+
+fn Kind.memo_bytes(self) -> List<u8> {
+  if @memo is some(n) { concat(["1{n}0 kV"]) } else { [] }
+}
+
+// Changing one thing at a time tends to leave each part of the file where it was.
+type Change = detectors(Few) | views_per_turn(Few) | length(Few?) | memo(Few?) | all(Kind)
+
+fn Kind.after(self, change: Change) -> Kind {
+  match change {
+    :detectors(detectors) => Kind { ..self, detectors }
+    :views_per_turn(views_per_turn) => Kind { ..self, views_per_turn }
+    :length(length) => Kind { ..self, length }
+    :memo(memo) => Kind { ..self, memo }
+    :all(kind) => kind
+  }
+}
+
+fn Kind.pack(self, views: [List<u16>]) -> List<u8> {
+  pack(@geometry(), views, @length, @memo_bytes()).join([])
+}
+
+fn Kind.is_told_by(self, scan: ScanFile) -> Bool {
+  (scan.geometry, scan.section_length, scan.memo) == (@geometry(), @length, @memo_bytes())
+}
+
+// With this few views, a count that's larger by one seldom changes the size of a block.
+test "whenever a file is replaced, all that's told and read is of one scan" (
+  kind: Kind,
+  change: Change,
+  count: FewViews,
+  other_count: FewViews?,
+  first: FewViews,
+) {
+  other = kind.after(change)
+  if other == kind { return }
+  views = noise(kind.geometry(), count)
+  other_views = noise(other.geometry(), other_count else count).map(view => view.map(n => n +% 1))
+  (before, after) = (kind.pack(views), other.pack(other_views))
+
+  // The last of these replaces it too late to matter.
+  for fetches in 0..=10 {
+    var file = ReplacedFile { before, after, fetches_left: fetches }
+    scan = file.open() catch Damaged(_) {
+      expect file.fetches_left < 0
+      continue
+    }
+
+    expect kind.is_told_by(scan) or other.is_told_by(scan)
+    own = if kind.is_told_by(scan) { views } else { other_views }
+    expect scan.views == own.size
+
+    wanted = own[min(first, own.size)..]
+    outcome = file.read(scan, own.size - wanted.size, wanted.size)
+    if outcome.damage is none {
+      expect outcome.views == wanted
+    } else {
+      expect wanted.starts_with(outcome.views) and file.fetches_left < 0
+    }
+
+    expect fetches < 10 or file.fetches_left >= 0
+  }
 }
