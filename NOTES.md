@@ -24,6 +24,8 @@
 9. A memo that I get back is exactly the one that I gave. One that's damaged or lost is never taken
    for an empty one.
 10. Without a memo, or with an empty one, the packed bytes are as they were before there were memos.
+11. A range never gives me a view of a scan with another geometry, section length or memo than the
+    one that I asked about, whenever the file is replaced.
 
 ## Other rules
 - Counts are 16 bits, and the caller says how many views make a turn.

@@ -2,6 +2,9 @@
 //
 // The calls here take a function `fetch`, which is given an offset and a size, and returns those
 // bytes of the file. Its failures are passed on.
+//
+// The file may be replaced between any two fetches. So each header or label is compared with the
+// header that `open` read, and each block's checksum shows that it follows one of those.
 
 import ./container { Block, BlockReader, Damaged, Geometry, Header, Layout, SectionLength }
 import ./labels { Label }
@@ -24,11 +27,14 @@ pub type ScanFile {
   // It's empty if the scan has none.
   pub readonly memo: List<u8>,
   size: Size,
+  header: Header,
 
   // The label at the end, if there are sections, and what each label should have of the memo.
   last_label: Label?,
   memo_checksum: u32,
 } where last_label is none or size >= ending_size
+  claim @header.layout == Layout { geometry: @geometry, section_length: @section_length }
+  claim if @last_label is some(label) { label.layout() == @header.layout }
 
 // Learns about a file of `size` bytes. One with sections is only read at its two ends, and one
 // without is read whole.
@@ -39,14 +45,14 @@ pub fn ScanFile.open<E>(size: Size, fetch: fn(Size, Size) -> List<u8> fails E) -
   header = fetch_header(size, fetch)
   Layout { geometry, section_length } = header.layout
   (memo, memo_checksum) = (memos.restore(header.memo), labels.checksum_of(header.memo))
-  if section_length is none {
-    views = count_views(size, fetch)
-    return ScanFile { geometry, section_length, views, memo, size, last_label: none, memo_checksum }
+  (views, last_label): (Size, Label?) = if section_length is none {
+    (count_views(header, size, fetch), none)
+  } else {
+    label = read_ending(header.layout, memo_checksum, size, fetch)
+    (Size.of(label.views_before) else fail Damaged.corrupt(size - ending_size), some(label))
   }
 
-  label = read_ending(header.layout, memo_checksum, size, fetch)
-  views = Size.of(label.views_before) else fail Damaged.corrupt(size - ending_size)
-  ScanFile { geometry, section_length, views, memo, size, last_label: label, memo_checksum }
+  ScanFile { geometry, section_length, views, memo, size, header, last_label, memo_checksum }
 }
 
 // Only a header with a memo takes a second fetch.
@@ -62,8 +68,9 @@ fn fetch_header<E>(size: Size, fetch: fn(Size, Size) -> List<u8> fails E) -> Hea
   Header.read(bytes)
 }
 
-fn count_views<E>(size: Size, fetch: fn(Size, Size) -> List<u8> fails E) -> Size fails Damaged | E {
-  var feed = Feed { blocks: BlockReader.new(), at: 0, size }, views: Size = 0
+fn count_views<E>(header: Header, size: Size, fetch: fn(Size, Size) -> List<u8> fails E) -> Size
+    fails Damaged | E {
+  var feed = Feed.from_start(header, size), views: Size = 0
   while feed.next(fetch) is some(block) {
     decreases feed.bytes_left()
 
@@ -81,7 +88,7 @@ fn read_ending<E>(
   size: Size,
   fetch: fn(Size, Size) -> List<u8> fails E,
 ) -> Label fails Damaged | E {
-  claim if succeeds { size >= ending_size }
+  claim if succeeds { size >= ending_size and result.layout() == layout }
 
   offset = Size.of(size - ending_size) else fail Damaged.truncated
   bytes = fetch_exactly(offset, ending_size, fetch)
@@ -117,6 +124,7 @@ pub type RangeReader {
   ready: Deque<List<u16>> = Deque(),
   damage: Damaged? = none,
 }
+  claim @feed.header()?.layout.geometry == @coder.geometry()
 
 // Finds the section that has view `first`, and returns a reader for `count` views from that one on.
 pub fn ScanFile.range<E>(
@@ -128,11 +136,13 @@ pub fn ScanFile.range<E>(
   claim terminates
   claim if first + count > @views { fails PastTheEnd { views } and views == @views }
   claim if first <= @views and count == 0 { succeeds }
-  claim if succeeds { result.views_left == count }
+  claim if succeeds {
+    result.views_left == count and result.feed.header()?.layout == @header.layout
+  }
 
   if first + count > @views { fail PastTheEnd { views: @views } }
 
-  var feed = Feed { blocks: BlockReader.new(), at: 0, size: @size }, to_skip = first
+  var feed = Feed.from_start(@header, @size), to_skip = first
   if count > 0 and @last_label is some(last) and first >= last.section_length {
     to_skip = first % last.section_length
     feed = find_section(u64(first / last.section_length), last, @memo_checksum, @size, fetch)
@@ -150,6 +160,7 @@ fn find_section<E>(
   fetch: fn(Size, Size) -> List<u8> fails E,
 ) -> Feed fails Damaged | E {
   require size >= ending_size
+  claim if succeeds { result.header()?.layout == last.layout() }
 
   var label = last, section = last.section()
   var at = size - ending_size
@@ -207,7 +218,21 @@ fn RangeReader.read_block<E>(edit self, fetch: fn(Size, Size) -> List<u8> fails 
 }
 
 // Fetches a file's bytes from `at` on, as `blocks` needs them.
-type Feed { blocks: BlockReader, at: Size, size: Size } where at <= size
+type Feed {
+  blocks: BlockReader,
+  at: Size,
+  size: Size,
+
+  // The header that the file has to start with, until it's known to. A memo can be long, so it's
+  // only compared once.
+  expected: Header? = none,
+} where at <= size
+
+fn Feed.from_start(header: Header, size: Size) -> Feed {
+  Feed { blocks: BlockReader.new(), at: 0, size, expected: header }
+}
+
+spec fn Feed.header(self) -> Header? { @expected else @blocks.header }
 
 spec fn Feed.bytes_left(self) -> Int { @size - @at + @blocks.unread().size }
 
@@ -215,11 +240,24 @@ spec fn Feed.bytes_left(self) -> Int { @size - @at + @blocks.unread().size }
 fn Feed.next<E>(edit self, fetch: fn(Size, Size) -> List<u8> fails E) -> Block? fails Damaged | E {
   claim if succeeds and result is not none { @bytes_left() < (old self).bytes_left() }
 
+  // It gives nothing that comes after another header than its own, not even the end.
+  claim if (old self).header() is some(header) {
+    @header() == header and (fails or @blocks.header == header)
+  }
+
+  claim if succeeds and result is some(block) { @header()?.layout.geometry == block.geometry }
+
   loop {
     decreases @size - @at
     invariant @bytes_left() <= (old self).bytes_left()
 
-    if @blocks.next() is some(block) { return block }
+    block = @blocks.next()
+    if @expected is some(expected) and @blocks.header is some(found) {
+      if found != expected { fail Damaged.corrupt(0) }
+      @expected = none
+    }
+
+    if block is not none { return block }
     if @at == @size { break }
     piece = fetch_exactly(@at, min(piece_size, @size - @at), fetch)
     @blocks.push(piece)
