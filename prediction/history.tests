@@ -1,3 +1,5 @@
+import sim
+
 fn opposite(history: History, facing: Facing) -> Int {
   var out = [u16(0)]
   history.read_opposite(facing, edit out)
@@ -19,4 +21,23 @@ test "it gives the view from half a turn before, and keeps little more than that
 
     history.push([u16(2 * number)])
   }
+}
+
+type Width = Int where 256 <= it <= 65_535
+type Counts = Int where 0 <= it <= 2_000_000
+
+// How much of what's asked for ends up in use depends on the allocator, and on what the process did
+// before. So this counts all of it, even spare room and what has been given back.
+test "it asks for no more memory than half a turn takes" (
+  detectors: Width,
+  counts_in_turn: Counts,
+) {
+  turn = counts_in_turn / detectors + 1
+  view = List.filled(detectors, u16(0))
+  asked = sim.bytes_allocated(() => {
+    var history = History.new(Geometry { detectors, views_per_turn: turn })
+    for _ in 0..turn + 2 { history.push(view) }
+  })
+
+  expect asked <= 2 * detectors * (turn / 2 + 2) + 4096
 }
