@@ -111,8 +111,7 @@ test "whenever a file is replaced, all that's told and read is of one scan" (
   other_views = noise(other.geometry(), other_count else count).map(view => view.map(n => n +% 1))
   (before, after) = (kind.pack(views), other.pack(other_views))
 
-  // The last of these replaces it too late to matter.
-  for fetches in 0..=10 {
+  for fetches in 0..100 {
     var file = ReplacedFile { before, after, fetches_left: fetches }
     scan = file.open() catch Damaged(_) {
       expect file.fetches_left < 0
@@ -131,6 +130,9 @@ test "whenever a file is replaced, all that's told and read is of one scan" (
       expect wanted.starts_with(outcome.views) and file.fetches_left < 0
     }
 
-    expect fetches < 10 or file.fetches_left >= 0
+    // It has now been replaced before each fetch that there is.
+    if file.fetches_left >= 0 { return }
   }
+
+  panic("a scan this small takes fewer fetches")
 }
