@@ -9,8 +9,8 @@
 
 ## Rules that must always hold
 1. I get every count back exactly, whether the center was right, wrong or never found.
-2. However long my scan is, and however many sections it has, packing it, unpacking it, reading a
-   range and rescuing it each keep only about half a turn in memory.
+2. However long my scan is, with sections or without, packing it, unpacking it, reading a range and
+   rescuing it each keep only about half a turn in memory at their peak.
 3. The opposite view is used only in regions where it has recently predicted better than the
    neighboring views.
 4. A scan of less than half a turn, even one with no views, packs and unpacks like any other.

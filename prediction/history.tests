@@ -11,7 +11,7 @@ test "it gives the view from half a turn before, and keeps little more than that
   turn = each(1..12)
   var history = History.new(Geometry { detectors: 1, views_per_turn: turn })
   for number in 0..5 * turn {
-    expect history.counts.size <= turn / 2 + 2
+    expect history.pages.sum(page => page.size) <= turn / 2 + 2
     expect history.has_opposite() == (turn >= 4 and 2 * (number - 1) >= turn)
     if history.has_opposite() {
       expect opposite(history, :last) == 2 * (number - 1) - turn

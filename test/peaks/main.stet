@@ -29,10 +29,14 @@ fn unpack(file: [u8]) -> Int {
   views
 }
 
+fn part_of(file: [u8], at: Size, size: Size) -> List<u8> {
+  copy (file.slice(at, at + size) else [])
+}
+
 fn read_range(file: [u8]) -> Int {
-  scan = ScanFile.open(file.size, (at, size) => copy file[at..at + size])
-  var range = scan.range(0, scan.views, (at, size) => copy file[at..at + size]), views = 0
-  while range.next((at, size) => copy file[at..at + size]) is not none { views += 1 }
+  scan = ScanFile.open(file.size, (at, size) => part_of(file, at, size))
+  var range = scan.range(0, scan.views, (at, size) => part_of(file, at, size)), views = 0
+  while range.next((at, size) => part_of(file, at, size)) is not none { views += 1 }
   views
 }
 
