@@ -4,20 +4,20 @@
 # goes within one call is seen too.
 set -eu
 
-stet build test/peaks/main.stet -o tmp/peaks > /dev/null
-trap 'rm -f tmp/peaks.rays' EXIT
+stet build bench/peak.stet -o tmp/peak > /dev/null
+trap 'rm -f tmp/peak.rays' EXIT
 status=0
 
 compare() {
   turn=$1 length=$2
   set --
   for job in pack unpack range rescue; do
-    peak=$(tmp/peaks "$job" "$turn" none)
+    peak=$(tmp/peak "$job" "$turn" none)
     set -- "$@" "$peak"
   done
 
   for job in pack unpack range rescue; do
-    peak=$(tmp/peaks "$job" "$turn" "$length")
+    peak=$(tmp/peak "$job" "$turn" "$length")
     echo "$job, $turn views in a turn: $1 bytes without sections, and $peak in sections of $length"
     [ "$peak" -le $(($1 + 3000000)) ] || status=1
     shift

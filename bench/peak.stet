@@ -6,7 +6,7 @@ import rayscan { Decoder, Encoder, Geometry, Rescue, ScanFile, SectionLength, Vi
 import unix { Process }
 
 // The other jobs read the file that packing writes.
-const packed_path: Path = "tmp/peaks.rays"
+const packed_path: Path = "tmp/peak.rays"
 
 // Each job returns how many views went in or came out.
 fn pack(geometry: Geometry, section_length: SectionLength?) -> Int {
