@@ -72,6 +72,8 @@ pub fn Rescue.memo(self) -> List<u8>? {
   @found_memo
 }
 
+pub fn Rescue.passed_over(self) -> Size? { none }
+
 // Returns what comes next in the scan, or none if more input is needed or all has been reported.
 pub fn Rescue.next(edit self) -> Rescued? {
   claim terminates

@@ -10,6 +10,7 @@ pub data Report {
   views: List<(Int, List<u16>)> = [],
   story: Text = "",
   memo: List<u8>? = none,
+  passed_over: Size? = none,
 }
 
 fn Report.drain(edit self, edit rescue: Rescue) {
@@ -46,6 +47,7 @@ pub fn rescue_in_pieces(file: [u8], piece_size: Int) -> Report {
 
   rescue.finish()
   report.drain(edit rescue)
+  report.passed_over = rescue.passed_over()
   report
 }
 
