@@ -1,8 +1,9 @@
 // A rescue says where it first passed over an intact section, and another can start from there.
 
+import crc
 import rayscan { Geometry }
 import ./rescue { Report, rescue_in_pieces }
-import ./scans { pack, small, small_views, zeros }
+import ./scans { noise, pack, small, small_views, zeros }
 
 const settings: [u8] = "120 kV".bytes
 
@@ -78,4 +79,108 @@ test "if damage bares a scan that the counts spell, the real sections are said t
   expect rescued(file).passed_over == sections[0].size
   expect rescued(file[sections[0].size..])
     == Report { geometry, views: numbered(views, 10, 25), story: "lost 0-9 10-24 end 25" }
+}
+
+data Section { bytes: List<u8>, views: List<(Int, List<u16>)> }
+
+// The sections and ends of four scans. The first two differ only in their counts.
+fn stock() -> List<Section> {
+  other = Geometry { detectors: 2, views_per_turn: 8 }
+  var sections = List<Section>()
+  for seed, (geometry, length) in [(small, 2), (small, 2), (small, 3), (other, 2)] {
+    views = noise(geometry, 6, seed)
+    for number, bytes in pack(geometry, views, length, if seed == 0 { settings } else { [] }) {
+      from = min(number * length, 6)
+      sections.push(Section { bytes, views: numbered(views, from, min(from + length, 6)) })
+    }
+  }
+
+  sections
+}
+
+type Choice = Int where 0 <= it < 15
+
+// The last three have the right checksums, as counts could spell them, but no encoder wrote them.
+// Each takes in some or all of a real section.
+type Part =
+  | intact(Choice)
+  | flipped(Choice, u8)
+  | cut_short(Choice, u8)
+  | in_false_block(Choice)
+  | in_false_memo(Choice)
+  | after_false_label(Choice)
+
+type Parts = List<Part> where it.size <= 8
+
+fn Part.bytes(self, sections: [Section]) -> List<u8> {
+  match self {
+    :intact(choice) => sections[choice].bytes
+    :flipped(choice, at) => {
+      var bytes = copy sections[choice].bytes
+      bytes[at % bytes.size] ^= 1
+      bytes
+    }
+    :cut_short(choice, size) => copy sections[choice].bytes.first_items(size)
+    :in_false_block(choice) => false_block_around(sections[choice].bytes)
+    :in_false_memo(choice) => false_header_around(sections[choice].bytes)
+    :after_false_label(choice) => false_label_start() + sections[choice].bytes
+  }
+}
+
+fn sealed(bytes: [u8], checksum_before: u32 = 0) -> List<u8> {
+  concat([bytes, crc.crc32(checksum_before, bytes).le_bytes()])
+}
+
+// Its first lane is longer than its payload, so it can't be decoded.
+fn false_block_around(bytes: [u8]) -> List<u8> {
+  header = concat(["RAYS", [1, 200, 0, 8, 0, 0, 0]])
+  block = concat([u32(1).le_bytes(), u32(4 + bytes.size).le_bytes(), [0xff; 4], bytes])
+  sealed(header) + sealed(block, crc.crc32(0, header))
+}
+
+fn false_header_around(bytes: [u8]) -> List<u8> {
+  sealed(concat(["RAYS", [3, 200, 0, 8, 0, 0, 0], u32(bytes.size).le_bytes(), bytes]))
+}
+
+// The first eight bytes of any real label would finish this one, and give it the right checksum.
+fn false_label_start() -> List<u8> {
+  fields: List<u8> = [0, 0, 0, 0, 46, 0, 0, 0, 3, 0, 8, 0, 0, 0, 10, 0, 0, 0]
+  concat([fields, [0; 24], u64(0x4de7_3f39).le_bytes()])
+}
+
+expect crc.crc32(0, false_label_start() + [0, 0, 0, 0]) == 46
+
+// Finds the intact sections by their bytes alone.
+fn sections_in(file: [u8], sections: [Section]) -> List<(Int, Section)> {
+  var found = List<(Int, Section)>()
+  for at in 0..file.size {
+    for section in sections {
+      if section.views.size > 0 and file[at..].starts_with(section.bytes) {
+        found.push((at, section))
+      }
+    }
+  }
+
+  found
+}
+
+test "each intact section is given, up to the one that's said to be passed over" (parts: Parts) {
+  sections = stock()
+  var file = parts.flat_map(part => part.bytes(sections))
+  loop {
+    (report, intact) = (rescued(file), sections_in(file, sections))
+    stop = report.passed_over else file.size
+    due = intact.filter(((at, _)) => at < stop).flat_map(((_, section)) => section.views)
+    if report.passed_over is none {
+      expect report.views == due
+      return
+    }
+
+    // The one that's named really wasn't given, and a rescue from there starts with it.
+    (_, skipped) = intact.first_where(((at, _)) => at == stop) else panic("no section starts there")
+    expect report.views.starts_with(due)
+    expect rescued(file[..stop + skipped.bytes.size]).views == due
+    file.remove_range(0, stop)
+    expect rescued(file).views.starts_with(skipped.views)
+  }
 }
