@@ -102,10 +102,10 @@ pub fn Rescue.next(edit self) -> Rescued? {
 
   if @has_reported_end { return none }
   while @ready.is_empty() {
-    decreases @salvager.bytes_left()
+    decreases @salvager.work_left()
 
     find = @salvager.next() else return if @is_finished() { @report_end() } else { none }
-    @consider(find)
+    if @consider(find) { @salvager.move_past(find) }
   }
 
   number = @views_reached() - @ready.size
@@ -122,10 +122,11 @@ fn may_follow(point: Point, so_far: Point?) -> Bool {
   point.layout == reached.layout and point.views >= reached.views
 }
 
-fn Rescue.consider(edit self, find: Find) {
+// Takes the block's views if they come next. Returns false if its bytes should still be searched.
+fn Rescue.consider(edit self, find: Find) -> Bool {
   proved require @ready.size == 0 and @next_number <= @views_reached()
 
-  if not may_follow(find.start, @reached) { return }
+  if not may_follow(find.start, @reached) { return find.block.views > 0 }
   if find.block.views == 0 {
     if @end is none { @end = find.start }
 
@@ -134,7 +135,7 @@ fn Rescue.consider(edit self, find: Find) {
       @found_memo = @salvager.memo_of(find)
     }
 
-    return
+    return false
   }
 
   // Within a section, the checksum shows that a block follows the very ones that were decoded. So
@@ -142,14 +143,15 @@ fn Rescue.consider(edit self, find: Find) {
   if find.starts_section {
     @coder = ViewCoder.new(find.block.geometry)
   } else if @reached != find.start {
-    return
+    return true
   }
 
-  var coder = @coder.take() else return
-  @ready = rayscan.views_of(find.block, edit coder) else return
+  var coder = @coder.take() else return true
+  @ready = rayscan.views_of(find.block, edit coder) else return false
   if @reached is none { @found_memo = @salvager.memo_of(find) }
   (@coder, @reached) = (coder, find.end)
   if @end is some(end) and not may_follow(end, @reached) { @end = none }
+  true
 }
 
 fn Rescue.pass_gap(edit self, up_to: Size) -> Rescued {

@@ -3,33 +3,42 @@
 // A block can only be checked given the checksum before it. So this searches for a header or a
 // label, which can be checked alone, and follows the blocks after it until one fails. It then
 // searches again from there, and never trusts a size that hasn't passed a checksum.
+//
+// Counts can spell a header, a label or a block, checksum and all, that reaches over a real
+// section. So the search only moves past those once the caller has vouched for the block.
 
 import ./container { Block, Header, Layout, block_header_size, checksum_size }
 import ./labels { Label }
 import ./memos { StoredMemo }
 
-pub const max_unread = checksum_size + container.max_block_size
+pub const max_unread = labels.block_size + container.max_block_size
 
 // A point between two blocks of a scan, with how many views and what checksum come before it.
 pub data Point { layout: Layout, views: Size, checksum: u32 }
 
-// An intact block. It has no views if it's the last of its scan.
-pub data Find { block: Block, start: Point, end: Point, starts_section: Bool }
-  where end.layout == start.layout,
+// An intact block. It has no views if it's the last of its scan. Its checksum ends `reach` bytes
+// into the input that's yet to be searched.
+pub data Find { block: Block, start: Point, end: Point, starts_section: Bool, reach: Size }
+  where reach >= container.frame_size,
+    end.layout == start.layout,
     end.views == start.views + block.views,
     block.geometry == start.layout.geometry,
     block.views <= container.views_per_block(block.geometry)
 
-// Where the next block should be.
-data Trail { point: Point, starts_section: Bool }
+// The next block should be `distance` bytes into the input that's yet to be searched.
+data Trail { point: Point, starts_section: Bool, distance: Size }
+  where distance <= labels.block_size
 
-// An intact header or label, with the point after it. A label also knows the point before it.
-data Start { point: Point, size: Size, kind: StartKind }
+// An intact header or label, with the point after it. A label also knows the point before it. Its
+// last `tail` bytes are still searched if no good block follows.
+data Start { point: Point, size: Size, tail: Size, kind: StartKind }
+  where tail < size, tail <= labels.block_size
+
 type StartKind = header(StoredMemo) | label(Point)
 
 type Reading<T> = intact(T) | incomplete | bad
 
-// `input[at..]` is yet to be searched. On a trail, that starts with the checksum that was last
+// `input[at..]` is yet to be searched. On a trail, that includes the checksum that was last
 // passed. If some of that checksum was cut out, and the next section starts with the same bytes,
 // they'll have stood in for it, and the search mustn't miss them.
 pub type Salvager {
@@ -44,12 +53,13 @@ pub type Salvager {
   // The latest header's memo, and the point where that scan's first view or its end should be.
   memo: StoredMemo = [],
   memo_point: Point? = none,
-} where at <= input.size, trail is none or at + checksum_size <= input.size
+} where at <= input.size, at + (trail?.distance else 0) <= input.size
 
 pub fn Salvager.new() -> Salvager { Salvager {} }
 
 pub spec fn Salvager.bytes_kept(self) -> Int { @input.size }
 pub fn Salvager.bytes_left(self) -> Size { @input.size - @at }
+pub spec fn Salvager.work_left(self) -> Int { 2 * @bytes_left() + Int(@trail is not none) }
 pub fn Salvager.is_through(self) -> Bool { @has_all_input and @bytes_left() == 0 }
 
 pub fn Salvager.push(edit self, bytes: [u8]) {
@@ -73,9 +83,13 @@ pub fn Salvager.memo_of(self, latest: Find) -> List<u8>? {
   if @memo_point == latest.start { memos.restore(@memo) } else { none }
 }
 
-// Returns the next intact block that isn't a label, or none if the input has run out.
+// Returns the next intact block that isn't a label, or none if the input has run out. The search
+// goes on through that block's own bytes, unless you call `move_past`.
 pub fn Salvager.next(edit self) -> Find? {
-  claim if result is not none { @bytes_left() < (old self).bytes_left() }
+  claim if result is some(find) {
+    @work_left() < (old self).work_left() and find.reach <= @bytes_left()
+  }
+
   claim if result is none and @has_all_input { @is_through() }
 
   // It never waits for more than one block.
@@ -86,15 +100,9 @@ pub fn Salvager.next(edit self) -> Find? {
     decreases @bytes_left()
 
     if @trail is some(trail) {
-      match read_block(@input[@at + checksum_size..], trail) {
+      match read_block(@input[@at + trail.distance..], trail) {
         :intact(find) => {
-          @at += container.frame_size + find.block.payload.size
-          @trail = if find.block.views > 0 {
-            Trail { point: find.end, starts_section: false }
-          } else {
-            none
-          }
-
+          @trail = none
           return find
         }
         :incomplete if not @has_all_input => return none
@@ -104,6 +112,15 @@ pub fn Salvager.next(edit self) -> Find? {
 
     if not @find_section() { return none }
   }
+}
+
+// Looks for the next block right after the one that `next` has just returned.
+pub fn Salvager.move_past(edit self, latest: Find) {
+  require latest.reach <= @bytes_left()
+  claim @work_left() < (old self).work_left()
+
+  @at += latest.reach - checksum_size
+  @trail = Trail { point: latest.end, starts_section: false, distance: checksum_size }
 }
 
 // Starts a trail at the next header or label. Returns false if the input runs out first.
@@ -125,8 +142,8 @@ fn Salvager.find_section(edit self) -> Bool {
     @at += junk_size(@input[@at..])
     match section_start(@input[@at..]) {
       :intact(start) => {
-        @at += start.size - checksum_size
-        @trail = Trail { point: start.point, starts_section: true }
+        @at += start.size - start.tail
+        @trail = Trail { point: start.point, starts_section: true, distance: start.tail }
         if @first_layout is none { @first_layout = start.point.layout }
         @keep_memo(start)
         return true
@@ -163,7 +180,7 @@ fn junk_size(bytes: [u8]) -> Size {
 
 // Reads the header or label that these bytes start with.
 fn section_start(bytes: [u8]) -> Reading<Start> {
-  claim if result is :intact(start) { checksum_size < start.size <= bytes.size }
+  claim if result is :intact(start) { start.size <= bytes.size }
   claim if result is :incomplete { bytes.size < container.max_header_size }
 
   if bytes.starts_with(container.magic) { return header_start(bytes) }
@@ -172,19 +189,32 @@ fn section_start(bytes: [u8]) -> Reading<Start> {
   views = Size.of(label.views_before) else return :bad
   before = Point { layout: label.layout(), views, checksum: label.checksum_before }
   point = Point { ..before, checksum: bytes.load_le32(labels.block_size - checksum_size) }
-  :intact(Start { point, size: labels.block_size, kind: :label(before) })
+  :intact(Start {
+    point,
+    size: labels.block_size,
+    tail: labels.block_size - 1,
+    kind: :label(before),
+  })
 }
 
 fn header_start(bytes: [u8]) -> Reading<Start> {
   size = (container.header_size(bytes) catch _ { return :bad }) else return :incomplete
   whole = bytes.slice(0, size) else return :incomplete
   header = Header.read(whole) catch _ { return :bad }
+
+  // A stored memo has no zeros, so no section can be within it, and it needn't be searched.
+  if header.memo.has(0) { return :bad }
+  has_memo = size > container.max_fields_size
+  tail = if has_memo { checksum_size } else { size - 1 }
+
   point = Point { layout: header.layout, views: 0, checksum: whole.load_le32(size - checksum_size) }
-  :intact(Start { point, size, kind: :header(header.memo) })
+  :intact(Start { point, size, tail, kind: :header(header.memo) })
 }
 
 // A label counts as bad here, and is then found by the search.
 fn read_block(bytes: [u8], trail: Trail) -> Reading<Find> {
+  claim if result is :intact(find) { find.reach <= trail.distance + bytes.size }
+
   views = bytes.le32(0) else return :incomplete
   size = bytes.le32(4) else return :incomplete
   (start, geometry) = (trail.point, trail.point.layout.geometry)
@@ -202,5 +232,6 @@ fn read_block(bytes: [u8], trail: Trail) -> Reading<Find> {
   // An offset is only for a `Damaged`, and a rescue never fails.
   payload = whole[block_header_size..whole.size - checksum_size]
   block = Block { geometry, views, payload, offset: 0 }
-  :intact(Find { block, start, end, starts_section: trail.starts_section })
+  reach = trail.distance + whole.size
+  :intact(Find { block, start, end, starts_section: trail.starts_section, reach })
 }

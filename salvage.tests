@@ -41,6 +41,7 @@ fn drain(edit salvager: Salvager, edit found: List<Text>) {
   while salvager.next() is some(find) {
     star = if find.starts_section { "*" } else { "" }
     found.push("{star}{find.start.views}{find.block.payload.utf8_lossy()}")
+    if find.block.views > 0 { salvager.move_past(find) }
   }
 }
 

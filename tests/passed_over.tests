@@ -150,6 +150,13 @@ fn false_label_start() -> List<u8> {
 
 expect crc.crc32(0, false_label_start() + [0, 0, 0, 0]) == 46
 
+test "a section isn't hidden by a false block, header or label that reaches over it" {
+  (_, second, third) = sections_of_s()
+  hidden =
+    each(false_block_around(second), false_header_around(second), false_label_start() + second)
+  expect outcome(hidden + third) == ("lost 0-9 10-24 end 25", none)
+}
+
 // Finds the intact sections by their bytes alone.
 fn sections_in(file: [u8], sections: [Section]) -> List<(Int, Section)> {
   var found = List<(Int, Section)>()
