@@ -407,8 +407,9 @@ fn BlockReader.take_sealed(edit self, size: Size) -> Size? fails Damaged {
 
   @checksum = checksum
   @used += size + checksum_size
-
-  // The offset is only for messages, so a scan that outgrows it, at 64 PiB, isn't stopped.
-  @offset = min(@offset + size + checksum_size, last_offset)
+  @offset = offset_after(@offset, size + checksum_size)
   start
 }
+
+// An offset is only reported, so a scan that outgrows it, at 64 PiB, isn't stopped.
+pub fn offset_after(offset: Size, size: Size) -> Size { min(offset + size, last_offset) }

@@ -30,6 +30,7 @@ pub type Rescue {
 
   // What the first view was packed with. Until there's a view, it's what the end was.
   found_memo: List<u8>? = none,
+  first_passed_over: Size? = none,
 }
   // Only the last missing run goes beyond the views that were found.
   claim @next_number + @ready.size <= @views_reached()
@@ -40,6 +41,10 @@ pub type Rescue {
   claim @ready.size == 0
     or (@reached is some(point) and rayscan.fit_one_block(@ready.items(), point.layout.geometry))
   claim if @coder is some(coder) { @reached?.layout.geometry == coder.geometry() }
+  claim @reached is none or @salvager.is_under_way()
+
+  // A new rescue from there has less to read, so repeating them comes to an end.
+  claim @first_passed_over != some(0)
 
 pub fn Rescue.new() -> Rescue { Rescue { salvager: Salvager.new() } }
 
@@ -72,7 +77,14 @@ pub fn Rescue.memo(self) -> List<u8>? {
   @found_memo
 }
 
-pub fn Rescue.passed_over(self) -> Size? { none }
+// Ask this after the last report. If a section's first view was intact but wasn't given from there,
+// even as a repeat, it returns where the first such section starts, counted from the first byte
+// that was pushed. A new rescue from that byte gives that view.
+pub fn Rescue.passed_over(self) -> Size? {
+  claim result != some(0)
+
+  @first_passed_over
+}
 
 // Returns what comes next in the scan, or none if more input is needed or all has been reported.
 pub fn Rescue.next(edit self) -> Rescued? {
@@ -125,8 +137,9 @@ fn may_follow(point: Point, so_far: Point?) -> Bool {
 // Takes the block's views if they come next. Returns false if its bytes should still be searched.
 fn Rescue.consider(edit self, find: Find) -> Bool {
   proved require @ready.size == 0 and @next_number <= @views_reached()
+  proved require @salvager.is_under_way() and (@reached is none or find.section_offset != some(0))
 
-  if not may_follow(find.start, @reached) { return find.block.views > 0 }
+  if not may_follow(find.start, @reached) { return find.block.views > 0 and @pass_over(find) }
   if find.block.views == 0 {
     if @end is none { @end = find.start }
 
@@ -140,7 +153,7 @@ fn Rescue.consider(edit self, find: Find) -> Bool {
 
   // Within a section, the checksum shows that a block follows the very ones that were decoded. So
   // a whole copy of a damaged section can carry on from where that stopped.
-  if find.starts_section {
+  if find.section_offset is not none {
     @coder = ViewCoder.new(find.block.geometry)
   } else if @reached != find.start {
     return true
@@ -151,6 +164,18 @@ fn Rescue.consider(edit self, find: Find) -> Bool {
   if @reached is none { @found_memo = @salvager.memo_of(find) }
   (@coder, @reached) = (coder, find.end)
   if @end is some(end) and not may_follow(end, @reached) { @end = none }
+  true
+}
+
+// Keeps the offset of the first section that's skipped. Returns false if its block can't be
+// decoded, since a new rescue wouldn't give its views either.
+fn Rescue.pass_over(edit self, find: Find) -> Bool {
+  proved require find.section_offset != some(0)
+
+  if @first_passed_over is not none or find.section_offset is none { return true }
+  var coder = ViewCoder.new(find.block.geometry)
+  if rayscan.views_of(find.block, edit coder) is none { return false }
+  @first_passed_over = find.section_offset
   true
 }
 

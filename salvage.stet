@@ -16,9 +16,10 @@ pub const max_unread = labels.block_size + container.max_block_size
 // A point between two blocks of a scan, with how many views and what checksum come before it.
 pub data Point { layout: Layout, views: Size, checksum: u32 }
 
-// An intact block. It has no views if it's the last of its scan. Its checksum ends `reach` bytes
-// into the input that's yet to be searched.
-pub data Find { block: Block, start: Point, end: Point, starts_section: Bool, reach: Size }
+// An intact block. It has no views if it's the last of its scan. If it comes right after a header
+// or a label, `section_offset` is where that starts in all the input. Its checksum ends `reach`
+// bytes into the input that's yet to be searched.
+pub data Find { block: Block, start: Point, end: Point, section_offset: Size?, reach: Size }
   where reach >= container.frame_size,
     end.layout == start.layout,
     end.views == start.views + block.views,
@@ -26,7 +27,7 @@ pub data Find { block: Block, start: Point, end: Point, starts_section: Bool, re
     block.views <= container.views_per_block(block.geometry)
 
 // The next block should be `distance` bytes into the input that's yet to be searched.
-data Trail { point: Point, starts_section: Bool, distance: Size }
+data Trail { point: Point, section_offset: Size?, distance: Size }
   where distance <= labels.block_size
 
 // An intact header or label, with the point after it. A label also knows the point before it. Its
@@ -44,6 +45,9 @@ type Reading<T> = intact(T) | incomplete | bad
 pub type Salvager {
   input: List<u8> = [],
   at: Size = 0,
+
+  // The offset of `input` in all that has been pushed.
+  dropped: Size = 0,
   trail: Trail? = none,
   pub readonly has_all_input: Bool = false,
 
@@ -54,6 +58,7 @@ pub type Salvager {
   memo: StoredMemo = [],
   memo_point: Point? = none,
 } where at <= input.size, at + (trail?.distance else 0) <= input.size
+  claim @trail is none or @dropped + @at > 0
 
 pub fn Salvager.new() -> Salvager { Salvager {} }
 
@@ -62,13 +67,21 @@ pub fn Salvager.bytes_left(self) -> Size { @input.size - @at }
 pub spec fn Salvager.work_left(self) -> Int { 2 * @bytes_left() + Int(@trail is not none) }
 pub fn Salvager.is_through(self) -> Bool { @has_all_input and @bytes_left() == 0 }
 
+// Whether any section that's still to be found starts after the first byte.
+pub spec fn Salvager.is_under_way(self) -> Bool {
+  @dropped + @at > 0 and @trail?.section_offset != some(0)
+}
+
 pub fn Salvager.push(edit self, bytes: [u8]) {
+  claim if (old self).is_under_way() { @is_under_way() }
+
   // Input that has been searched is dropped once there's as much of it as there is left.
   claim @bytes_kept() <= 2 * (old self).bytes_left() + bytes.size
 
   if @at >= @bytes_left() {
     searched = replace(edit @at, 0)
     @input.remove_range(0, searched)
+    @dropped = container.offset_after(@dropped, searched)
   }
 
   @input.extend(bytes)
@@ -91,6 +104,8 @@ pub fn Salvager.next(edit self) -> Find? {
   }
 
   claim if result is none and @has_all_input { @is_through() }
+  claim if result is not none { @is_under_way() }
+  claim if (old self).is_under_way() { @is_under_way() and result?.section_offset != some(0) }
 
   // It never waits for more than one block.
   claim if result is none { @bytes_left() < max_unread }
@@ -120,7 +135,7 @@ pub fn Salvager.move_past(edit self, latest: Find) {
   claim @work_left() < (old self).work_left()
 
   @at += latest.reach - checksum_size
-  @trail = Trail { point: latest.end, starts_section: false, distance: checksum_size }
+  @trail = Trail { point: latest.end, section_offset: none, distance: checksum_size }
 }
 
 // Starts a trail at the next header or label. Returns false if the input runs out first.
@@ -142,8 +157,9 @@ fn Salvager.find_section(edit self) -> Bool {
     @at += junk_size(@input[@at..])
     match section_start(@input[@at..]) {
       :intact(start) => {
+        section_offset = container.offset_after(@dropped, @at)
         @at += start.size - start.tail
-        @trail = Trail { point: start.point, starts_section: true, distance: start.tail }
+        @trail = Trail { point: start.point, section_offset, distance: start.tail }
         if @first_layout is none { @first_layout = start.point.layout }
         @keep_memo(start)
         return true
@@ -233,5 +249,5 @@ fn read_block(bytes: [u8], trail: Trail) -> Reading<Find> {
   payload = whole[block_header_size..whole.size - checksum_size]
   block = Block { geometry, views, payload, offset: 0 }
   reach = trail.distance + whole.size
-  :intact(Find { block, start, end, starts_section: trail.starts_section, reach })
+  :intact(Find { block, start, end, section_offset: trail.section_offset, reach })
 }

@@ -39,7 +39,7 @@ fn finds(input: [u8], piece_size: Int) -> Text {
 
 fn drain(edit salvager: Salvager, edit found: List<Text>) {
   while salvager.next() is some(find) {
-    star = if find.starts_section { "*" } else { "" }
+    star = if find.section_offset is not none { "*" } else { "" }
     found.push("{star}{find.start.views}{find.block.payload.utf8_lossy()}")
     if find.block.views > 0 { salvager.move_past(find) }
   }

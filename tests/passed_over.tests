@@ -157,6 +157,11 @@ test "a section isn't hidden by a false block, header or label that reaches over
   expect outcome(hidden + third) == ("lost 0-9 10-24 end 25", none)
 }
 
+test "a skipped block that can't be decoded isn't said to be passed over" {
+  (first, second, third) = sections_of_s()
+  expect outcome(first + false_block_around([]) + second + third) == ("0-24 end 25", none)
+}
+
 // Finds the intact sections by their bytes alone.
 fn sections_in(file: [u8], sections: [Section]) -> List<(Int, Section)> {
   var found = List<(Int, Section)>()
