@@ -1,11 +1,9 @@
 # Notes
 
 ## Open questions about the spec
-- **Whose memo does a rescue give, if a file mixes scans?** It has to answer by its first view, so it
-  gives the memo that was packed with that view, or with the end if there are no views. If a whole
-  first section is from another scan of the same geometry and section length, that's the other scan's.
-- **Should a rescue give an intact memo whose first block is damaged?** Nothing then shows that it
-  belongs to the views that follow. The rescue says that it wasn't found, as the ticket allows.
+- **Is a section passed over if it lies within a block whose views were given?** It isn't reported,
+  since an undamaged scan whose counts spell another must have passed over nothing. So after damage,
+  counts that spell a block which reaches over a real section can hide it, despite rule 12.
 
 ## Rules that must always hold
 1. I get every count back exactly, whether the center was right, wrong or never found.
@@ -26,6 +24,11 @@
 10. Without a memo, or with an empty one, the packed bytes are as they were before there were memos.
 11. A range never gives me a view of a scan with another geometry, section length or memo than the
     one that I asked about, whenever the file is replaced.
+12. A rescue never passes over an intact section without letting me know where the first one starts,
+    and a new rescue from that byte gives its first view.
+
+Rules 7, 8 and 9 have one limit in a rescue: after damage, counts that spell a packed scan or section
+can be taken for one.
 
 ## Other rules
 - Counts are 16 bits, and the caller says how many views make a turn.
@@ -56,11 +59,15 @@
 - Asking about a file fails as damaged if its end was packed with another memo than its start has.
 - An empty range that starts beyond the end is refused.
 - If a damaged section is followed by a whole copy of itself, a rescue takes from the copy the views
-  that it hasn't given yet.
+  that it hasn't given yet. The copy still counts as passed over if its first view was a repeat.
+- A section's first view is intact if its header or label and its whole first block are, and that
+  block can be decoded.
+- A rescue gives the memo that was packed with its first view. It says that an intact memo wasn't
+  found if the first block is damaged.
 - A memo may itself be a packed scan. A rescue never takes that scan's views or memo for mine.
 - A rescue reads on past the end of a scan. It reports the first end that fits the views it gave.
 - A geometry, a center or a section length outside its type's range is the caller's mistake, and
   panics. Check one that comes from outside with `Detectors.of`, `ViewsPerTurn.of`, `Position.of` or
   `SectionLength.of`.
-- The byte offset in a `Damaged` stops counting at 64 PiB. Ranges and rescues number views and bytes
-  with a `Size`, which ends there too.
+- The byte offset in a `Damaged`, or of a section that was passed over, stops counting at 64 PiB.
+  Ranges and rescues number views and bytes with a `Size`, which ends there too.
