@@ -58,3 +58,40 @@ test "views that are nearly dark have no center" {
   counts = Beam { photons: 0.1, gain: 20.0 }.counts(512 * 720, edit rng)
   expect centers(usual, counts).find_where(center => center is not none) is none
 }
+
+// It's anything from dark to saturated, and is most often near one of those.
+fn any_beam(edit rng: random.Rng) -> Beam {
+  gain = 20.0.pow(rng.float())
+  ceiling = if rng.chance(0.5) { 65_535 } else { rng.between(4095, 65_535) }
+  full = F64(ceiling) / gain
+  photons = match rng.below(3) {
+    0 => 0.01 * 300.0.pow(rng.float())
+    1 => full + (5.0 * rng.float() - 1.0) * full.sqrt()
+    else => full.pow(rng.float())
+  }
+
+  Beam { photons, gain, ceiling }
+}
+
+// The draws are the same in every run, since any noise passes for a shadow once in a long while.
+test "no empty beam gives a center, changes one, or misleads the search for an object's" {
+  seed = each(0..200)
+  var rng = random.new(seed)
+  beam = any_beam(edit rng)
+  geometry = Geometry { detectors: rng.between(256, 1024), views_per_turn: 2 * rng.between(4, 20) }
+  object = Scanner { geometry, center: F64(geometry.detectors) * (0.3 + 0.4 * rng.float()) }
+
+  // Searches come at most 64 views apart.
+  views = geometry.views_per_turn + 64
+  size = views * geometry.detectors
+  counts = beam.counts(size, edit rng) + object.scan(views) + beam.counts(2 * size, edit rng)
+  found = centers(geometry, counts)
+
+  for center in found[..views] { expect center is none }
+  settled = found[2 * views - 1] else panic("the object gave no center")
+  for center in found[views..] {
+    if center is some(place) { expect (place - object.center).abs() < 0.2 }
+  }
+
+  for center in found[2 * views..] { expect center == settled }
+}
