@@ -46,7 +46,7 @@ pub fn History.push(edit self, view: [u16]) {
 
   if @views % per_page == 0 {
     var page = List<u16>()
-    page.reserve(min(@most_views() - @views, per_page) * view.size)
+    page.reserve_exact(min(@most_views() - @views, per_page) * view.size)
     @pages.push(page)
   }
 
