@@ -21,7 +21,8 @@
 8. In a rescue, damage costs me only the sections that it touches. The memo is part of the first.
 9. A memo that I get back is exactly the one that I gave. One that's damaged or lost is never taken
    for an empty one.
-10. Without a memo, or with an empty one, the packed bytes are as they were before there were memos.
+10. Without a memo, or with an empty one, the packed bytes are as they were before there were memos,
+    except where the estimate of the center differs.
 11. A range never gives me a view of a scan with another geometry, section length or memo than the
     one that I asked about, whenever the file is replaced.
 12. A rescue never passes over an intact section without letting me know where the first one starts,
@@ -44,8 +45,9 @@ can be taken for one.
 - If a turn has an odd number of views, the opposite view is the mean of the two nearest that angle.
 - The center is estimated again at least every 64 views, so it follows a drift. Views in a section's
   first half turn don't count, and leave it as it was. It's kept to a 256th of a detector.
-- Views that have no clear shadow, such as those of air, neither give an estimate nor change one.
-  Until there is one, views are mirrored about the middle of the row.
+- Views that have no clear shadow, such as those of air, even overexposed, or nearly dark ones, neither
+  give an estimate nor change one. README.md says what noise can still pass for a shadow. Until there
+  is an estimate, views are mirrored about the middle of the row.
 - The estimate ignores a spike of one or two detectors if it's bright, or if it's dark from both
   sides. So a thin wire that's right on the axis is taken for a bad detector.
 - Motion is followed up to 32 detectors for each view. Faster motion only costs space.

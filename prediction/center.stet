@@ -8,13 +8,15 @@
 import ./flaws
 import ./history { History }
 import ./mirror { Center, steps_per_detector }
+import ./specks
 
 const max_bins = 128
 
 // The wait between searches starts at one view, and doubles up to this.
 const longest_wait = 64
 
-// Noise alone gives some center this much evidence in about one search out of a million.
+// Noise alone gives some center this much evidence in about one search out of a million, unless it
+// comes in specks.
 const least_evidence = 36.0
 
 pub type CenterFinder {
@@ -69,28 +71,55 @@ fn bins(view: [u16], bin_size: Size) -> List<F64> {
   )
 }
 
-// Returns the evidence for each rough center, from the bins that overlap under it.
+// Returns the evidence for each rough center, from the bins that overlap under it. If the best
+// match could be of specks of noise, there's none for any.
 fn evidence_for_each(view: [F64], opposite: [F64]) -> List<F64> {
   require 1 <= view.size <= max_bins, opposite.size == view.size
   claim result.size == 2 * view.size - 1
 
-  List.filled_by(2 * view.size - 1, place => {
-    (from, to) = (max(place - (view.size - 1), 0), min(place + 1, view.size))
-    evidence_of_mirror(view[from..to], opposite[from..to])
+  // Each bin is taken to vary by at least one count, so that rounding isn't taken for a shadow.
+  var evidence = List.filled_by(2 * view.size - 1, place => {
+    evidence_of_mirror(overlap(view, place), overlap(opposite, place), least_variance: 1.0)
   })
+
+  best = evidence.find_max_by(amount => amount) else never
+  if evidence[best] >= least_evidence
+      and may_be_specks(overlap(view, best), overlap(opposite, best)) {
+    evidence.fill(0.0)
+  }
+
+  evidence
+}
+
+// Returns the bins that have an opposite one under this rough center.
+fn overlap(row: [F64], place: Size) -> [F64] {
+  require place < 2 * row.size - 1
+
+  row[max(place - (row.size - 1), 0)..min(place + 1, row.size)]
+}
+
+// A small object in air is a speck too, but it's darker than photon noise would make it.
+fn may_be_specks(view: [F64], opposite: [F64]) -> Bool {
+  require view.size > 0, opposite.size == view.size
+
+  if specks.is_broad_match(view, opposite) { return false }
+  if not specks.is_mostly_flat(view) and not specks.is_mostly_flat(opposite) { return false }
+
+  // That noise has a variance of the count itself, even where saturation hides most of it.
+  variance = max(specks.mean(view), 1.0)
+  evidence_of_mirror(specks.dark_side(view), specks.dark_side(opposite), variance) < least_evidence
 }
 
 // Says how unlikely it is that noise made one of these so like the other's mirror image. For a
 // correlation r of n bins that's -(n - 2) ln(1 - r²), so a close match of a few bins counts for
 // less than a fair match of the whole row.
-fn evidence_of_mirror(view: [F64], opposite: [F64]) -> F64 {
+fn evidence_of_mirror(view: [F64], opposite: [F64], least_variance: F64) -> F64 {
   require view.size > 0, opposite.size == view.size
 
   size = F64(view.size)
   (view_mean, opposite_mean) = (view.sum() / size, opposite.sum() / size)
 
-  // Each bin is taken to vary by at least one count, so that rounding isn't taken for a shadow.
-  var together = 0.0, view_spread = size, opposite_spread = size
+  var together = 0.0, view_spread = size * least_variance, opposite_spread = size * least_variance
   for x in 0..view.size {
     (here, there) = (view[x] - view_mean, opposite[view.size - 1 - x] - opposite_mean)
     together += here * there

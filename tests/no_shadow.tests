@@ -1,6 +1,7 @@
 // Views that are nothing but noise neither give a center nor change one, even where most rays
 // saturate or catch no photon.
 
+import math { tau }
 import random
 import rayscan { Encoder, Geometry }
 import ../demo/phantom { Scanner }
@@ -94,4 +95,30 @@ test "no empty beam gives a center, changes one, or misleads the search for an o
   }
 
   for center in found[2 * views..] { expect center == settled }
+}
+
+// Returns a turn of one rod that's 60 detectors from the axis. A ray through its middle is dimmed
+// by e to the power of `depth`.
+fn rod_scan(air: Scanner, width: F64, depth: F64) -> List<u16> {
+  var counts = List<u16>()
+  for number in 0..air.geometry.views_per_turn {
+    middle = air.center + 60.0 * (tau * F64(number) / F64(air.geometry.views_per_turn)).cos()
+    for x, count in air.view(number) {
+      chord = max(1.0 - (2.0 * (F64(x) - middle) / width).powi(2), 0.0).sqrt()
+      counts.push(u16((F64(count) * (-depth * chord).exp()).to_int_clamped(0, 65_535)))
+    }
+  }
+
+  counts
+}
+
+// Each of these rows is mostly flat, as one with specks of noise is. An opaque edge only shows
+// where it is to the nearest detector.
+test "a wire, a faint rod and an opaque object still give their center" {
+  geometry = Geometry { detectors: 512, views_per_turn: 40 }
+  (brightness, has_noise) = (each(50_000.0, 66_200.0), each(false, true))
+  (width, depth, tolerance) = each((1.5, 0.5, 4.0), (20.0, 0.05, 0.5), (380.0, 50.0, 0.5))
+  air = Scanner { geometry, center: 259.3, brightness, has_noise, scale: 0.0 }
+  found = try centers(geometry, rod_scan(air, width, depth)).last()
+  expect (try found - 259.3).abs() < tolerance
 }
