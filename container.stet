@@ -261,7 +261,9 @@ pub fn BlockReader.next(edit self) -> Block? fails Damaged {
   claim if old @header is not none { @header == old @header }
 
   claim @unread().size <= (old self).unread().size
-  claim if succeeds and result is not none { @unread().size < (old self).unread().size }
+  claim if succeeds and result is some(block) {
+    @unread().size + frame_size + block.payload.size <= (old self).unread().size
+  }
 
   // It never waits for more than one block.
   claim if succeeds and result is none { @unread().size < max_block_size }
@@ -298,7 +300,10 @@ fn BlockReader.read_block(edit self, layout: Layout) -> Block? fails Damaged {
   }
 
   claim @unread().size <= (old self).unread().size
-  claim if succeeds and result is not none { @unread().size < (old self).unread().size }
+  claim if succeeds and result is some(block) {
+    @unread().size + frame_size + block.payload.size <= (old self).unread().size
+  }
+
   claim if succeeds and result is none and not @has_ended { @unread().size < max_block_size }
   claim if succeeds { @frames == old @frames + frames_in(result) }
   claim if succeeds and (old self).is_intact() { @is_intact() }

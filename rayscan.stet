@@ -44,6 +44,9 @@ pub type Position = F64 where 0.0 <= it <= 65_535.0
 // Detectors are predicted in regions of this many.
 pub const region_size = rows.region_size
 
+// No file unpacks to more than this many times its size. README.md gives the same figure.
+const max_expansion = 500
+
 // A view didn't have one count for each detector.
 pub data WrongWidth { counts: Size, detectors: Detectors }
 
@@ -338,6 +341,7 @@ pub fn Decoder.new() -> Decoder {
 pub fn Decoder.push(edit self, bytes: [u8]) {
   claim @blocks.bytes_kept() <= 2 * (old @blocks).unread().size + bytes.size
   claim @blocks.received == old @blocks.received + bytes and @returned == old @returned
+  claim @most_left() == (old self).most_left() + max_expansion * bytes.size
 
   @blocks.push(bytes)
 }
@@ -347,6 +351,10 @@ pub fn Decoder.push(edit self, bytes: [u8]) {
 pub fn Decoder.next(edit self) -> List<u16>? fails Damaged {
   claim terminates
   claim if succeeds and result is not none { @work_left() < (old self).work_left() }
+  claim if succeeds {
+    @most_left() + 2 * (result?.size else 0) <= (old self).most_left()
+  }
+
   claim @blocks.received == old @blocks.received
   claim if succeeds {
     @returned == old @returned + if result is some(view) { [view] } else { [] }
@@ -377,6 +385,7 @@ pub fn Decoder.next(edit self) -> List<u16>? fails Damaged {
   if @damage is some(damage) { fail damage }
   while @ready.is_empty() {
     decreases @blocks.unread().size
+    invariant @most_left() <= (old self).most_left()
 
     has_read = @read_block() catch damage {
       @damage = damage
@@ -459,6 +468,7 @@ pub fn Decoder.finish(edit self) -> ignorable Geometry fails Damaged {
 fn Decoder.read_block(edit self) -> Bool fails Damaged {
   require @ready.is_empty()
   claim if succeeds { @work_left() <= (old self).work_left() }
+  claim if succeeds { @most_left() <= (old self).most_left() }
   claim if succeeds and (old @blocks).is_intact() { @blocks.is_intact() }
   claim if succeeds and @blocks.has_ended { @blocks.unread().size == 0 }
   claim if succeeds and result { @blocks.unread().size < (old @blocks).unread().size }
@@ -494,6 +504,7 @@ internal fn views_of(block: Block, edit coder: ViewCoder) -> Deque<List<u16>>? {
   proved require block.geometry == coder.geometry()
   spec start = (old coder).model()
   claim coder.geometry() == (old coder).geometry()
+  claim result is none or block.is_label() or block.payload.size >= streams.least_payload_size
   claim if result is some(views) {
     views.size == block.views and every view in views { view.size == coder.geometry().detectors }
   }
@@ -596,6 +607,9 @@ pub fn decode(packed: [u8], max_bytes: Size = system.default_decode_limit) -> Sc
     is_whole_file(packed) and 2 * result.counts.size <= max_bytes
   }
 
+  // However a file was made, its size limits that of its counts.
+  claim if succeeds { 2 * result.counts.size <= max_expansion * packed.size }
+
   // Any packing of a scan that's within the limit gives that scan, or is refused if it's cut short.
   claim every packing: Packing {
     if packing.starts_with(packed) and packing.fits_in(max_bytes) {
@@ -616,6 +630,7 @@ pub fn decode(packed: [u8], max_bytes: Size = system.default_decode_limit) -> Sc
   var at: Size = 0
   while at < packed.size {
     invariant decoder.is_intact() and 2 * counts.size <= max_bytes
+    invariant 2 * counts.size + decoder.most_left() <= max_expansion * at
     invariant at <= packed.size
       and decoder.blocks.received == packed[..at]
       and counts == counts_in(decoder.returned)
@@ -632,6 +647,7 @@ pub fn decode(packed: [u8], max_bytes: Size = system.default_decode_limit) -> Sc
     while decoder.next() is some(view) {
       decreases decoder.work_left()
       invariant decoder.blocks.received == packed[..at] and counts == counts_in(decoder.returned)
+      invariant 2 * counts.size + decoder.most_left() <= max_expansion * at
 
       prove every packing: Packing {
         if packing.starts_with(packed) {

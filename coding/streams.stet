@@ -12,6 +12,9 @@ import ./range_coder { Interval, RangeDecoder, RangeEncoder }
 
 pub const lane_count = 4
 
+// Each lane has its size, and a message of at least seven bytes.
+pub const least_payload_size = lane_count * (4 + 7)
+
 pub data Writer { lanes: [RangeEncoder; lane_count], bits: BitWriter }
 
 pub spec fn Writer.bits_used(self) -> Int {
@@ -72,6 +75,7 @@ pub data Reader { lanes: [RangeDecoder; lane_count], bits: BitReader }
 
 // Returns none if the payload doesn't have four messages.
 pub fn Reader.open(payload: [u8]) -> Reader? {
+  claim result is none or payload.size >= least_payload_size
   claim if Payload.of(payload) is some(parts) {
     result is some(reader) and reader.payload() == parts and reader.place() == Place.start()
   }

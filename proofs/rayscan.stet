@@ -163,6 +163,12 @@ spec fn is_whole_file(input: [u8]) -> Bool {
 // This falls with each view that's returned, since no block has more views than the factor.
 spec fn Decoder.work_left(self) -> Int { 65_537 * @blocks.unread().size + @ready.size }
 
+// The most bytes of counts that could still come out of the input so far.
+spec fn Decoder.most_left(self) -> Int {
+  detectors = @blocks.layout()?.geometry.detectors else 0
+  max_expansion * @blocks.unread().size + 2 * @ready.size * detectors
+}
+
 // Whether the input so far is this packing, or the start of it.
 spec fn Decoder.is_given(self, packing: Packing) -> Bool { packing.starts_with(@blocks.received) }
 
