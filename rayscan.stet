@@ -44,8 +44,9 @@ pub type Position = F64 where 0.0 <= it <= 65_535.0
 // Detectors are predicted in regions of this many.
 pub const region_size = rows.region_size
 
-// No file unpacks to more than this many times its size. README.md gives the same figure.
-const max_expansion = 500
+// No file unpacks to more than this many times its size, since a block takes at least 56 bytes and
+// has at most 131,072 of counts. README.md gives the same figure.
+const max_expansion = 2341
 
 // A view didn't have one count for each detector.
 pub data WrongWidth { counts: Size, detectors: Detectors }
