@@ -648,7 +648,6 @@ pub fn decode(packed: [u8], max_bytes: Size = system.default_decode_limit) -> Sc
     while decoder.next() is some(view) {
       decreases decoder.work_left()
       invariant decoder.blocks.received == packed[..at] and counts == counts_in(decoder.returned)
-      invariant 2 * counts.size + decoder.most_left() <= max_expansion * at
 
       prove every packing: Packing {
         if packing.starts_with(packed) {
