@@ -1,0 +1,6 @@
+#!/bin/sh
+# Checks README.md's figure for how far a file can unpack. It's ten times as fast when it's built.
+set -eu
+
+stet build bench/blank.stet -o tmp/blank > /dev/null
+tmp/blank
