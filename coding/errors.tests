@@ -48,7 +48,7 @@ test "a dark ray's error costs less than a bright one's" {
   expect F64(8 * later_bytes) / 20_000.0 < 6.75
 }
 
-// The first release found them that way.
+// Saved files depend on these values, which were once read from a float.
 test "half octaves are the exponent of a float and its first digit" {
   for n in 1..=1 << 17 {
     expect half_octaves(u32(n)) == (F32(n).bits() >> 22) - 2 * 127

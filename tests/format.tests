@@ -60,19 +60,19 @@ fn ridge_scan() -> List<u16> {
   })
 }
 
-test "a file from the first release still unpacks" {
+test "a saved file of version 1 still unpacks" {
   scan = decode(version_1)
   expect scan.geometry == Geometry { detectors: 40, views_per_turn: 32 }
   expect scan.counts == ridge_scan() and plain_decoder.decode(version_1) == ridge_scan()
 }
 
-test "a file from the first release with sections still unpacks" {
+test "a saved file of version 2, with sections, still unpacks" {
   scan = decode(version_2)
   expect scan.geometry == Geometry { detectors: 40, views_per_turn: 32 }
   expect scan.counts == ridge_scan() and plain_decoder.decode(version_2) == ridge_scan()
 }
 
-test "files from the first release with memos still unpack, and tell their memo" {
+test "saved files of versions 3 and 4 still unpack, and tell their memo" {
   file = each(version_3, version_4)
   memo = concat(["RAYS at 120 kV", [0, 0xc0, 0xc1, 0xff]])
   geometry = Geometry { detectors: 40, views_per_turn: 32 }

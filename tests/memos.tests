@@ -3,18 +3,7 @@
 import rayscan { Damaged, Decoder, Memo, Scan, decode, encode }
 import ./ranges { open, read_range }
 import ./rescue { rescue_in_pieces }
-import ./scans { noise, pack, small, small_views, zeros }
-
-const settings: [u8] = "120 kV".bytes
-
-// The ticket's scan S, in sections of 10 unless it's told otherwise.
-fn sections_with(memo: [u8], length: Int? = 10, views: Size = 25) -> List<List<u8>> {
-  pack(small, small_views(0, views), length, memo)
-}
-
-fn file_with(memo: [u8], length: Int? = 10, views: Size = 25) -> List<u8> {
-  sections_with(memo, length, views).join([])
-}
+import ./scans { noise, pack, scan_s, sections_of_s, settings, small, small_views, zeros }
 
 fn longest() -> List<u8> { List.filled_by(65_535, i => u8(i % 256)) }
 
@@ -43,7 +32,7 @@ test "a memo comes back in each way of reading, packed whole or by the view" {
   (memo, length, views) = (each(copy settings, [], longest()), each(none, some(10)), each(0, 25))
   counts = small_views(0, views).flat_map(view => view)
   file = encode(small, counts, section_length: length, memo: Memo.new(memo))
-  expect file == file_with(memo, length, views)
+  expect file == scan_s(memo, length, views)
   expect decode(file) == Scan { geometry: small, counts, memo }
   expect memo_by_decoder(file) == memo
   expect rescued(file) == (if views == 0 { "end 0" } else { "0-24 end 25" }, some(memo))
@@ -54,7 +43,7 @@ test "a memo comes back in each way of reading, packed whole or by the view" {
 
 test "fed a byte at a time, a decoder has the memo when view 0 comes out" {
   var decoder = Decoder.new(), views = 0
-  for byte in file_with(settings, each(none, some(10))) {
+  for byte in scan_s(settings, each(none, some(10))) {
     decoder.push([byte])
     while decoder.next() is not none { views += 1 }
     expect decoder.memo() == if views > 0 { some(copy settings) } else { none }
@@ -64,22 +53,19 @@ test "fed a byte at a time, a decoder has the memo when view 0 comes out" {
 }
 
 test "a memo is stored once, in the first section" {
-  sizes = sections_with([]).map(section => section.size)
-  expect sections_with(settings).map(section => section.size) == [sizes[0] + 10, sizes[1], sizes[2]]
-  expect file_with(longest(), 1).size == file_with([], 1).size + 4 + 65_535 + 2 * 256
+  (first, second, third) = sections_of_s()
+  bare = sections_of_s(memo: [])
+  expect (first.size, second.size, third.size) == (bare.0.size + 10, bare.1.size, bare.2.size)
+  expect scan_s(longest(), 1).size == scan_s([], 1).size + 4 + 65_535 + 2 * 256
 }
 
-test "with an empty memo or none, the bytes are those of the last release" {
+test "with an empty memo or none, the bytes are those saved in versions 1 and 2" {
   counts = small_views(0, 25).flat_map(view => view)
-  (length, old_file) = each<(Int?, List<u8>)>(
-    (none, scans.small_from_old_release()),
-    (some(10), scans.small_sections_from_old_release()),
-  )
-  expect file_with([], length) == old_file
-  expect encode(small, counts, section_length: length) == old_file
-  expect decode(old_file).memo == []
-    and open(old_file).memo == []
-    and rescued(old_file).1 == some([])
+  (length, saved) =
+    each<(Int?, List<u8>)>((none, scans.s_in_version_1()), (some(10), scans.s_in_version_2()))
+  expect scan_s([], length) == saved
+  expect encode(small, counts, section_length: length) == saved
+  expect decode(saved).memo == [] and open(saved).memo == [] and rescued(saved).1 == some([])
 }
 
 test "a memo of 65,536 bytes is refused, with an error that says 65,535" {
@@ -92,7 +78,7 @@ test "a memo of 65,536 bytes is refused, with an error that says 65,535" {
 }
 
 test "if any one byte is changed, unpacking fails, and nothing gives another memo" {
-  file = file_with(settings, each(none, some(10)), each(0, 25))
+  file = scan_s(settings, each(none, some(10)), each(0, 25))
   for at in 0..file.size {
     // These take the version to each of the others.
     for bits in [u8(1), 2, 5, 6, 7, 0x80] {
@@ -111,23 +97,23 @@ test "if any one byte is changed, unpacking fails, and nothing gives another mem
 }
 
 test "a decoder gives no memo from a header that its blocks weren't packed with" {
-  file = file_with("140 kV")[..29] + file_with(settings)[29..]
+  file = scan_s("140 kV")[..29] + scan_s()[29..]
   expect decode(file) fails Damaged.corrupt(29)
   expect memo_by_decoder(file) is none
 }
 
 test "a range is read past the longest memo, which is asked for once beyond its sections" {
-  file = file_with(longest(), each(none, some(10)))
+  file = scan_s(longest(), each(none, some(10)))
   expect read_range(file, 8, 4).views
     == [[8, 108, 208], [9, 109, 209], [10, 110, 210], [11, 111, 211]]
 
-  outcome = read_range(file_with(longest()), 12, 1)
+  outcome = read_range(scan_s(longest()), 12, 1)
   expect outcome.views == [[12, 112, 212]] and outcome.asked < 67_000
 }
 
 test "asking fails as damaged if the memo is changed or cut short" {
   (length, start) = each<(Int?, Int)>((none, 15), (some(10), 19))
-  var file = file_with(settings, length)
+  var file = scan_s(settings, length)
   at = start + each(0..6)
   expect open(file[..at]) fails Damaged.truncated
   file[at] ^= 1
@@ -138,13 +124,13 @@ test "asking fails as damaged if the memo is changed or cut short" {
 test "asking fails if the file's start was overwritten by a scan with another memo" {
   (own, other) = each(("120 kV", "140 kV"), ("120 kV", ""), ("", "140 kV"))
   length = each(none, some(10))
-  start = file_with(other.bytes, length)[..each(30, 100)]
-  expect open(start + file_with(own.bytes, length)[start.size..]) fails Damaged(_)
+  start = scan_s(other.bytes, length)[..each(30, 100)]
+  expect open(start + scan_s(own.bytes, length)[start.size..]) fails Damaged(_)
 }
 
 test "a rescue doesn't find the memo without the first section, and needs no other" {
   memo = each(copy settings, [])
-  [first, second, third] = sections_with(memo) else panic("S has three sections")
+  (first, second, third) = sections_of_s(memo)
   expect rescued(zeros(first) + second + third) == ("lost 0-9 10-24 end 25", none)
   expect rescued(first + third) == ("0-9 lost 10-19 20-24 end 25", some(memo))
   expect rescued(first) == ("0-9 no end", some(memo))
@@ -155,32 +141,32 @@ test "a rescue doesn't find the memo without the first section, and needs no oth
 
 test "a whole copy of a damaged start gives the memo" {
   (length, views) = (each(none, some(10)), each(0, 25))
-  file = file_with(settings, length, views)
+  file = scan_s(settings, length, views)
   var damaged = copy file[..min(file.size, 130)]
   damaged[20] ^= 1
   expect rescued(damaged + file).1 == settings and rescued(file + damaged).1 == settings
 }
 
 test "a rescue never takes the memo of another scan that gave no views" {
-  [first, second, third] = sections_with(settings) else panic("S has three sections")
+  (first, second, third) = sections_of_s()
   (memo, length) = (each("140 kV", "").bytes, each(none, some(10)))
-  other = each(file_with(memo, length, 0), copy file_with(memo, length)[..each(22, 50)])
+  other = each(scan_s(memo, length, 0), copy scan_s(memo, length)[..each(22, 50)])
   expect rescued(other + first + other + second + third + other) == ("0-24 end 25", settings)
   expect rescued(other + second + third) == ("lost 0-9 10-24 end 25", none)
 }
 
 test "with no views, a rescue gives the memo that its end was packed with, or none" {
-  (length, other) = (each(none, some(10)), file_with("140 kV")[..50])
-  expect rescued(other + file_with(settings, length, 0) + other) == ("end 0", settings)
-  expect rescued(other + file_with(settings, length, 0)[1..]).1 is none
-  expect rescued(other + file_with(settings).last_items(70)) == ("lost 0-24 end 25", none)
+  (length, other) = (each(none, some(10)), scan_s("140 kV")[..50])
+  expect rescued(other + scan_s(settings, length, 0) + other) == ("end 0", settings)
+  expect rescued(other + scan_s(settings, length, 0)[1..]).1 is none
+  expect rescued(other + scan_s().last_items(70)) == ("lost 0-24 end 25", none)
 }
 
 // Its header and labels would be the first that a search came to, if they were stored as they are.
 test "a memo that's a packed scan is never rescued in place of its own scan" {
   memo = pack(small, noise(small, 12), each(none, some(10), some(5)), each("", "140 kV")).join([])
-  sections = sections_with(memo)
-  (first, rest) = (sections[0], sections[1] + sections[2])
+  (first, second, third) = sections_of_s(memo)
+  rest = second + third
   expect rescued(first + rest) == ("0-24 end 25", memo)
 
   for at in 0..first.size {
@@ -194,7 +180,7 @@ test "a memo that's a packed scan is never rescued in place of its own scan" {
 // Cutting 16 bytes from byte 2 once joined this header's "RA" to the "YS" of the one in its memo.
 test "no cut joins a header to the packed scan in its memo" {
   memo = pack(small, noise(small, 7), none)[0]
-  file = file_with(memo, each(none, some(10)), each(0, 25))
+  file = scan_s(memo, each(none, some(10)), each(0, 25))
   for from in 0..20 {
     for to in from + 1..60 {
       report = rescue_in_pieces(file[..from] + file[to..], 1 << 30)

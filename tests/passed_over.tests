@@ -3,9 +3,7 @@
 import crc
 import rayscan { Geometry }
 import ./rescue { Report, rescue_in_pieces }
-import ./scans { noise, pack, small, small_views, zeros }
-
-const settings: [u8] = "120 kV".bytes
+import ./scans { noise, pack, sections_of_s, settings, small, small_views, zeros }
 
 // Checks that the pieces don't matter.
 fn rescued(file: [u8]) -> Report {
@@ -21,11 +19,6 @@ fn outcome(file: [u8]) -> (Text, Size?) {
 
 fn numbered(views: [List<u16>], from: Size, to: Size) -> List<(Int, List<u16>)> {
   List.filled_by(to - from, i => (from + i, views[from + i]))
-}
-
-fn sections_of_s() -> (List<u8>, List<u8>, List<u8>) {
-  sections = pack(small, small_views(0, 25), 10, settings)
-  (sections[0], sections[1], sections[2])
 }
 
 test "nothing is passed over in an intact scan, or one that has lost a section" {

@@ -2,7 +2,7 @@
 
 import crc
 import rayscan { Damaged, Geometry, PastTheEnd, ScanFile }
-import ./scans { noise, pack, small, small_sections, small_views, wide, zeros }
+import ./scans { noise, pack, scan_s, sections_of_s, small, small_views, wide, zeros }
 
 pub fn open(file: [u8]) -> ScanFile {
   ScanFile.open(file.size, (offset, size) => copy file[offset..offset + size])
@@ -15,23 +15,23 @@ fn facts(file: [u8]) -> (Geometry, Int?, Int) {
 
 test "a file gives its geometry, its section length and its number of views" {
   (views, length) = (each(0, 1, 20, 25), each(1, 10, 4_294_967_295))
-  expect facts(pack(small, small_views(0, views), length).join([])) == (small, length, views)
+  expect facts(scan_s(memo: [], length: length, views: views)) == (small, length, views)
 }
 
 test "so does a file without sections" {
-  expect facts(scans.small_from_old_release()) == (small, none, 25)
+  expect facts(scans.s_in_version_1()) == (small, none, 25)
   views = each(0, 5)
   expect facts(pack(wide, noise(wide, views), none)[0]) == (wide, none, views)
 }
 
 test "a file that's cut short, or was never finished, has no number of views" {
-  file = pack(small, small_views(0, 25), each(none, some(10))).join([])
+  file = scan_s(memo: [], length: each(none, some(10)))
   for size in 0..file.size { expect open(file[..size]) fails Damaged.truncated }
 }
 
 test "no changed byte gives a wrong answer about a file" {
   length = each(none, some(10))
-  file = pack(small, small_views(0, 25), length).join([])
+  file = scan_s(memo: [], length: length)
   for at in 0..file.size {
     var damaged = copy file
     damaged[at] ^= 1
@@ -40,9 +40,9 @@ test "no changed byte gives a wrong answer about a file" {
 }
 
 test "the end of another scan isn't taken for the file's own" {
-  (first, second, third) = small_sections()
+  (first, second, third) = sections_of_s(memo: [])
   expect open(first + second + third + pack(small, [], 10)[0]) fails Damaged(:corrupt(_))
-  expect open(scans.small_from_old_release() + third) fails Damaged(:trailing_bytes(_))
+  expect open(scans.s_in_version_1() + third) fails Damaged(:trailing_bytes(_))
 
   // This end is at the right offset, but has another geometry.
   other = pack(Geometry { detectors: 3, views_per_turn: 9 }, small_views(0, 2), 1)
@@ -52,7 +52,7 @@ test "the end of another scan isn't taken for the file's own" {
 }
 
 test "a file that's shorter than its size is cut short" {
-  file = scans.small_from_old_release()
+  file = scans.s_in_version_1()
   expect ScanFile.open(
     file.size + 1,
     (offset, size) => copy file[offset..].first_items(size),
@@ -88,15 +88,15 @@ fn range_of(file: [u8], first: Size, count: Size) -> List<List<u16>> {
   outcome.views
 }
 
-test "the ticket's three ranges, with sections and from the old release" {
-  file = each(pack(small, small_views(0, 25), 10).join([]), scans.small_from_old_release())
+test "a range may cross sections or be empty but can't pass the end, in versions 1 and 2" {
+  file = each(scan_s(memo: []), scans.s_in_version_1())
   expect range_of(file, 8, 4) == [[8, 108, 208], [9, 109, 209], [10, 110, 210], [11, 111, 211]]
   expect range_of(file, 25, 0) == []
   expect range_of(file, 24, 2) fails PastTheEnd { views: 25 }
 }
 
 test "a range that's far past the end is refused, even if it's empty" {
-  file = pack(small, small_views(0, 25), 10).join([])
+  file = scan_s(memo: [])
   (first, count) = each((26, 0), (0, 26), (1 << 56, 1 << 56))
   expect range_of(file, first, count) fails PastTheEnd { views: 25 }
   expect "{PastTheEnd { views: 25 }}"
@@ -105,7 +105,7 @@ test "a range that's far past the end is refused, even if it's empty" {
 
 test "every range of a small scan gives its views" {
   views = each(0, 18, 19)
-  file = pack(small, small_views(0, views), each(none, some(1), some(3), some(50))).join([])
+  file = scan_s(memo: [], length: each(none, some(1), some(3), some(50)), views: views)
   for from in 0..=views {
     for to in from..=views {
       expect range_of(file, from, to - from) == small_views(from, to)
@@ -121,7 +121,7 @@ test "a range may start and end within the blocks of a section" {
 }
 
 test "a view whose section is removed, zeroed or moved fails as damaged" {
-  (first, second, third) = small_sections()
+  (first, second, third) = sections_of_s(memo: [])
   rest = each(third, zeros(second) + third, third + second)
   expect range_of(first + rest, 15, 1) fails Damaged(_)
 }
@@ -139,7 +139,7 @@ test "a section from a scan of another geometry or section length is never read"
 }
 
 test "after any byte is changed, removed or inserted, a range is exact as far as it gets" {
-  file = pack(small, small_views(0, 25), each(none, some(10))).join([])
+  file = scan_s(memo: [], length: each(none, some(10)))
   (from, to) = each((0, 25), (8, 12), (15, 16), (22, 25))
   for at in 0..file.size {
     middles: List<List<u8>> = [[file[at] ^ 1], [], [0, file[at]]]
@@ -152,7 +152,7 @@ test "after any byte is changed, removed or inserted, a range is exact as far as
 }
 
 test "damage to another section's views goes unnoticed, and to the range's own is final" {
-  (first, second, third) = small_sections()
+  (first, second, third) = sections_of_s(memo: [])
   var file = first + second + third
   file[first.size + second.size - 5] ^= 1
   expect range_of(file, 0, 10) == small_views(0, 10)

@@ -2,7 +2,7 @@
 
 import rayscan { Damaged, Geometry, ScanFile }
 import ./ranges { Outcome }
-import ./scans { noise, pack, small, small_views }
+import ./scans { noise, pack, scan_s, small_views }
 
 // The first `fetches_left` fetches get the bytes of `before`, and the rest those of `after`.
 data ReplacedFile { before: List<u8>, after: List<u8>, fetches_left: Int = Int.max_value() }
@@ -31,8 +31,6 @@ fn ReplacedFile.read(edit self, scan: ScanFile, first: Size, count: Size) -> Out
   outcome
 }
 
-fn scan_s(length: Int?) -> List<u8> { pack(small, small_views(0, 25), length, "120 kV").join([]) }
-
 // It differs from S in its geometry, its section length or its memo.
 fn each_scan_t() -> List<u8> {
   (views_per_turn, length, memo) = each((12, 10, ""), (8, 20, "120 kV"), (8, 10, "140 kV"))
@@ -41,7 +39,7 @@ fn each_scan_t() -> List<u8> {
 }
 
 test "a range fails as damaged if the file has been replaced by another kind of scan" {
-  var file = ReplacedFile { before: scan_s(each(some(10), none)), after: each_scan_t() }
+  var file = ReplacedFile { before: scan_s(length: each(some(10), none)), after: each_scan_t() }
   scan = file.open()
   file.fetches_left = 0
   outcome = file.read(scan, 0, 10)
@@ -49,7 +47,7 @@ test "a range fails as damaged if the file has been replaced by another kind of 
 }
 
 test "so it does if the file is replaced just before its first view is taken" {
-  var file = ReplacedFile { before: scan_s(each(some(10), none)), after: each_scan_t() }
+  var file = ReplacedFile { before: scan_s(length: each(some(10), none)), after: each_scan_t() }
   var range = file.open().range(0, 10, (offset, size) => file.fetch(offset, size))
   file.fetches_left = 0
   expect range.next((offset, size) => file.fetch(offset, size)) fails Damaged(_)
@@ -57,7 +55,7 @@ test "so it does if the file is replaced just before its first view is taken" {
 
 test "a range is read from an exact copy that has replaced the file" {
   length = each(some(10), none)
-  var file = ReplacedFile { before: scan_s(length), after: scan_s(length) }
+  var file = ReplacedFile { before: scan_s(length: length), after: scan_s(length: length) }
   scan = file.open()
   file.fetches_left = 0
   expect file.read(scan, 0, 10) == Outcome { views: small_views(0, 10) }

@@ -2,7 +2,7 @@
 
 import crc
 import rayscan { Encoder, Gap, Geometry, Rescue }
-import ./scans { noise, pack, small, small_sections, small_views, wide, zeros }
+import ./scans { noise, pack, scan_s, sections_of_s, small, small_views, wide, zeros }
 
 // `story` tells what was reported, as in "0-9 lost 10-19 20-24 end 25".
 pub data Report {
@@ -61,16 +61,16 @@ fn story(file: [u8], views: [List<u16>] = small_views(0, 30)) -> Text {
 
 test "an intact scan is all rescued, even one with no views or no sections" {
   length = each(none, some(1), some(10), some(25))
-  file = pack(small, small_views(0, 25), length).join([])
+  file = scan_s(memo: [], length: length)
   expect story(file) == "0-24 end 25" and rescue_in_pieces(file, 7).geometry == small
 
   empty = pack(small, [], length)[0]
   expect story(empty) == "end 0" and rescue_in_pieces(empty, 7).geometry == small
-  expect story(scans.small_from_old_release()) == "0-24 end 25"
+  expect story(scans.s_in_version_1()) == "0-24 end 25"
 }
 
 test "a section that's removed or zeroed is reported as missing" {
-  (first, second, third) = small_sections()
+  (first, second, third) = sections_of_s(memo: [])
   expect story(first + third) == "0-9 lost 10-19 20-24 end 25"
   expect story(first + zeros(second) + third) == "0-9 lost 10-19 20-24 end 25"
   expect story(zeros(first) + second + third) == "lost 0-9 10-24 end 25"
@@ -79,7 +79,7 @@ test "a section that's removed or zeroed is reported as missing" {
 }
 
 test "changing or removing any one byte of a section loses just that section" {
-  (first, second, third) = small_sections()
+  (first, second, third) = sections_of_s(memo: [])
   for at in 0..second.size {
     (before, after) = (first + second[..at], second[at + 1..] + third)
     expect story(concat([before, [second[at] ^ 0x81], after])) == "0-9 lost 10-19 20-24 end 25"
@@ -108,21 +108,21 @@ test "a scan that was never finished gives its whole sections, and no end" {
 }
 
 test "a section that comes again, or after a later one, is skipped" {
-  (first, second, third) = small_sections()
+  (first, second, third) = sections_of_s(memo: [])
   expect story(first + second + second + third) == "0-24 end 25"
   expect story(first + third + second) == "0-9 lost 10-19 20-24 end 25"
   expect story(first + second + third + first + second + third) == "0-24 end 25"
 }
 
 test "the last missing run comes at the finish" {
-  (first, _, third) = small_sections()
+  (first, _, third) = sections_of_s(memo: [])
   ending = third.last_items(70)
   expect story(first + ending) == "0-9 lost 10-24 end 25"
   expect story(ending) == "lost 0-24 end 25" and rescue_in_pieces(ending, 1).geometry == small
 }
 
 test "views and missing runs come out as soon as their block has gone in" {
-  (first, _, third) = small_sections()
+  (first, _, third) = sections_of_s(memo: [])
   var rescue = Rescue.new(), report = Report {}
   rescue.push(first)
   report.drain(edit rescue)
@@ -137,12 +137,12 @@ test "bytes with no scan in them give no views and no end" (bytes: List<u8>) {
 }
 
 test "a header alone gives the geometry" {
-  header = scans.small_from_old_release()[..15]
+  header = scans.s_in_version_1()[..15]
   expect rescue_in_pieces(header, 1) == Report { geometry: small, story: "no end" }
 }
 
 test "a section of another geometry or section length is skipped" {
-  (first, second, third) = small_sections()
+  (first, second, third) = sections_of_s(memo: [])
   other = each(
     pack(Geometry { detectors: 3, views_per_turn: 9 }, noise(small, 40), 10),
     pack(small, noise(small, 40), 5),
@@ -153,7 +153,7 @@ test "a section of another geometry or section length is skipped" {
 }
 
 test "another scan's start or end doesn't hide this one, if it gave no views" {
-  (first, second, third) = small_sections()
+  (first, second, third) = sections_of_s(memo: [])
   geometry = each(small, Geometry { detectors: 5, views_per_turn: 9 })
   length = each(none, some(10))
   other =
@@ -163,8 +163,8 @@ test "another scan's start or end doesn't hide this one, if it gave no views" {
 }
 
 test "a file without sections is found among other bytes" {
-  old_file = scans.small_from_old_release()
-  expect story(concat(["junk", old_file[..40], old_file, "junk"])) == "0-24 end 25"
+  file = scans.s_in_version_1()
+  expect story(concat(["junk", file[..40], file, "junk"])) == "0-24 end 25"
 }
 
 test "a damaged section gives the views before its first damaged block" {
@@ -188,7 +188,7 @@ test "a whole copy of a damaged section gives the rest of it, and one from anoth
 }
 
 test "a block that has the right checksum but can't be decoded is missing too" {
-  var (first, second, third) = small_sections()
+  var (first, second, third) = sections_of_s(memo: [])
   second[58] = 9  // Its payload has ten views.
   second.store_le32(second.size - 4, crc.crc32(second.load_le32(54), second[58..second.size - 4]))
   expect story(first + second + third) == "0-9 lost 10-19 20-24 end 25"

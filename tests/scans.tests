@@ -4,20 +4,31 @@ import codec
 import random
 import rayscan { Encoder, Geometry, Memo, SectionLength }
 
-// The ticket's scan S has 25 of these views, in sections of 10.
 pub const small = Geometry { detectors: 3, views_per_turn: 8 }
 
 pub fn small_views(from: Size, to: Size) -> List<List<u16>> {
   List.filled_by(to - from, i => [u16(from + i), u16(100 + from + i), u16(200 + from + i)])
 }
 
-pub fn small_sections() -> (List<u8>, List<u8>, List<u8>) {
-  sections = pack(small, small_views(0, 25), 10)
+pub const settings: [u8] = "120 kV".bytes
+
+// Scan S is 25 small views in sections of 10, with `settings` for its memo. The arguments vary it.
+pub fn scan_s(memo: [u8] = settings, length: SectionLength? = 10, views: Size = 25) -> List<u8> {
+  pack_s(memo, length, views).join([])
+}
+
+// The third has the scan's end too.
+pub fn sections_of_s(memo: [u8] = settings) -> (List<u8>, List<u8>, List<u8>) {
+  sections = pack_s(memo, 10, 25)
   (sections[0], sections[1], sections[2])
 }
 
-// The same views, as the last release without sections packed them.
-pub fn small_from_old_release() -> List<u8> {
+fn pack_s(memo: [u8], length: SectionLength?, views: Size) -> List<List<u8>> {
+  pack(small, small_views(0, views), length, memo)
+}
+
+// S's views with no memo and no sections, which is version 1 of the format. Never pack these again.
+pub fn s_in_version_1() -> List<u8> {
   codec.from_hex(
     "52415953010300080000006aeb22da190000004d0000000f0000001604fe5400000000000000000000000f00000000"
       + "00000000000000000000000000000f000000098bb3940000000000000000000000070000000000000000000000"
@@ -25,8 +36,8 @@ pub fn small_from_old_release() -> List<u8> {
   ) else panic("this is hex")
 }
 
-// And in sections of 10, as the last release without memos did.
-pub fn small_sections_from_old_release() -> List<u8> {
+// The same in sections of 10, which is version 2.
+pub fn s_in_version_2() -> List<u8> {
   codec.from_hex(
     "52415953020300080000000a000000b50c83e70a0000003f0000000b0000001604fe54000000000000000b00"
       + "000000000000000000000000000b000000098bb3940000000000000007000000000000000000000000192083"

@@ -2,7 +2,7 @@
 
 import rayscan { Damaged, Decoder, Encoder, Geometry, Scan, decode, encode }
 import ../demo/phantom { Scanner }
-import ./scans { noise, pack, small, small_sections, small_views, wide, zeros }
+import ./scans { noise, pack, scan_s, sections_of_s, small, small_views, wide, zeros }
 
 // Returns the views that come out, and then any failure.
 fn unpack(file: [u8], piece_size: Int = 1 << 16) -> (List<List<u16>>, Damaged?) {
@@ -22,7 +22,7 @@ fn unpack(file: [u8], piece_size: Int = 1 << 16) -> (List<List<u16>>, Damaged?) 
 }
 
 test "a scan in sections unpacks to its views, from pieces of any size" {
-  (first, second, third) = small_sections()
+  (first, second, third) = sections_of_s(memo: [])
   expect unpack(first + second + third, each(1, 7, 1000)) == (small_views(0, 25), none)
 }
 
@@ -34,8 +34,8 @@ test "a scan of any length comes back in sections of any length, packed whole or
   expect decode(packed) == Scan { geometry: small, counts }
 }
 
-test "without a section length, the bytes are those of the last release" {
-  expect encode(small, small_views(0, 25).flat_map(view => view)) == scans.small_from_old_release()
+test "without a section length, the bytes are those saved in version 1" {
+  expect encode(small, small_views(0, 25).flat_map(view => view)) == scans.s_in_version_1()
 }
 
 test "a section is all in the output once its last view is added, even if it has several blocks" {
@@ -55,14 +55,14 @@ test "a view that's refused between two sections changes nothing" {
 }
 
 test "a section that's lost, zeroed, moved or from another scan stops the views before it" {
-  (first, second, third) = small_sections()
+  (first, second, third) = sections_of_s(memo: [])
   other = pack(small, noise(small, 10) + small_views(10, 25), 10)
   rest = each(third, zeros(second) + third, third + second, other[1] + third, other[1] + other[2])
   expect unpack(first + rest) == (small_views(0, 10), :corrupt(first.size))
 }
 
 test "a section that's repeated is refused" {
-  (first, second, third) = small_sections()
+  (first, second, third) = sections_of_s(memo: [])
   expect unpack(first + second + second + third)
     == (small_views(0, 20), :corrupt(first.size + second.size))
 }
@@ -82,7 +82,7 @@ test "any one section from another scan is refused, as is that scan's end" {
 }
 
 test "a scan in sections that's cut short, or has a byte changed or removed, is refused" {
-  packed = pack(small, small_views(0, 25), 10).join([])
+  packed = scan_s(memo: [])
   for at in 0..packed.size {
     expect decode(packed[..at]) fails Damaged.truncated
     expect decode(concat([packed[..at], [packed[at] ^ 0x10], packed[at + 1..]])) fails Damaged(_)
