@@ -1,9 +1,7 @@
 // Draws scans and damage to them, and checks the three ways to read against what was packed.
 
 import rayscan { Damaged, Geometry, decode }
-import ./ranges { open, read_range }
-import ./rescue { rescue_in_pieces }
-import ./scans { noise, pack }
+import ./helpers { noise, open, pack, read_range, rescue_in_pieces }
 
 type Few = Int where 1 <= it <= 6
 type FewViews = Int where 0 <= it <= 20

@@ -2,12 +2,9 @@
 
 import rayscan { Encoder, Geometry, decode, encode }
 import ../demo/phantom { Scanner }
+import ./helpers { centers }
 
-fn center_found(geometry: Geometry, counts: [u16]) -> F64? {
-  var encoder = Encoder.new(geometry), output = List<u8>()
-  for view in counts.chunks(geometry.detectors) { encoder.add(view, edit output) }
-  encoder.center()
-}
+fn center_found(geometry: Geometry, counts: [u16]) -> F64? { try centers(geometry, counts).last() }
 
 fn miss(scanner: Scanner, views: Size) -> F64 {
   found = center_found(scanner.geometry, scanner.scan(views)) else panic("no center was found")

@@ -4,7 +4,7 @@
 import rayscan { Geometry, Memo, Position, Scan, decode, encode }
 import ../demo/phantom { Scanner }
 import ./plain_decoder
-import ./ranges { open }
+import ./helpers { open }
 
 type FewDetectors = Int where 1 <= it <= 70
 type FewViews = Int where 1 <= it <= 9

@@ -1,9 +1,10 @@
 // Keeping a memo with a scan, and getting it back in each way of reading.
 
 import rayscan { Damaged, Decoder, Memo, Scan, decode, encode }
-import ./ranges { open, read_range }
-import ./rescue { rescue_in_pieces }
-import ./scans { noise, pack, scan_s, sections_of_s, settings, small, small_views, zeros }
+import ./helpers {
+  noise, open, pack, read_range, read_range_at_cost, rescue_in_pieces, rescued_exactly,
+  s_in_version_1, s_in_version_2, scan_s, sections_of_s, settings, small, small_views, zeros,
+}
 
 fn longest() -> List<u8> { List.filled_by(65_535, i => u8(i % 256)) }
 
@@ -20,11 +21,8 @@ fn memo_by_asking(file: [u8]) -> List<u8>? {
   scan.memo
 }
 
-// Checks that the pieces don't matter, and that the views are those of S.
-fn rescued(file: [u8]) -> (Text, List<u8>?) {
-  report = rescue_in_pieces(file, 1 << 30)
-  expect rescue_in_pieces(file, 1) == report and rescue_in_pieces(file, 61) == report
-  for (number, view) in report.views { expect [view] == small_views(number, number + 1) }
+fn story_and_memo(file: [u8]) -> (Text, List<u8>?) {
+  report = rescued_exactly(file)
   (report.story, report.memo)
 }
 
@@ -35,7 +33,7 @@ test "a memo comes back in each way of reading, packed whole or by the view" {
   expect file == scan_s(memo, length, views)
   expect decode(file) == Scan { geometry: small, counts, memo }
   expect memo_by_decoder(file) == memo
-  expect rescued(file) == (if views == 0 { "end 0" } else { "0-24 end 25" }, some(memo))
+  expect story_and_memo(file) == (if views == 0 { "end 0" } else { "0-24 end 25" }, some(memo))
 
   scan = open(file)
   expect (scan.geometry, scan.section_length, scan.views, scan.memo) == (small, length, views, memo)
@@ -61,11 +59,10 @@ test "a memo is stored once, in the first section" {
 
 test "with an empty memo or none, the bytes are those saved in versions 1 and 2" {
   counts = small_views(0, 25).flat_map(view => view)
-  (length, saved) =
-    each<(Int?, List<u8>)>((none, scans.s_in_version_1()), (some(10), scans.s_in_version_2()))
+  (length, saved) = each<(Int?, List<u8>)>((none, s_in_version_1()), (some(10), s_in_version_2()))
   expect scan_s([], length) == saved
   expect encode(small, counts, section_length: length) == saved
-  expect decode(saved).memo == [] and open(saved).memo == [] and rescued(saved).1 == some([])
+  expect decode(saved).memo == [] and open(saved).memo == [] and story_and_memo(saved).1 == some([])
 }
 
 test "a memo of 65,536 bytes is refused, with an error that says 65,535" {
@@ -107,8 +104,8 @@ test "a range is read past the longest memo, which is asked for once beyond its 
   expect read_range(file, 8, 4).views
     == [[8, 108, 208], [9, 109, 209], [10, 110, 210], [11, 111, 211]]
 
-  outcome = read_range(scan_s(longest()), 12, 1)
-  expect outcome.views == [[12, 112, 212]] and outcome.asked < 67_000
+  (outcome, asked) = read_range_at_cost(scan_s(longest()), 12, 1)
+  expect outcome.views == [[12, 112, 212]] and asked < 67_000
 }
 
 test "asking fails as damaged if the memo is changed or cut short" {
@@ -131,12 +128,12 @@ test "asking fails if the file's start was overwritten by a scan with another me
 test "a rescue doesn't find the memo without the first section, and needs no other" {
   memo = each(copy settings, [])
   (first, second, third) = sections_of_s(memo)
-  expect rescued(zeros(first) + second + third) == ("lost 0-9 10-24 end 25", none)
-  expect rescued(first + third) == ("0-9 lost 10-19 20-24 end 25", some(memo))
-  expect rescued(first) == ("0-9 no end", some(memo))
+  expect story_and_memo(zeros(first) + second + third) == ("lost 0-9 10-24 end 25", none)
+  expect story_and_memo(first + third) == ("0-9 lost 10-19 20-24 end 25", some(memo))
+  expect story_and_memo(first) == ("0-9 no end", some(memo))
 
   // This section comes too late, and is skipped.
-  expect rescued(second + first + third) == ("lost 0-9 10-24 end 25", none)
+  expect story_and_memo(second + first + third) == ("lost 0-9 10-24 end 25", none)
 }
 
 test "a whole copy of a damaged start gives the memo" {
@@ -144,22 +141,23 @@ test "a whole copy of a damaged start gives the memo" {
   file = scan_s(settings, length, views)
   var damaged = copy file[..min(file.size, 130)]
   damaged[20] ^= 1
-  expect rescued(damaged + file).1 == settings and rescued(file + damaged).1 == settings
+  expect story_and_memo(damaged + file).1 == settings
+    and story_and_memo(file + damaged).1 == settings
 }
 
 test "a rescue never takes the memo of another scan that gave no views" {
   (first, second, third) = sections_of_s()
   (memo, length) = (each("140 kV", "").bytes, each(none, some(10)))
   other = each(scan_s(memo, length, 0), copy scan_s(memo, length)[..each(22, 50)])
-  expect rescued(other + first + other + second + third + other) == ("0-24 end 25", settings)
-  expect rescued(other + second + third) == ("lost 0-9 10-24 end 25", none)
+  expect story_and_memo(other + first + other + second + third + other) == ("0-24 end 25", settings)
+  expect story_and_memo(other + second + third) == ("lost 0-9 10-24 end 25", none)
 }
 
 test "with no views, a rescue gives the memo that its end was packed with, or none" {
   (length, other) = (each(none, some(10)), scan_s("140 kV")[..50])
-  expect rescued(other + scan_s(settings, length, 0) + other) == ("end 0", settings)
-  expect rescued(other + scan_s(settings, length, 0)[1..]).1 is none
-  expect rescued(other + scan_s().last_items(70)) == ("lost 0-24 end 25", none)
+  expect story_and_memo(other + scan_s(settings, length, 0) + other) == ("end 0", settings)
+  expect story_and_memo(other + scan_s(settings, length, 0)[1..]).1 is none
+  expect story_and_memo(other + scan_s().last_items(70)) == ("lost 0-24 end 25", none)
 }
 
 // Its header and labels would be the first that a search came to, if they were stored as they are.
@@ -167,7 +165,7 @@ test "a memo that's a packed scan is never rescued in place of its own scan" {
   memo = pack(small, noise(small, 12), each(none, some(10), some(5)), each("", "140 kV")).join([])
   (first, second, third) = sections_of_s(memo)
   rest = second + third
-  expect rescued(first + rest) == ("0-24 end 25", memo)
+  expect story_and_memo(first + rest) == ("0-24 end 25", memo)
 
   for at in 0..first.size {
     for middle in [[first[at] ^ 1][..], []] {

@@ -3,21 +3,11 @@
 
 import math { tau }
 import random
-import rayscan { Encoder, Geometry }
+import rayscan { Geometry }
 import ../demo/phantom { Scanner }
+import ./helpers { centers }
 
 const usual = Geometry { detectors: 512, views_per_turn: 720 }
-
-// Returns the center after each view.
-fn centers(geometry: Geometry, counts: [u16]) -> List<F64?> {
-  var encoder = Encoder.new(geometry), output = List<u8>(), found = List<F64?>()
-  for view in counts.chunks(geometry.detectors) {
-    encoder.add(view, edit output)
-    found.push(encoder.center())
-  }
-
-  found
-}
 
 // An empty beam, whose detectors count `gain` for each photon, up to `ceiling`.
 data Beam { photons: F64, gain: F64, ceiling: Int = 65_535 }

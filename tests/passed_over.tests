@@ -2,14 +2,8 @@
 
 import crc
 import rayscan { Geometry }
-import ./rescue { Report, rescue_in_pieces }
-import ./scans { noise, pack, sections_of_s, settings, small, small_views, zeros }
-
-// Checks that the pieces don't matter.
-fn rescued(file: [u8]) -> Report {
-  report = rescue_in_pieces(file, 1 << 30)
-  expect rescue_in_pieces(file, 1) == report
-  report
+import ./helpers {
+  Report, noise, pack, rescued, sections_of_s, settings, small, small_views, zeros,
 }
 
 fn outcome(file: [u8]) -> (Text, Size?) {

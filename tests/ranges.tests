@@ -2,10 +2,9 @@
 
 import crc
 import rayscan { Damaged, Geometry, PastTheEnd, ScanFile }
-import ./scans { noise, pack, scan_s, sections_of_s, small, small_views, wide, zeros }
-
-pub fn open(file: [u8]) -> ScanFile {
-  ScanFile.open(file.size, (offset, size) => copy file[offset..offset + size])
+import ./helpers {
+  noise, open, pack, read_range, read_range_at_cost, s_in_version_1, scan_s, sections_of_s, small,
+  small_views, wide, zeros,
 }
 
 fn facts(file: [u8]) -> (Geometry, Int?, Int) {
@@ -19,7 +18,7 @@ test "a file gives its geometry, its section length and its number of views" {
 }
 
 test "so does a file without sections" {
-  expect facts(scans.s_in_version_1()) == (small, none, 25)
+  expect facts(s_in_version_1()) == (small, none, 25)
   views = each(0, 5)
   expect facts(pack(wide, noise(wide, views), none)[0]) == (wide, none, views)
 }
@@ -42,7 +41,7 @@ test "no changed byte gives a wrong answer about a file" {
 test "the end of another scan isn't taken for the file's own" {
   (first, second, third) = sections_of_s(memo: [])
   expect open(first + second + third + pack(small, [], 10)[0]) fails Damaged(:corrupt(_))
-  expect open(scans.s_in_version_1() + third) fails Damaged(:trailing_bytes(_))
+  expect open(s_in_version_1() + third) fails Damaged(:trailing_bytes(_))
 
   // This end is at the right offset, but has another geometry.
   other = pack(Geometry { detectors: 3, views_per_turn: 9 }, small_views(0, 2), 1)
@@ -52,34 +51,11 @@ test "the end of another scan isn't taken for the file's own" {
 }
 
 test "a file that's shorter than its size is cut short" {
-  file = scans.s_in_version_1()
+  file = s_in_version_1()
   expect ScanFile.open(
     file.size + 1,
     (offset, size) => copy file[offset..].first_items(size),
   ) fails Damaged.truncated
-}
-
-// What reading a range came to, and how many bytes it asked for.
-pub data Outcome { views: List<List<u16>> = [], damage: Damaged? = none, asked: Int = 0 }
-
-fn Outcome.fetch(edit self, file: [u8], offset: Size, size: Size) -> List<u8> {
-  @asked += size
-  copy file[offset..offset + size]
-}
-
-pub fn read_range(file: [u8], first: Size, count: Size) -> Outcome fails PastTheEnd {
-  var outcome = Outcome {}
-  {
-    scan = ScanFile.open(file.size, (offset, size) => outcome.fetch(file, offset, size))
-    var range = scan.range(first, count, (offset, size) => outcome.fetch(file, offset, size))
-    while range.next((offset, size) => outcome.fetch(file, offset, size)) is some(view) {
-      outcome.views.push(view)
-    }
-  } catch Damaged(damage) {
-    outcome.damage = damage
-  }
-
-  outcome
 }
 
 fn range_of(file: [u8], first: Size, count: Size) -> List<List<u16>> {
@@ -89,7 +65,7 @@ fn range_of(file: [u8], first: Size, count: Size) -> List<List<u16>> {
 }
 
 test "a range may cross sections or be empty but can't pass the end, in versions 1 and 2" {
-  file = each(scan_s(memo: []), scans.s_in_version_1())
+  file = each(scan_s(memo: []), s_in_version_1())
   expect range_of(file, 8, 4) == [[8, 108, 208], [9, 109, 209], [10, 110, 210], [11, 111, 211]]
   expect range_of(file, 25, 0) == []
   expect range_of(file, 24, 2) fails PastTheEnd { views: 25 }
@@ -193,9 +169,9 @@ test "a range of a file of several mebibytes asks for little more than its secti
   views = noise(wide, 60)
   sections = pack(wide, views, 4)
   number = each(0, 7, 14)
-  outcome = read_range(sections.join([]), 4 * number + 3, 1)
+  (outcome, asked) = read_range_at_cost(sections.join([]), 4 * number + 3, 1)
   expect outcome.views == [views[4 * number + 3]]
-  expect outcome.asked < sections[number].size + 70_000
+  expect asked < sections[number].size + 70_000
 }
 
 // Makes up the label of a file that has a section in every 128 bytes.
@@ -211,8 +187,8 @@ fn made_up_label(section: u64) -> List<u8> {
   bytes
 }
 
-fn Outcome.fetch_made_up(edit self, offset: Size, size: Size) -> List<u8> {
-  @asked += size
+fn fetch_made_up(offset: Size, size: Size, edit asked: Int) -> List<u8> {
+  asked += size
   bytes = if offset == 0 { pack(small, [], 1)[0] } else { made_up_label(u64(offset / 128)) }
   copy bytes[..size]
 }
@@ -220,9 +196,9 @@ fn Outcome.fetch_made_up(edit self, offset: Size, size: Size) -> List<u8> {
 // The way from the last label to the first is longest when the count is all ones.
 test "finding a section takes under a tenth of a mebibyte, even in a file of 64 PiB" {
   views = (1 << 49) - 1
-  var outcome = Outcome {}
-  scan = ScanFile.open(128 * views + 70, (offset, size) => outcome.fetch_made_up(offset, size))
+  var asked = 0
+  scan = ScanFile.open(128 * views + 70, (offset, size) => fetch_made_up(offset, size, edit asked))
   first = each(1, 2, (1 << 47) + 1, (1 << 48) + 1, views - 1)
-  _ = scan.range(first, 1, (offset, size) => outcome.fetch_made_up(offset, size))
-  expect scan.views == views and outcome.asked < 100_000
+  _ = scan.range(first, 1, (offset, size) => fetch_made_up(offset, size, edit asked))
+  expect scan.views == views and asked < 100_000
 }

@@ -1,8 +1,7 @@
 // A file that's replaced by another scan while it's being read.
 
 import rayscan { Damaged, Geometry, ScanFile }
-import ./ranges { Outcome }
-import ./scans { noise, pack, scan_s, small_views }
+import ./helpers { Outcome, noise, pack, read_views, scan_s, small_views }
 
 // The first `fetches_left` fetches get the bytes of `before`, and the rest those of `after`.
 data ReplacedFile { before: List<u8>, after: List<u8>, fetches_left: Int = Int.max_value() }
@@ -18,17 +17,7 @@ fn ReplacedFile.open(edit self) -> ScanFile {
 }
 
 fn ReplacedFile.read(edit self, scan: ScanFile, first: Size, count: Size) -> Outcome {
-  var outcome = Outcome {}
-  {
-    var range = scan.range(first, count, (offset, size) => @fetch(offset, size))
-    while range.next((offset, size) => @fetch(offset, size)) is some(view) {
-      outcome.views.push(view)
-    }
-  } catch Damaged(damage) {
-    outcome.damage = damage
-  }
-
-  outcome
+  read_views(scan, first, count, (offset, size) => @fetch(offset, size))
 }
 
 // It differs from S in its geometry, its section length or its memo.

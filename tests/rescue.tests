@@ -1,62 +1,14 @@
 // Rescuing the views of a damaged file.
 
 import crc
-import rayscan { Encoder, Gap, Geometry, Rescue }
-import ./scans { noise, pack, scan_s, sections_of_s, small, small_views, wide, zeros }
-
-// `story` tells what was reported, as in "0-9 lost 10-19 20-24 end 25".
-pub data Report {
-  geometry: Geometry? = none,
-  views: List<(Int, List<u16>)> = [],
-  story: Text = "",
-  memo: List<u8>? = none,
-  passed_over: Size? = none,
+import rayscan { Encoder, Geometry, Rescue }
+import ./helpers {
+  Report, noise, pack, rescue_in_pieces, rescued_exactly, s_in_version_1, scan_s, sections_of_s,
+  small, small_views, wide, zeros,
 }
 
-fn Report.drain(edit self, edit rescue: Rescue) {
-  while rescue.next() is some(rescued) {
-    // The geometry and the memo are known from the first answer on, and never change.
-    if @story == "" { (@geometry, @memo) = (rescue.geometry(), rescue.memo()) }
-    expect rescue.geometry() == @geometry and rescue.memo() == @memo
-
-    match rescued {
-      :view(number, view) => {
-        if @story.ends_with("-{number - 1} ") and @views.last()?.0 == number - 1 {
-          @story = "{@story.trim_suffix("{number - 1} ")}{number} "
-        } else {
-          @story.add("{number}-{number} ")
-        }
-
-        @views.push((number, view))
-      }
-      :missing(Gap { first, last }) => @story.add("lost {first}-{last} ")
-      :end(views) => @story.add("end {views}")
-      :end_not_found => @story.add("no end")
-    }
-  }
-
-  expect rescue.memo() == @memo
-}
-
-pub fn rescue_in_pieces(file: [u8], piece_size: Int) -> Report {
-  var rescue = Rescue.new(), report = Report {}
-  for piece in file.chunks(piece_size) {
-    rescue.push(piece)
-    report.drain(edit rescue)
-  }
-
-  rescue.finish()
-  report.drain(edit rescue)
-  report.passed_over = rescue.passed_over()
-  report
-}
-
-// Checks that the pieces don't matter, and that each view is the one of that number in `views`.
 fn story(file: [u8], views: [List<u16>] = small_views(0, 30)) -> Text {
-  report = rescue_in_pieces(file, 1 << 30)
-  expect rescue_in_pieces(file, 1) == report and rescue_in_pieces(file, 61) == report
-  for (number, view) in report.views { expect view == views[number] }
-  report.story
+  rescued_exactly(file, views).story
 }
 
 test "an intact scan is all rescued, even one with no views or no sections" {
@@ -66,7 +18,7 @@ test "an intact scan is all rescued, even one with no views or no sections" {
 
   empty = pack(small, [], length)[0]
   expect story(empty) == "end 0" and rescue_in_pieces(empty, 7).geometry == small
-  expect story(scans.s_in_version_1()) == "0-24 end 25"
+  expect story(s_in_version_1()) == "0-24 end 25"
 }
 
 test "a section that's removed or zeroed is reported as missing" {
@@ -137,7 +89,7 @@ test "bytes with no scan in them give no views and no end" (bytes: List<u8>) {
 }
 
 test "a header alone gives the geometry" {
-  header = scans.s_in_version_1()[..15]
+  header = s_in_version_1()[..15]
   expect rescue_in_pieces(header, 1) == Report { geometry: small, story: "no end" }
 }
 
@@ -163,7 +115,7 @@ test "another scan's start or end doesn't hide this one, if it gave no views" {
 }
 
 test "a file without sections is found among other bytes" {
-  file = scans.s_in_version_1()
+  file = s_in_version_1()
   expect story(concat(["junk", file[..40], file, "junk"])) == "0-24 end 25"
 }
 

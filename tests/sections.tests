@@ -2,7 +2,9 @@
 
 import rayscan { Damaged, Decoder, Encoder, Geometry, Scan, decode, encode }
 import ../demo/phantom { Scanner }
-import ./scans { noise, pack, scan_s, sections_of_s, small, small_views, wide, zeros }
+import ./helpers {
+  noise, pack, s_in_version_1, scan_s, sections_of_s, small, small_views, wide, zeros,
+}
 
 // Returns the views that come out, and then any failure.
 fn unpack(file: [u8], piece_size: Int = 1 << 16) -> (List<List<u16>>, Damaged?) {
@@ -35,7 +37,7 @@ test "a scan of any length comes back in sections of any length, packed whole or
 }
 
 test "without a section length, the bytes are those saved in version 1" {
-  expect encode(small, small_views(0, 25).flat_map(view => view)) == scans.s_in_version_1()
+  expect encode(small, small_views(0, 25).flat_map(view => view)) == s_in_version_1()
 }
 
 test "a section is all in the output once its last view is added, even if it has several blocks" {
