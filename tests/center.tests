@@ -1,8 +1,8 @@
 // Finding the center of rotation, as a user of the package sees it.
 
-import rayscan { Encoder, Geometry, decode, encode }
+import rayscan { Encoder, Geometry, Memo, decode, encode }
 import ../demo/phantom { Scanner }
-import ./helpers { centers }
+import ./helpers { centers, settings, small, small_views }
 
 fn center_found(geometry: Geometry, counts: [u16]) -> F64? { try centers(geometry, counts).last() }
 
@@ -136,4 +136,14 @@ test "a center that's given is kept" {
   }
 
   expect encoder.center() == 12.5
+}
+
+test "a center that's given is rounded to a 256th of a detector, and outlasts each section" {
+  (given, kept) = each((259.3, 259.30078125), (0.001, 0.0))
+  var encoder = Encoder.new(small, given, 10, Memo.new(settings)), output = List<u8>()
+  expect encoder.center() == kept
+  for view in small_views(0, 25) {
+    encoder.add(view, edit output)
+    expect encoder.center() == kept
+  }
 }

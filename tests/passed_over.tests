@@ -1,9 +1,10 @@
 // A rescue says where it first passed over an intact section, and another can start from there.
 
 import crc
-import rayscan { Geometry }
+import rayscan { Encoder, Geometry }
 import ./helpers {
-  Report, noise, pack, rescued, sections_of_s, settings, small, small_views, zeros,
+  Report, noise, pack, rescued, rescued_exactly, scan_s, sections_of_s, settings, small,
+  small_views, wide, zeros,
 }
 
 fn outcome(file: [u8]) -> (Text, Size?) {
@@ -36,6 +37,48 @@ test "sections that come after a later one are passed over, and a second rescue 
     story: "0-19 no end",
     memo: settings,
   }
+}
+
+test "sections in reverse order take a rescue each" {
+  (first, second, third) = sections_of_s()
+  expect (first.size, second.size, third.size) == (104, 133, 191)
+  (file, views) = (third + second + first, small_views(0, 25))
+  expect rescued(file) == Report {
+    geometry: small,
+    views: numbered(views, 20, 25),
+    story: "lost 0-19 20-24 end 25",
+    passed_over: 191,
+  }
+
+  expect rescued(file[191..]) == Report {
+    geometry: small,
+    views: numbered(views, 10, 20),
+    story: "lost 0-9 10-19 no end",
+    passed_over: 133,
+  }
+
+  expect rescued(file[324..]) == Report {
+    geometry: small,
+    views: numbered(views, 0, 10),
+    story: "0-9 no end",
+    memo: settings,
+  }
+}
+
+test "a longer scan that follows is passed over, up to its first section that's all new" {
+  (views, story) = each((28, "0-24 end 25"), (40, "0-24 lost 25-29 30-39 end 40"))
+  report = rescued_exactly(scan_s() + scan_s(views: views), small_views(0, views))
+  expect (report.story, report.passed_over) == (story, 428)
+}
+
+test "a whole file after its own first block is passed over, unless that block is cut short" {
+  views = List.filled_by(6, number => List.filled(wide.detectors, u16(1000 + number)))
+  var encoder = Encoder.new(wide, section_length: 6), start = List<u8>()
+  for view in views[..2] { encoder.add(view, edit start) }
+
+  (size, passed_over) = each<(Size, Size?)>((start.size, start.size), (start.size - 1, none))
+  report = rescued_exactly(start[..size] + pack(wide, views, 6).join([]), views)
+  expect (report.story, report.passed_over) == ("0-5 end 6", passed_over)
 }
 
 // A section's first view is stored with 12 bits of each count as they are, after one other bit. So

@@ -1,10 +1,10 @@
 // Rescuing the views of a damaged file.
 
 import crc
-import rayscan { Encoder, Geometry, Rescue }
+import rayscan { Damaged, Encoder, Geometry, Rescue, decode }
 import ./helpers {
-  Report, noise, pack, rescue_in_pieces, rescued_exactly, s_in_version_1, scan_s, sections_of_s,
-  small, small_views, wide, zeros,
+  Report, noise, open, pack, rescue_in_pieces, rescued, rescued_exactly, s_in_version_1, scan_s,
+  sections_of_s, settings, small, small_views, wide, zeros,
 }
 
 fn story(file: [u8], views: [List<u16>] = small_views(0, 30)) -> Text {
@@ -91,6 +91,23 @@ test "bytes with no scan in them give no views and no end" (bytes: List<u8>) {
 test "a header alone gives the geometry" {
   header = s_in_version_1()[..15]
   expect rescue_in_pieces(header, 1) == Report { geometry: small, story: "no end" }
+}
+
+test "the first section gives nothing but the geometry until its last byte" {
+  expect rescued(scan_s()[..103]) == Report { geometry: small, story: "no end" }
+  report = rescued_exactly(scan_s()[..104])
+  expect (report.story, report.memo, report.passed_over) == ("0-9 no end", settings, none)
+}
+
+test "only a rescue accepts a byte after the end" {
+  file = scan_s() + [0]
+  expect decode(file) fails Damaged.trailing_bytes(428)
+  expect "{Damaged.trailing_bytes(428)}" == "there's more data after the scan, at byte 428"
+  expect open(file) fails Damaged.truncated
+  expect "{Damaged.truncated}" == "the scan is cut short"
+
+  report = rescued_exactly(file)
+  expect (report.story, report.memo, report.passed_over) == ("0-24 end 25", settings, none)
 }
 
 test "a section of another geometry or section length is skipped" {

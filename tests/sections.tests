@@ -116,3 +116,22 @@ test "sections of a turn cost under 2%, start without the opposite view and keep
   // What's reported after a section's last view is still about that view.
   expect used[719]
 }
+
+test "a section needs two views past half a turn for a center, and three for the opposite view" {
+  (length, first_centered, first_opposite) =
+    each<(Int, Int?, Int?)>((361, none, none), (362, 361, none), (363, 361, 362))
+  scanner = Scanner { geometry: Geometry { detectors: 512, views_per_turn: 720 }, center: 259.3 }
+  var encoder = Encoder.new(scanner.geometry, section_length: length), packed = List<u8>()
+  var used = List<Bool>()
+  for number in 0..2 * 720 {
+    encoder.add(scanner.view(number), edit packed)
+    used.push(encoder.opposite_use().has(true))
+    if first_centered is some(first) and number >= first {
+      expect encoder.center() is some(center) and (center - 259.3).abs() < 0.2
+    } else {
+      expect encoder.center() is none
+    }
+  }
+
+  expect used.find(true) == first_opposite
+}
