@@ -6,10 +6,10 @@
 // The file may be replaced between any two fetches. So each header or label is compared with the
 // header that `open` read, and each block's checksum shows that it follows one of those.
 
+import ./block_views { views_of }
 import ./container { Block, BlockReader, Damaged, Geometry, Header, Layout, SectionLength }
 import ./labels { Label }
 import ./memos
-import ./rayscan
 import ./views { ViewCoder }
 
 // Blocks are fetched in pieces of this size.
@@ -213,7 +213,7 @@ pub fn RangeReader.next<E>(edit self, fetch: fn(Size, Size) -> List<u8> fails E)
 fn RangeReader.read_block<E>(edit self, fetch: fn(Size, Size) -> List<u8> fails E)
     fails Damaged | E {
   block = @feed.next(fetch) else fail Damaged.truncated
-  @ready = rayscan.views_of(block, edit @coder) else fail Damaged.corrupt(block.offset)
+  @ready = views_of(block, edit @coder) else fail Damaged.corrupt(block.offset)
   while @to_skip > 0 and @ready.pop_front() is not none { @to_skip -= 1 }
 }
 

@@ -12,17 +12,23 @@ must not panic
 part proofs/rayscan
 
 import system
-import ./coding/streams { Payload, Place, Reader, Writer }
-import ./container { Block, BlockReader, BlockWriter, File, Frame, Header, Layout }
+import ./block_views { fit_one_block, views_of }
+import ./coding/streams { Payload, Place, Writer }
+import ./container { Block, BlockReader, BlockWriter, File, Header, Layout }
 import ./labels { Labeler }
-import ./memos { StoredMemo }
+import ./memos
 import ./prediction/center { CenterFinder }
 import ./prediction/mirror { Center }
 import ./prediction/predictor { Predictor }
 import ./prediction/rows
+import ./proofs/packings {
+  Packed, Packing, block_is_next, counts_in, first_blocks, first_counts, frames_of, is_a_packing,
+  is_packed, model_after, one_more_block, one_more_label, one_more_shot, progress_after, views_in,
+  views_shot,
+}
 import ./ranges
 import ./rescue
-import ./views { Model, Progress, Shot, ViewCoder, max_view_bits }
+import ./views { Model, Shot, ViewCoder, max_view_bits }
 
 pub type Geometry = container.Geometry
 pub type Detectors = container.Detectors
@@ -327,11 +333,6 @@ pub type Decoder {
   claim @ready.size == 0
     or (@blocks.layout() is some(layout) and fit_one_block(@ready.items(), layout.geometry))
 
-internal spec fn fit_one_block(views: [List<u16>], geometry: Geometry) -> Bool {
-  views.size * geometry.detectors <= 65_536
-    and every view in views { view.size == geometry.detectors }
-}
-
 pub fn Decoder.new() -> Decoder {
   claim result.blocks.received == [] and result.returned == [] and result.is_intact()
 
@@ -497,73 +498,6 @@ fn Decoder.read_block(edit self) -> Bool fails Damaged {
   @ready = views_of(block, edit coder) else fail :corrupt(block.offset)
   @coder = coder
   true
-}
-
-// A label has no views, and starts the coder afresh.
-internal fn views_of(block: Block, edit coder: ViewCoder) -> Deque<List<u16>>? {
-  // With another geometry, a block can decode to counts that nobody packed.
-  proved require block.geometry == coder.geometry()
-  spec start = (old coder).model()
-  claim coder.geometry() == (old coder).geometry()
-  claim result is none or block.is_label() or block.payload.size >= streams.least_payload_size
-  claim if result is some(views) {
-    views.size == block.views and every view in views { view.size == coder.geometry().detectors }
-  }
-
-  claim every packed: Packed {
-    if packed.is_next(block, start) {
-      result is some(found)
-        and found.items() == views_shot(packed.shots)
-        and packed.model_after(start) == some(coder.model())
-    }
-  } by {
-    if block.is_label() {
-      label_comes_apart(packed, start)
-    } else {
-      block_comes_apart(packed, start)
-    }
-
-    prove packed.shots[..packed.shots.size] == packed.shots
-  }
-
-  if block.is_label() {
-    coder = ViewCoder.new(coder.geometry())
-    return Deque()
-  }
-
-  var reader = try Reader.open(block.payload)
-  var decoded = Deque<List<u16>>()
-  for count in 0..block.views {
-    invariant coder.geometry() == (old coder).geometry() and decoded.size == count
-    invariant every view in decoded { view.size == coder.geometry().detectors }
-    invariant every packed: Packed {
-      if packed.is_next(block, start) {
-        Payload.of(block.payload) == some(reader.payload())
-          and packed.is_read_up_to(count, start, coder.model().at(reader.place()), decoded.items())
-      }
-    }
-
-    spec now = coder.model().at(reader.place())
-    prove every packed: Packed {
-      if packed.is_next(block, start) {
-        count < packed.shots.size
-          and now.has_next(packed.shots[count], reader.payload())
-          and now.after(packed.shots[count]) is some(next)
-          and packed.is_read_up_to(
-            count + 1,
-            start,
-            next,
-            decoded.items() + [packed.shots[count].view],
-          )
-      }
-    } by {
-      shot_is_next(packed, count, start, now, decoded.items())
-    }
-
-    decoded.push_back(try coder.read(edit reader))
-  }
-
-  if reader.is_finished() { decoded } else { none }
 }
 
 // `counts` has one view after another.

@@ -1,7 +1,7 @@
 // Gets every view that can be vouched for out of a damaged scan.
 
+import ./block_views { fit_one_block, views_of }
 import ./container { Geometry }
-import ./rayscan
 import ./salvage { Find, Point, Salvager }
 import ./views { ViewCoder }
 
@@ -39,7 +39,7 @@ pub type Rescue {
 
   // No more than one block of views is held back.
   claim @ready.size == 0
-    or (@reached is some(point) and rayscan.fit_one_block(@ready.items(), point.layout.geometry))
+    or (@reached is some(point) and fit_one_block(@ready.items(), point.layout.geometry))
   claim if @coder is some(coder) { @reached?.layout.geometry == coder.geometry() }
   claim @reached is none or @salvager.is_under_way()
 
@@ -160,7 +160,7 @@ fn Rescue.consider(edit self, find: Find) -> Bool {
   }
 
   var coder = @coder.take() else return true
-  @ready = rayscan.views_of(find.block, edit coder) else return false
+  @ready = views_of(find.block, edit coder) else return false
   if @reached is none { @found_memo = @salvager.memo_of(find) }
   (@coder, @reached) = (coder, find.end)
   if @end is some(end) and not may_follow(end, @reached) { @end = none }
@@ -174,7 +174,7 @@ fn Rescue.pass_over(edit self, find: Find) -> Bool {
 
   if @first_passed_over is not none or find.section_offset is none { return true }
   var coder = ViewCoder.new(find.block.geometry)
-  if rayscan.views_of(find.block, edit coder) is none { return false }
+  if views_of(find.block, edit coder) is none { return false }
   @first_passed_over = find.section_offset
   true
 }
