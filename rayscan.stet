@@ -9,25 +9,15 @@ pub module
 // This covers every module of the package, so no scan or file can crash its caller.
 must not panic
 
-part proofs/rayscan
-
 import system
-import ./coding/streams { Payload, Place, Writer }
-import ./container { BlockWriter, File, Header, Layout }
+import ./container
 import ./decoding { is_whole_file, max_expansion }
-import ./labels { Labeler }
+import ./encoding
 import ./memos
-import ./prediction/center { CenterFinder }
-import ./prediction/mirror { Center }
-import ./prediction/predictor { Predictor }
 import ./prediction/rows
-import ./proofs/packings {
-  Packed, Packing, counts_in, first_counts, frames_of, is_a_packing, is_packed, model_after,
-  one_more_block, one_more_label, one_more_shot, progress_after, views_in, views_shot,
-}
+import ./proofs/packings { Packing, counts_in, first_counts, is_packed }
 import ./ranges
 import ./rescue
-import ./views { Shot, ViewCoder, max_view_bits }
 
 pub type Geometry = container.Geometry
 pub type Detectors = container.Detectors
@@ -35,6 +25,9 @@ pub type ViewsPerTurn = container.ViewsPerTurn
 pub type SectionLength = container.SectionLength
 pub type Memo = memos.Memo
 pub type MemoTooLong = memos.MemoTooLong
+pub type Position = encoding.Position
+pub type Encoder = encoding.Encoder
+pub type WrongWidth = encoding.WrongWidth
 pub type Decoder = decoding.Decoder
 pub type Damaged = container.Damaged
 pub type ScanFile = ranges.ScanFile
@@ -44,20 +37,8 @@ pub type Rescue = rescue.Rescue
 pub type Rescued = rescue.Rescued
 pub type Gap = rescue.Gap
 
-// A place on the detector row. The middle of the first detector is 0.0, and of the second 1.0.
-pub type Position = F64 where 0.0 <= it <= 65_535.0
-
 // Detectors are predicted in regions of this many.
 pub const region_size = rows.region_size
-
-// A view didn't have one count for each detector.
-pub data WrongWidth { counts: Size, detectors: Detectors }
-
-WrongWidth is Shown {
-  fn text(self) -> Text {
-    "a view has {@counts} counts, but there are {@detectors} detectors"
-  }
-}
 
 // The counts of a scan would take more memory than the caller allowed.
 pub data TooLarge { max_bytes: Size }
@@ -68,241 +49,19 @@ TooLarge is Shown {
   }
 }
 
-pub unique type Encoder {
-  layout: Layout,
-  given_center: Center?,
-  finder: CenterFinder,
-  coder: ViewCoder,
-  blocks: BlockWriter,
-  labeler: Labeler?,
-
-  // The block that's being filled.
-  writer: Writer,
-  views_in_block: u32,
-
-  // What went into the blocks that have been written, and into that one.
-  packed: ProofOnly<List<Packed>> = proof_only([]),
-  shots: ProofOnly<List<Shot>> = proof_only([]),
-} where coder.predictor.detectors == layout.geometry.detectors
-  claim @is_on_course()
-  claim @blocks.header.layout == @layout and @coder.geometry() == @layout.geometry
-  claim @labeler?.section_length == @layout.section_length
-  claim if @labeler is some(labeler) { @is_counted_by(labeler) }
-
-  // Once a section's last view is added, none of it is held back.
-  claim not @is_between_sections() or @views_in_block == 0
-
-  // No more than one block of output is held back.
-  claim @views_in_block < container.views_per_block(@layout.geometry)
-  claim @writer.bits_used() <= @views_in_block * max_view_bits(@layout.geometry.detectors)
-
-// The center of rotation is estimated unless you give one. A wrong one only costs space. With a
-// section length, each run of that many views is packed so that it can be read without the others.
-// A memo is stored once, as part of the first section.
-pub fn Encoder.new(
-  geometry: Geometry,
-  center: Position? = none,
-  section_length: SectionLength? = none,
-  memo: Memo = Memo.empty(),
-) -> Encoder {
-  claim result.layout == Layout { geometry, section_length }
-  claim memos.restored(result.blocks.header.memo) == memo.bytes
-  claim every byte in result.blocks.header.memo { byte != 0 }
-  claim result.added() == [] and result.written() == []
-
-  (layout, stored_memo) = (Layout { geometry, section_length }, memos.store(memo))
-  Encoder {
-    layout,
-    given_center: center.map(position => in_steps(position)),
-    finder: CenterFinder.new(),
-    coder: ViewCoder.new(geometry),
-    blocks: BlockWriter.new(Header { layout, memo: stored_memo }),
-    labeler: section_length.map(length => Labeler.new(geometry, length, stored_memo)),
-    writer: Writer.new(),
-    views_in_block: 0,
-  }
-}
-
-fn in_steps(position: Position) -> Center {
-  steps = (position * F64(mirror.steps_per_detector)).round()
-  prove 0.0 <= steps <= 16_777_000.0
-  steps.to_int() else never
-}
-
-// Packs the next view, and appends any bytes that are ready to `output`. You may save and clear
-// those between calls. A view that's refused changes nothing.
-pub fn Encoder.add(edit self, view: [u16], edit output: List<u8>) fails WrongWidth {
-  claim fails == (view.size != old @layout.geometry.detectors)
-  claim if fails { identical(self, old self) and output == old output }
-  claim if succeeds {
-    @added() == (old self).added() + [view] and @blocks.header == old @blocks.header
-  }
-
-  claim (old output).is_prefix_of(output)
-    and @written() == (old self).written() + output[old output.size..]
-
-  // The caller is told that the opposite view was used exactly where it had been doing better, and
-  // then both predictions are scored on this view.
-  claim if succeeds {
-    every number, was_used in @opposite_use() {
-      was_used == (old self).next_predictor().opposite_leads(number)
-    }
-  }
-
-  claim if succeeds {
-    @coder.predictor.is_scored((old self).next_predictor(), view)
-  }
-
-  if view.size != @layout.geometry.detectors {
-    fail WrongWidth { counts: view.size, detectors: @layout.geometry.detectors }
-  }
-
-  @start_section_if_due(edit output)
-  @add_to_section(view, edit output)
-}
-
-fn Encoder.add_to_section(edit self, view: [u16], edit output: List<u8>) {
-  require view.size == @layout.geometry.detectors
-  proved require not @is_section_full()
-  claim @added() == (old self).added() + [view] and @blocks.header == old @blocks.header
-  claim (old output).is_prefix_of(output)
-    and @written() == (old self).written() + output[old output.size..]
-  claim every number, was_used in @opposite_use() {
-    was_used == (old @coder).predictor.opposite_leads(number)
-  }
-
-  claim @coder.predictor.is_scored((old @coder).predictor, view)
-
-  if @given_center is none { @finder.observe(view, @coder.predictor.history) }
-  center = @known_center() else mirror.middle(view.size)
-  @coder.write(view, center, edit @writer)
-  @shots = proof_only(@shots + [Shot { view, center }])
-  proof one_more_shot(
-    @layout.geometry,
-    @packed,
-    old @shots,
-    Shot { view, center },
-    (old @coder).model().at((old @writer).place()),
-    @coder.model().at(@writer.place()),
-  )
-  @views_in_block += 1
-  ends_section = if edit @labeler is some(labeler) { labeler.count_view() } else { false }
-  if ends_section or @views_in_block == container.views_per_block(@layout.geometry) {
-    spec end = @coder.model().at(@writer.place())
-    end_block(edit @views_in_block, edit @writer, edit @blocks, edit output)
-    spec block = Packed { shots: @shots, frame: @blocks.frames[@packed.size] }
-    proof one_more_block(@layout.geometry, @packed, block, end)
-    @packed = proof_only(@packed + [block])
-    @shots = proof_only([])
-  }
-}
-
-// If a section has just been filled, this writes the next one's label, and starts to predict
-// afresh.
-fn Encoder.start_section_if_due(edit self, edit output: List<u8>) {
-  claim @added() == (old self).added()
-    and @blocks.header == old @blocks.header
-    and not @is_section_full()
-  claim @coder.predictor == (old self).next_predictor()
-  claim (old output).is_prefix_of(output)
-    and @written() == (old self).written() + output[old output.size..]
-
-  edit labeler = @labeler else return
-  if not labeler.is_full() { return }
-  write_label(edit labeler, edit @blocks, edit output)
-  @coder = ViewCoder.new(@layout.geometry)
-  spec label = Packed { shots: [], frame: @blocks.frames[@packed.size] }
-  proof one_more_label(@layout.geometry, @packed, label, (old @coder).model())
-  @packed = proof_only(@packed + [label])
-}
-
-fn write_label(edit labeler: Labeler, edit blocks: BlockWriter, edit output: List<u8>) {
-  claim labeler.views_in_section == 0 and labeler.section_length == old labeler.section_length
-  claim (old output).is_prefix_of(output)
-    and blocks.written() == (old blocks).written() + output[old output.size..]
-  claim blocks.frames.last() is some(frame)
-    and blocks.frames == old blocks.frames + [frame]
-    and frame.views == 0
-    and frame.payload.size == container.label_size
-
-  blocks.start(edit output)
-  blocks.add(0, labeler.next(blocks.offset, blocks.checksum).payload(), edit output)
-}
-
-// Returns the center of rotation that you gave, or the latest estimate. There's no estimate until a
-// shadow has been seen from both sides, which takes just over half a turn within one section. Blank
-// views and new sections leave it as it was.
-pub fn Encoder.center(self) -> F64? {
-  @known_center().map(steps => F64(steps) / F64(mirror.steps_per_detector))
-}
-
-fn Encoder.known_center(self) -> Center? { @given_center else @finder.estimate }
-
-// Says for each region of detectors whether the opposite view helped to predict the latest view.
-pub fn Encoder.opposite_use(self) -> List<Bool> {
-  claim result.size == @layout.geometry.detectors.ceil_div(region_size)
-
-  @coder.predictor.opposite_use()
-}
-
-// Appends the rest of the packed scan to `output`. Without that, the scan counts as cut short.
-pub fn Encoder.finish(take self, edit output: List<u8>) {
-  claim (old output).is_prefix_of(output)
-  claim is_packed(@written() + output[old output.size..], @blocks.header, @added())
-
-  spec var blocks: List<Packed> = @packed
-  spec (written, added) = (@written(), @added())
-  if @views_in_block > 0 {
-    spec end = @coder.model().at(@writer.place())
-    end_block(edit @views_in_block, edit @writer, edit @blocks, edit output)
-    spec block = Packed { shots: @shots, frame: @blocks.frames[blocks.size] }
-    proof one_more_block(@layout.geometry, blocks, block, end)
-    spec blocks = blocks + [block]
-  }
-
-  prove model_after(@layout.geometry, blocks) == some(@coder.model())
-  if edit @labeler is some(labeler) {
-    write_label(edit labeler, edit @blocks, edit output)
-    spec label = Packed { shots: [], frame: @blocks.frames[blocks.size] }
-    proof one_more_label(@layout.geometry, blocks, label, @coder.model())
-    spec blocks = blocks + [label]
-  }
-
-  @blocks.finish(edit output)
-  proof is_a_packing(
-    Packing { layout: @layout, stored_memo: @blocks.header.memo, blocks },
-    written + output[old output.size..],
-    added,
-  )
-}
-
-fn end_block(
-  edit views_in_block: u32,
-  edit writer: Writer,
-  edit blocks: BlockWriter,
-  edit output: List<u8>,
-) {
-  proved require views_in_block <= container.views_per_block(blocks.header.layout.geometry)
-  proved require writer.bits_used()
-    <= views_in_block * max_view_bits(blocks.header.layout.geometry.detectors)
-  proved require views_in_block > 0
-  claim views_in_block == 0 and writer.bits_used() == 0 and writer.place() == Place.start()
-  claim (old output).is_prefix_of(output)
-    and blocks.written() == (old blocks).written() + output[old output.size..]
-  claim blocks.frames.last() is some(frame)
-    and blocks.frames == old blocks.frames + [frame]
-    and frame.views == old views_in_block
-    and frame.is_within_limits(blocks.header.layout)
-    and Payload.of(frame.payload) is some(payload)
-    and (old writer).place().is_written_as(payload)
-
-  payload = replace(edit writer, Writer.new()).finish()
-  blocks.add(views_in_block, payload, edit output)
-  views_in_block = 0
-}
-
 // `counts` has one view after another.
 pub data Scan { geometry: Geometry, counts: List<u16>, memo: List<u8> = [] }
+
+// Whether the bytes are a packing of this scan.
+pub spec fn stands_for(bytes: [u8], geometry: Geometry, counts: [u16], memo: [u8]) -> Bool {
+  any packing: Packing {
+    packing.is_valid()
+      and packing.bytes() == bytes
+      and packing.layout.geometry == geometry
+      and counts_in(packing.views()) == counts
+      and packing.memo() == memo
+  }
+}
 
 // Packs a scan whose views are one after another in `counts`.
 pub fn encode(

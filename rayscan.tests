@@ -1,4 +1,5 @@
 import random
+import ./container { BlockWriter, Header, Layout }
 
 type FewDetectors = Int where 1 <= it <= 70
 type FewViews = Int where 1 <= it <= 12

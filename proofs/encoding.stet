@@ -1,10 +1,10 @@
 // How far an encoder has got with a packing.
 
-part of rayscan
+part of encoding
 
 // The views that an encoder has been given, and all that it has put out.
-spec fn Encoder.added(self) -> [List<u16>] { views_in(@packed) + views_shot(@shots) }
-spec fn Encoder.written(self) -> [u8] { @blocks.written() }
+internal spec fn Encoder.added(self) -> [List<u16>] { views_in(@packed) + views_shot(@shots) }
+internal spec fn Encoder.written(self) -> [u8] { @blocks.written() }
 
 // Whether the views so far make a whole number of sections.
 spec fn Encoder.is_between_sections(self) -> Bool {
@@ -31,14 +31,4 @@ spec fn Encoder.is_on_course(self) -> Bool {
     and @shots.size == @views_in_block
     and progress_after(@layout.geometry, @packed, @shots)
       == some(@coder.model().at(@writer.place()))
-}
-
-pub spec fn stands_for(bytes: [u8], geometry: Geometry, counts: [u16], memo: [u8]) -> Bool {
-  any packing: Packing {
-    packing.is_valid()
-      and packing.bytes() == bytes
-      and packing.layout.geometry == geometry
-      and counts_in(packing.views()) == counts
-      and packing.memo() == memo
-  }
 }
