@@ -2,19 +2,16 @@
 
 part proofs/encoding
 
-import ./coding/streams { Payload, Place, Writer }
-import ./container { BlockWriter, Detectors, File, Geometry, Header, Layout, SectionLength }
+import ./container { Detectors, Geometry, Header, Layout, SectionLength }
 import ./labels { Labeler }
 import ./memos { Memo }
+import ./packer { Packer }
 import ./prediction/center { CenterFinder }
 import ./prediction/mirror { Center }
 import ./prediction/predictor { Predictor }
 import ./prediction/rows { region_size }
-import ./proofs/packings {
-  Packed, Packing, frames_of, is_a_packing, is_packed, model_after, one_more_block, one_more_label,
-  one_more_shot, progress_after, views_in, views_shot,
-}
-import ./views { Shot, ViewCoder, max_view_bits }
+import ./proofs/packings { is_packed }
+import ./views { ViewCoder }
 
 // A place on the detector row. The middle of the first detector is 0.0, and of the second 1.0.
 pub type Position = F64 where 0.0 <= it <= 65_535.0
@@ -33,28 +30,19 @@ pub unique type Encoder {
   given_center: Center?,
   finder: CenterFinder,
   coder: ViewCoder,
-  internal readonly blocks: BlockWriter,
+  packer: Packer,
   labeler: Labeler?,
-
-  // The block that's being filled.
-  writer: Writer,
-  views_in_block: u32,
-
-  // What went into the blocks that have been written, and into that one.
-  packed: ProofOnly<List<Packed>> = proof_only([]),
-  shots: ProofOnly<List<Shot>> = proof_only([]),
 } where coder.predictor.detectors == layout.geometry.detectors
-  claim @is_on_course()
-  claim @blocks.header.layout == @layout and @coder.geometry() == @layout.geometry
+  claim @coder.model() == @packer.model
+  claim @header().layout == @layout and @coder.geometry() == @layout.geometry
   claim @labeler?.section_length == @layout.section_length
   claim if @labeler is some(labeler) { @is_counted_by(labeler) }
 
   // Once a section's last view is added, none of it is held back.
-  claim not @is_between_sections() or @views_in_block == 0
+  claim not @is_between_sections() or @packer.views_in_block == 0
 
   // No more than one block of output is held back.
-  claim @views_in_block < container.views_per_block(@layout.geometry)
-  claim @writer.bits_used() <= @views_in_block * max_view_bits(@layout.geometry.detectors)
+  claim @packer.views_in_block < container.views_per_block(@layout.geometry)
 
 // The center of rotation is estimated unless you give one. A wrong one only costs space. With a
 // section length, each run of that many views is packed so that it can be read without the others.
@@ -66,8 +54,8 @@ pub fn Encoder.new(
   memo: Memo = Memo.empty(),
 ) -> Encoder {
   claim result.layout == Layout { geometry, section_length }
-  claim memos.restored(result.blocks.header.memo) == memo.bytes
-  claim every byte in result.blocks.header.memo { byte != 0 }
+  claim memos.restored(result.header().memo) == memo.bytes
+  claim every byte in result.header().memo { byte != 0 }
   claim result.added() == [] and result.written() == []
 
   (layout, stored_memo) = (Layout { geometry, section_length }, memos.store(memo))
@@ -76,10 +64,8 @@ pub fn Encoder.new(
     given_center: center.map(position => in_steps(position)),
     finder: CenterFinder.new(),
     coder: ViewCoder.new(geometry),
-    blocks: BlockWriter.new(Header { layout, memo: stored_memo }),
+    packer: Packer.new(Header { layout, memo: stored_memo }),
     labeler: section_length.map(length => Labeler.new(geometry, length, stored_memo)),
-    writer: Writer.new(),
-    views_in_block: 0,
   }
 }
 
@@ -95,7 +81,7 @@ pub fn Encoder.add(edit self, view: [u16], edit output: List<u8>) fails WrongWid
   claim fails == (view.size != old @layout.geometry.detectors)
   claim if fails { identical(self, old self) and output == old output }
   claim if succeeds {
-    @added() == (old self).added() + [view] and @blocks.header == old @blocks.header
+    @added() == (old self).added() + [view] and @header() == (old self).header()
   }
 
   claim (old output).is_prefix_of(output)
@@ -124,7 +110,7 @@ pub fn Encoder.add(edit self, view: [u16], edit output: List<u8>) fails WrongWid
 fn Encoder.add_to_section(edit self, view: [u16], edit output: List<u8>) {
   require view.size == @layout.geometry.detectors
   proved require not @is_section_full()
-  claim @added() == (old self).added() + [view] and @blocks.header == old @blocks.header
+  claim @added() == (old self).added() + [view] and @header() == (old self).header()
   claim (old output).is_prefix_of(output)
     and @written() == (old self).written() + output[old output.size..]
   claim every number, was_used in @opposite_use() {
@@ -135,33 +121,22 @@ fn Encoder.add_to_section(edit self, view: [u16], edit output: List<u8>) {
 
   if @given_center is none { @finder.observe(view, @coder.predictor.history) }
   center = @known_center() else mirror.middle(view.size)
-  @coder.write(view, center, edit @writer)
-  @shots = proof_only(@shots + [Shot { view, center }])
-  proof one_more_shot(
-    @layout.geometry,
-    @packed,
-    old @shots,
-    Shot { view, center },
-    (old @coder).model().at((old @writer).place()),
-    @coder.model().at(@writer.place()),
-  )
-  @views_in_block += 1
-  ends_section = if edit @labeler is some(labeler) { labeler.count_view() } else { false }
-  if ends_section or @views_in_block == container.views_per_block(@layout.geometry) {
-    spec end = @coder.model().at(@writer.place())
-    end_block(edit @views_in_block, edit @writer, edit @blocks, edit output)
-    spec block = Packed { shots: @shots, frame: @blocks.frames[@packed.size] }
-    proof one_more_block(@layout.geometry, @packed, block, end)
-    @packed = proof_only(@packed + [block])
-    @shots = proof_only([])
+  @packer.add_view(view, center, edit @coder)
+  ends_section = if edit @labeler is some(labeler) {
+    proof one_more_in_section((old self).added().size, labeler.section_length)
+    labeler.count_view()
+  } else {
+    false
   }
+
+  if ends_section or @packer.is_block_full() { @packer.end_block(edit output) }
 }
 
 // If a section has just been filled, this writes the next one's label, and starts to predict
 // afresh.
 fn Encoder.start_section_if_due(edit self, edit output: List<u8>) {
   claim @added() == (old self).added()
-    and @blocks.header == old @blocks.header
+    and @header() == (old self).header()
     and not @is_section_full()
   claim @coder.predictor == (old self).next_predictor()
   claim (old output).is_prefix_of(output)
@@ -169,24 +144,8 @@ fn Encoder.start_section_if_due(edit self, edit output: List<u8>) {
 
   edit labeler = @labeler else return
   if not labeler.is_full() { return }
-  write_label(edit labeler, edit @blocks, edit output)
+  @packer.add_label(edit labeler, edit output)
   @coder = ViewCoder.new(@layout.geometry)
-  spec label = Packed { shots: [], frame: @blocks.frames[@packed.size] }
-  proof one_more_label(@layout.geometry, @packed, label, (old @coder).model())
-  @packed = proof_only(@packed + [label])
-}
-
-fn write_label(edit labeler: Labeler, edit blocks: BlockWriter, edit output: List<u8>) {
-  claim labeler.views_in_section == 0 and labeler.section_length == old labeler.section_length
-  claim (old output).is_prefix_of(output)
-    and blocks.written() == (old blocks).written() + output[old output.size..]
-  claim blocks.frames.last() is some(frame)
-    and blocks.frames == old blocks.frames + [frame]
-    and frame.views == 0
-    and frame.payload.size == container.label_size
-
-  blocks.start(edit output)
-  blocks.add(0, labeler.next(blocks.offset, blocks.checksum).payload(), edit output)
 }
 
 // Returns the center of rotation that you gave, or the latest estimate. There's no estimate until a
@@ -208,55 +167,9 @@ pub fn Encoder.opposite_use(self) -> List<Bool> {
 // Appends the rest of the packed scan to `output`. Without that, the scan counts as cut short.
 pub fn Encoder.finish(take self, edit output: List<u8>) {
   claim (old output).is_prefix_of(output)
-  claim is_packed(@written() + output[old output.size..], @blocks.header, @added())
+  claim is_packed(@written() + output[old output.size..], @header(), @added())
 
-  spec var blocks: List<Packed> = @packed
-  spec (written, added) = (@written(), @added())
-  if @views_in_block > 0 {
-    spec end = @coder.model().at(@writer.place())
-    end_block(edit @views_in_block, edit @writer, edit @blocks, edit output)
-    spec block = Packed { shots: @shots, frame: @blocks.frames[blocks.size] }
-    proof one_more_block(@layout.geometry, blocks, block, end)
-    spec blocks = blocks + [block]
-  }
-
-  prove model_after(@layout.geometry, blocks) == some(@coder.model())
-  if edit @labeler is some(labeler) {
-    write_label(edit labeler, edit @blocks, edit output)
-    spec label = Packed { shots: [], frame: @blocks.frames[blocks.size] }
-    proof one_more_label(@layout.geometry, blocks, label, @coder.model())
-    spec blocks = blocks + [label]
-  }
-
-  @blocks.finish(edit output)
-  proof is_a_packing(
-    Packing { layout: @layout, stored_memo: @blocks.header.memo, blocks },
-    written + output[old output.size..],
-    added,
-  )
-}
-
-fn end_block(
-  edit views_in_block: u32,
-  edit writer: Writer,
-  edit blocks: BlockWriter,
-  edit output: List<u8>,
-) {
-  proved require views_in_block <= container.views_per_block(blocks.header.layout.geometry)
-  proved require writer.bits_used()
-    <= views_in_block * max_view_bits(blocks.header.layout.geometry.detectors)
-  proved require views_in_block > 0
-  claim views_in_block == 0 and writer.bits_used() == 0 and writer.place() == Place.start()
-  claim (old output).is_prefix_of(output)
-    and blocks.written() == (old blocks).written() + output[old output.size..]
-  claim blocks.frames.last() is some(frame)
-    and blocks.frames == old blocks.frames + [frame]
-    and frame.views == old views_in_block
-    and frame.is_within_limits(blocks.header.layout)
-    and Payload.of(frame.payload) is some(payload)
-    and (old writer).place().is_written_as(payload)
-
-  payload = replace(edit writer, Writer.new()).finish()
-  blocks.add(views_in_block, payload, edit output)
-  views_in_block = 0
+  @packer.end_block(edit output)
+  if edit @labeler is some(labeler) { @packer.add_label(edit labeler, edit output) }
+  @packer.finish(edit output)
 }

@@ -76,9 +76,9 @@ pub fn encode(
   claim if succeeds { stands_for(result, geometry, counts, memo.bytes) }
 
   var encoder = Encoder.new(geometry, center, section_length, memo), output = List<u8>()
-  spec header = encoder.blocks.header
+  spec header = encoder.header()
   for start in 0..counts.size by geometry.detectors {
-    invariant encoder.blocks.header == header and encoder.written() == output
+    invariant encoder.header() == header and encoder.written() == output
     invariant start == encoder.added().size * geometry.detectors and start <= counts.size
     invariant counts_in(encoder.added()) == counts[..start]
 

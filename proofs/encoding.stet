@@ -1,10 +1,11 @@
-// How far an encoder has got with a packing.
+// What an encoder has done so far, and where that leaves it in a section.
 
 part of encoding
 
 // The views that an encoder has been given, and all that it has put out.
-internal spec fn Encoder.added(self) -> [List<u16>] { views_in(@packed) + views_shot(@shots) }
-internal spec fn Encoder.written(self) -> [u8] { @blocks.written() }
+internal spec fn Encoder.added(self) -> [List<u16>] { @packer.added() }
+internal spec fn Encoder.written(self) -> [u8] { @packer.written() }
+internal spec fn Encoder.header(self) -> Header { @packer.blocks.header }
 
 // Whether the views so far make a whole number of sections.
 spec fn Encoder.is_between_sections(self) -> Bool {
@@ -25,10 +26,7 @@ spec fn Encoder.next_predictor(self) -> Predictor {
   if @is_between_sections() { Predictor.new(@layout.geometry) } else { @coder.predictor }
 }
 
-spec fn Encoder.is_on_course(self) -> Bool {
-  @blocks.frames == frames_of(@packed)
-    and File { header: @blocks.header, frames: @blocks.frames }.is_within_limits()
-    and @shots.size == @views_in_block
-    and progress_after(@layout.geometry, @packed, @shots)
-      == some(@coder.model().at(@writer.place()))
+proof fn one_more_in_section(views: Int, length: Int) {
+  require views >= 0, length > 0
+  claim (views + 1) % length == if views % length + 1 == length { 0 } else { views % length + 1 }
 }
