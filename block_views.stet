@@ -6,7 +6,7 @@ import ./proofs/packings { Packed, block_comes_apart, label_comes_apart, shot_is
 import ./views { ViewCoder }
 
 pub spec fn fit_one_block(views: [List<u16>], geometry: Geometry) -> Bool {
-  views.size * geometry.detectors <= 65_536
+  views.size * geometry.detectors <= container.block_counts
     and every view in views { view.size == geometry.detectors }
 }
 

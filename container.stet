@@ -30,7 +30,7 @@ pub const frame_size = block_header_size + checksum_size
 pub const label_size = 46
 
 // A block has at most this many counts.
-const block_counts = 1 << 16
+pub const block_counts = 1 << 16
 
 // These limits are the sizes of the header's fields.
 pub type Detectors = Int where 1 <= it <= 65_535

@@ -3,14 +3,20 @@
 part proofs/decoding
 
 import ./block_views { fit_one_block, views_of }
+import ./coding/streams
 import ./container { Block, BlockReader, Damaged, File, Geometry }
 import ./memos
 import ./proofs/packings { Packing, block_is_next, first_blocks, model_after, views_in }
 import ./views { Model, ViewCoder }
 
-// No file unpacks to more than this many times its size, since a block takes at least 56 bytes and
-// has at most 131,072 of counts. README.md gives the same figure.
-pub const max_expansion = 2341
+// No file unpacks to more than this many times its size. The most would come from the smallest
+// block, if that had all the counts that one can, at two bytes each.
+pub const max_expansion =
+  (2 * container.block_counts).ceil_div(container.frame_size + streams.least_payload_size)
+
+// Other claims take their limits from these, which mustn't loosen them. README.md gives the last.
+claim container.block_counts == 65_536 and streams.least_payload_size == 44
+claim max_expansion == 2341
 
 pub type Decoder {
   internal readonly blocks: BlockReader,

@@ -13,7 +13,8 @@ import ./range_coder { Interval, RangeDecoder, RangeEncoder }
 pub const lane_count = 4
 
 // Each lane has its size, and a message of at least seven bytes.
-pub const least_payload_size = lane_count * (4 + 7)
+const least_lane_size = 4 + 7
+pub const least_payload_size = lane_count * least_lane_size
 
 pub data Writer { lanes: [RangeEncoder; lane_count], bits: BitWriter }
 
@@ -46,13 +47,14 @@ pub fn Writer.put_parts(edit self, parts: [Part]) {
 pub fn Writer.finish(take self) -> List<u8> {
   proved require @bits_used() <= u32.max_value()
   claim Payload.of(result) is some(payload) and @place().is_written_as(payload)
-  claim result.size <= 44 + @bits_used().ceil_div(8)
+  claim result.size <= least_payload_size + @bits_used().ceil_div(8)
 
   spec var messages: List<List<u8>> = []
   var payload = List<u8>()
   for number, edit lane in @lanes {
     invariant identical(@lanes[number..], (old @lanes)[number..])
-    invariant 8 * payload.size <= (old @lanes)[..number].sum(done => 88 + done.bits_used())
+    invariant 8 * payload.size
+      <= (old @lanes)[..number].sum(done => 8 * least_lane_size + done.bits_used())
     invariant messages.size == number
       and payload == messages.flat_map(message => with_size(message))
     invariant every k, message in messages {

@@ -11,7 +11,9 @@ pub spec fn is_whole_file(input: [u8]) -> Bool {
 }
 
 // This falls with each view that's returned, since no block has more views than the factor.
-internal spec fn Decoder.work_left(self) -> Int { 65_537 * @blocks.unread().size + @ready.size }
+internal spec fn Decoder.work_left(self) -> Int {
+  (container.block_counts + 1) * @blocks.unread().size + @ready.size
+}
 
 // The most bytes of counts that could still come out of the input so far.
 internal spec fn Decoder.most_left(self) -> Int {
