@@ -3,7 +3,7 @@
 part proofs/encoding
 
 import ./container { Detectors, Geometry, Header, Layout, SectionLength }
-import ./labels { Labeler }
+import ./labels { Labeler, SectionedLayout }
 import ./memos { Memo }
 import ./packer { Packer }
 import ./prediction/center { CenterFinder }
@@ -35,7 +35,7 @@ pub unique type Encoder {
 } where coder.predictor.detectors == layout.geometry.detectors
   claim @coder.model() == @packer.model
   claim @header().layout == @layout and @coder.geometry() == @layout.geometry
-  claim @labeler?.section_length == @layout.section_length
+  claim @labeler?.layout == SectionedLayout.of(@layout)
   claim if @labeler is some(labeler) { @is_counted_by(labeler) }
 
   // Once a section's last view is added, none of it is held back.
@@ -65,7 +65,7 @@ pub fn Encoder.new(
     finder: CenterFinder.new(),
     coder: ViewCoder.new(geometry),
     packer: Packer.new(Header { layout, memo: stored_memo }),
-    labeler: section_length.map(length => Labeler.new(geometry, length, stored_memo)),
+    labeler: SectionedLayout.of(layout).map(sectioned => Labeler.new(sectioned, stored_memo)),
   }
 }
 
@@ -123,7 +123,7 @@ fn Encoder.add_to_section(edit self, view: [u16], edit output: List<u8>) {
   center = @known_center() else mirror.middle(view.size)
   @packer.add_view(view, center, edit @coder)
   ends_section = if edit @labeler is some(labeler) {
-    proof one_more_in_section((old self).added().size, labeler.section_length)
+    proof one_more_in_section((old self).added().size, labeler.section_length())
     labeler.count_view()
   } else {
     false

@@ -20,9 +20,13 @@ import ./container { Detectors, Geometry, Layout, SectionLength, ViewsPerTurn, l
 // What a label takes in the file.
 pub const block_size = container.frame_size + label_size
 
+// Only a scan with sections has labels.
+pub type SectionedLayout = Layout where it.section_length is not none
+
+fn length_in(layout: SectionedLayout) -> SectionLength { layout.section_length else never }
+
 pub data Label {
-  geometry: Geometry,
-  section_length: SectionLength,
+  layout: SectionedLayout,
   views_before: u64,
   stamp: u64,
   previous: u64,
@@ -34,9 +38,9 @@ pub fn Label.payload(self) -> List<u8> {
   claim result.size == label_size
 
   var bytes = List<u8>()
-  bytes.put_le16(u16(@geometry.detectors))
-  bytes.put_le32(u32(@geometry.views_per_turn))
-  bytes.put_le32(u32(@section_length))
+  bytes.put_le16(u16(@layout.geometry.detectors))
+  bytes.put_le32(u32(@layout.geometry.views_per_turn))
+  bytes.put_le32(u32(@section_length()))
   bytes.put_le64(@views_before)
   bytes.put_le64(@stamp)
   bytes.put_le64(@previous)
@@ -53,12 +57,13 @@ pub fn Label.read(bytes: [u8]) -> Label? {
   if block.load_le32(0) != 0 or block.load_le32(4) != label_size { return none }
 
   payload = block[container.block_header_size..]
+  geometry = Geometry {
+    detectors: try Detectors.of(payload.load_le16(0)),
+    views_per_turn: try ViewsPerTurn.of(payload.load_le32(2)),
+  }
+
   label = Label {
-    geometry: Geometry {
-      detectors: try Detectors.of(payload.load_le16(0)),
-      views_per_turn: try ViewsPerTurn.of(payload.load_le32(2)),
-    },
-    section_length: try SectionLength.of(payload.load_le32(6)),
+    layout: Layout { geometry, section_length: try SectionLength.of(payload.load_le32(6)) },
     views_before: payload.load_le64(10),
     stamp: payload.load_le64(18),
     previous: payload.load_le64(26),
@@ -69,16 +74,14 @@ pub fn Label.read(bytes: [u8]) -> Label? {
   if container.is_sealed(block, label.checksum_before) { label } else { none }
 }
 
-pub fn Label.layout(self) -> Layout {
-  Layout { geometry: @geometry, section_length: @section_length }
-}
+pub fn Label.section_length(self) -> SectionLength { length_in(@layout) }
 
 // The number of the section that it starts. The last label comes after every section.
-pub fn Label.section(self) -> u64 { @views_before.ceil_div(u64(@section_length)) }
+pub fn Label.section(self) -> u64 { @views_before.ceil_div(u64(@section_length())) }
 
 // Whether it was written at this offset, in a scan with this layout and this memo.
 pub fn Label.belongs(self, layout: Layout, memo_checksum: u32, offset: Size) -> Bool {
-  @layout() == layout and @stamp == u64(offset) + memo_checksum
+  @layout == layout and @stamp == u64(offset) + memo_checksum
 }
 
 pub fn checksum_of(stored_memo: [u8]) -> u32 { crc.crc32(0, stored_memo) }
@@ -94,8 +97,7 @@ pub fn skip_from(section: u64) -> u64 {
 // Counts an encoder's views into sections, and makes their labels. Its u64s wrap, as the format's
 // fields would, after 2^64 views or bytes.
 pub type Labeler {
-  geometry: Geometry,
-  pub readonly section_length: SectionLength,
+  pub readonly layout: SectionedLayout,
   memo_checksum: u32,
   pub readonly views_in_section: Size = 0,
   section: u64 = 0,
@@ -105,17 +107,14 @@ pub type Labeler {
   // For each count of set bits, the offset of the latest section whose number has that many. The
   // one with a bit fewer than a new section is the one that it skips to.
   offsets: [u64; 65] = [0; 65],
-} where views_in_section <= section_length
+} where views_in_section <= length_in(layout)
 
-pub fn Labeler.new(
-  geometry: Geometry,
-  section_length: SectionLength,
-  stored_memo: [u8] = [],
-) -> Labeler {
-  Labeler { geometry, section_length, memo_checksum: checksum_of(stored_memo) }
+pub fn Labeler.new(layout: SectionedLayout, stored_memo: [u8] = []) -> Labeler {
+  Labeler { layout, memo_checksum: checksum_of(stored_memo) }
 }
 
-pub fn Labeler.is_full(self) -> Bool { @views_in_section == @section_length }
+pub fn Labeler.section_length(self) -> SectionLength { length_in(@layout) }
+pub fn Labeler.is_full(self) -> Bool { @views_in_section == @section_length() }
 
 // Returns whether that was the section's last.
 pub fn Labeler.count_view(edit self) -> ignorable Bool {
@@ -127,6 +126,8 @@ pub fn Labeler.count_view(edit self) -> ignorable Bool {
 
 // Starts a section at this offset, and returns its label.
 pub fn Labeler.next(edit self, offset: u64, checksum_before: u32) -> Label {
+  claim @views_in_section == 0 and @layout == old @layout and result.layout == @layout
+
   @section +%= 1
   @views_before +%= u64(@views_in_section)
   @views_in_section = 0
@@ -134,8 +135,7 @@ pub fn Labeler.next(edit self, offset: u64, checksum_before: u32) -> Label {
   bits = @section.count_ones()
   @offsets[bits] = offset
   Label {
-    geometry: @geometry,
-    section_length: @section_length,
+    layout: @layout,
     views_before: @views_before,
     stamp: offset +% u64(@memo_checksum),
     previous: replace(edit @offset, offset),

@@ -1,7 +1,9 @@
-const geometry = Geometry { detectors: 300, views_per_turn: 720 }
+fn in_sections_of(section_length: SectionLength) -> SectionedLayout {
+  Layout { geometry: Geometry { detectors: 300, views_per_turn: 720 }, section_length }
+}
 
 test "a label, worked by hand" {
-  var labeler = Labeler.new(geometry, 10)
+  var labeler = Labeler.new(in_sections_of(10))
   for _ in 0..10 { labeler.count_view() }
   _ = labeler.next(0x100, 0)
   for _ in 0..3 { labeler.count_view() }
@@ -17,7 +19,7 @@ test "a label, worked by hand" {
 }
 
 test "each label points at the section before it, and at the one that it skips to" {
-  var labeler = Labeler.new(geometry, 1)
+  var labeler = Labeler.new(in_sections_of(1))
   for section in u64(1)..5000 {
     labeler.count_view()
     label = labeler.next(100 * section, 0)
@@ -36,11 +38,11 @@ test "a label reads back, unless a bit is flipped" (label: Label, bit: u16) {
 }
 
 test "a label belongs only at its offset, and with its memo" {
-  var labeler = Labeler.new(geometry, 1, "120 kV")
+  var labeler = Labeler.new(in_sections_of(1), "120 kV")
   labeler.count_view()
   label = labeler.next(0x100, 0)
   expect label.stamp == 0x100 + u64(crc.crc32(0, "120 kV"))
-  expect label.belongs(label.layout(), checksum_of("120 kV"), 0x100)
-  expect not label.belongs(label.layout(), checksum_of("120 kV"), 0x101)
-  expect not label.belongs(label.layout(), checksum_of(each("", "140 kV")), 0x100)
+  expect label.belongs(label.layout, checksum_of("120 kV"), 0x100)
+  expect not label.belongs(label.layout, checksum_of("120 kV"), 0x101)
+  expect not label.belongs(label.layout, checksum_of(each("", "140 kV")), 0x100)
 }

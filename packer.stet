@@ -94,8 +94,8 @@ pub fn Packer.end_block(edit self, edit output: List<u8>) {
 
 // Ends a section. Any view after this takes a new coder.
 pub fn Packer.add_label(edit self, edit labeler: Labeler, edit output: List<u8>) {
-  proved require @views_in_block == 0 and @blocks.header.layout.section_length is not none
-  claim labeler.views_in_section == 0 and labeler.section_length == old labeler.section_length
+  proved require @views_in_block == 0 and labeler.layout == @blocks.header.layout
+  claim labeler.views_in_section == 0 and labeler.layout == old labeler.layout
   claim @views_in_block == 0 and @added() == (old self).added()
   claim @model == Model.start(@geometry())
   claim (old output).is_prefix_of(output)

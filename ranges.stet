@@ -34,7 +34,7 @@ pub type ScanFile {
   memo_checksum: u32,
 } where last_label is none or size >= ending_size
   claim @header.layout == Layout { geometry: @geometry, section_length: @section_length }
-  claim if @last_label is some(label) { label.layout() == @header.layout }
+  claim if @last_label is some(label) { label.layout == @header.layout }
 
 // Learns about a file of `size` bytes. One with sections is only read at its two ends, and one
 // without is read whole.
@@ -88,7 +88,7 @@ fn read_ending<E>(
   size: Size,
   fetch: fn(Size, Size) -> List<u8> fails E,
 ) -> Label fails Damaged | E {
-  claim if succeeds { size >= ending_size and result.layout() == layout }
+  claim if succeeds { size >= ending_size and result.layout == layout }
 
   offset = Size.of(size - ending_size) else fail Damaged.truncated
   bytes = fetch_exactly(offset, ending_size, fetch)
@@ -143,9 +143,9 @@ pub fn ScanFile.range<E>(
   if first + count > @views { fail PastTheEnd { views: @views } }
 
   var feed = Feed.from_start(@header, @size), to_skip = first
-  if count > 0 and @last_label is some(last) and first >= last.section_length {
-    to_skip = first % last.section_length
-    feed = find_section(u64(first / last.section_length), last, @memo_checksum, @size, fetch)
+  if count > 0 and @last_label is some(last) and first >= last.section_length() {
+    to_skip = first % last.section_length()
+    feed = find_section(u64(first / last.section_length()), last, @memo_checksum, @size, fetch)
   }
 
   RangeReader { feed, coder: ViewCoder.new(@geometry), to_skip, views_left: count }
@@ -160,7 +160,7 @@ fn find_section<E>(
   fetch: fn(Size, Size) -> List<u8> fails E,
 ) -> Feed fails Damaged | E {
   require size >= ending_size
-  claim if succeeds { result.header()?.layout == last.layout() }
+  claim if succeeds { result.header()?.layout == last.layout }
 
   var label = last, section = last.section()
   var at = size - ending_size
@@ -176,12 +176,12 @@ fn find_section<E>(
     if i128(offset) + labels.block_size > at { fail Damaged.corrupt(at) }
     (section, at) = (number, Int(offset))
     label = Label.read(fetch_exactly(at, labels.block_size, fetch)) else fail Damaged.corrupt(at)
-    if not label.belongs(last.layout(), memo_checksum, at) or label.section() != section {
+    if not label.belongs(last.layout, memo_checksum, at) or label.section() != section {
       fail Damaged.corrupt(at)
     }
   }
 
-  Feed { blocks: BlockReader.resume(last.layout(), at, label.checksum_before), at, size }
+  Feed { blocks: BlockReader.resume(last.layout, at, label.checksum_before), at, size }
 }
 
 // Returns the next view, or none after the last. Once it has failed as damaged, every call does. If

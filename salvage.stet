@@ -203,7 +203,7 @@ fn section_start(bytes: [u8]) -> Reading<Start> {
 
   label = Label.read(bytes) else return :bad
   views = Size.of(label.views_before) else return :bad
-  before = Point { layout: label.layout(), views, checksum: label.checksum_before }
+  before = Point { layout: label.layout, views, checksum: label.checksum_before }
   point = Point { ..before, checksum: bytes.load_le32(labels.block_size - checksum_size) }
   :intact(Start {
     point,

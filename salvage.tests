@@ -9,7 +9,7 @@ const layout = Layout {
 // Each block has one view. The header takes 19 bytes, a label 58 and each of these blocks 15.
 fn sample() -> List<u8> {
   var writer = BlockWriter.new(Header { layout })
-  var labeler = Labeler.new(layout.geometry, 2)
+  var labeler = Labeler.new(layout)
   var output = List<u8>()
   for payloads in [["one", "two"], ["six", "ten"]] {
     for payload in payloads {

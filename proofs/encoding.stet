@@ -16,7 +16,7 @@ spec fn Encoder.is_section_full(self) -> Bool { @labeler is some(labeler) and la
 
 // Whether the labeler knows how far into a section the views have come.
 spec fn Encoder.is_counted_by(self, labeler: Labeler) -> Bool {
-  @added().size % labeler.section_length
+  @added().size % labeler.section_length()
       == if labeler.is_full() { 0 } else { labeler.views_in_section }
     and (labeler.views_in_section > 0 or @coder.predictor == Predictor.new(@layout.geometry))
 }
