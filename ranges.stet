@@ -26,15 +26,21 @@ pub type ScanFile {
 
   // It's empty if the scan has none.
   pub readonly memo: List<u8>,
-  size: Size,
-  header: Header,
+  source: Source,
 
-  // The label at the end, if there are sections, and what each label should have of the memo.
+  // The label at the end, if there are sections.
   last_label: Label?,
-  memo_checksum: u32,
-} where last_label is none or size >= ending_size
-  claim @header.layout == Layout { geometry: @geometry, section_length: @section_length }
-  claim if @last_label is some(label) { label.layout == @header.layout }
+} where last_label is none or source.size >= ending_size
+  claim @source.header.layout == Layout { geometry: @geometry, section_length: @section_length }
+  claim if @last_label is some(label) { label.layout == @source.header.layout }
+
+// The file as `open` found it. `memo_checksum` is what each label should have of the header's memo.
+type Source { size: Size, header: Header, memo_checksum: u32 }
+
+// Whether a label that was fetched from this offset was written there, in this very file.
+fn Source.owns(self, label: Label, offset: Size) -> Bool {
+  label.belongs(@header.layout, @memo_checksum, offset)
+}
 
 // Learns about a file of `size` bytes. One with sections is only read at its two ends, and one
 // without is read whole.
@@ -44,15 +50,16 @@ pub fn ScanFile.open<E>(size: Size, fetch: fn(Size, Size) -> List<u8> fails E) -
 
   header = fetch_header(size, fetch)
   Layout { geometry, section_length } = header.layout
-  (memo, memo_checksum) = (memos.restore(header.memo), labels.checksum_of(header.memo))
+  memo = memos.restore(header.memo)
+  source = Source { size, memo_checksum: labels.checksum_of(header.memo), header }
   (views, last_label): (Size, Label?) = if section_length is none {
-    (count_views(header, size, fetch), none)
+    (source.count_views(fetch), none)
   } else {
-    label = read_ending(header.layout, memo_checksum, size, fetch)
+    label = source.read_ending(fetch)
     (Size.of(label.views_before) else fail Damaged.corrupt(size - ending_size), some(label))
   }
 
-  ScanFile { geometry, section_length, views, memo, size, header, last_label, memo_checksum }
+  ScanFile { geometry, section_length, views, memo, source, last_label }
 }
 
 // Only a header with a memo takes a second fetch.
@@ -68,9 +75,9 @@ fn fetch_header<E>(size: Size, fetch: fn(Size, Size) -> List<u8> fails E) -> Hea
   Header.read(bytes)
 }
 
-fn count_views<E>(header: Header, size: Size, fetch: fn(Size, Size) -> List<u8> fails E) -> Size
+fn Source.count_views<E>(self, fetch: fn(Size, Size) -> List<u8> fails E) -> Size
     fails Damaged | E {
-  var feed = Feed.from_start(header, size), views: Size = 0
+  var feed = Feed.from_start(self), views: Size = 0
   while feed.next(fetch) is some(block) {
     decreases feed.bytes_left()
 
@@ -82,20 +89,16 @@ fn count_views<E>(header: Header, size: Size, fetch: fn(Size, Size) -> List<u8> 
 
 // Returns the last label. It has to agree with the header, and be where it was written, or else it
 // could be from another scan.
-fn read_ending<E>(
-  layout: Layout,
-  memo_checksum: u32,
-  size: Size,
-  fetch: fn(Size, Size) -> List<u8> fails E,
-) -> Label fails Damaged | E {
-  claim if succeeds { size >= ending_size and result.layout == layout }
+fn Source.read_ending<E>(self, fetch: fn(Size, Size) -> List<u8> fails E) -> Label
+    fails Damaged | E {
+  claim if succeeds { @size >= ending_size and result.layout == @header.layout }
 
-  offset = Size.of(size - ending_size) else fail Damaged.truncated
+  offset = Size.of(@size - ending_size) else fail Damaged.truncated
   bytes = fetch_exactly(offset, ending_size, fetch)
   label = Label.read(bytes) else fail Damaged.truncated
-  if not label.belongs(layout, memo_checksum, offset) { fail Damaged.corrupt(offset) }
+  if not @owns(label, offset) { fail Damaged.corrupt(offset) }
 
-  var blocks = BlockReader.resume(layout, offset, label.checksum_before)
+  var blocks = BlockReader.resume(label.layout, offset, label.checksum_before)
   blocks.push(bytes)
   _ = blocks.next()  // This is the label.
   _ = blocks.next()
@@ -137,33 +140,32 @@ pub fn ScanFile.range<E>(
   claim if first + count > @views { fails PastTheEnd { views } and views == @views }
   claim if first <= @views and count == 0 { succeeds }
   claim if succeeds {
-    result.views_left == count and result.feed.header()?.layout == @header.layout
+    result.views_left == count and result.feed.header()?.layout == @source.header.layout
   }
 
   if first + count > @views { fail PastTheEnd { views: @views } }
 
-  var feed = Feed.from_start(@header, @size), to_skip = first
+  var feed = Feed.from_start(@source), to_skip = first
   if count > 0 and @last_label is some(last) and first >= last.section_length() {
     to_skip = first % last.section_length()
-    feed = find_section(u64(first / last.section_length()), last, @memo_checksum, @size, fetch)
+    feed = @source.find_section(u64(first / last.section_length()), last, fetch)
   }
 
   RangeReader { feed, coder: ViewCoder.new(@geometry), to_skip, views_left: count }
 }
 
 // Follows the labels back from the last, and returns a feed that starts at this section's.
-fn find_section<E>(
+fn Source.find_section<E>(
+  self,
   wanted: u64,
   last: Label,
-  memo_checksum: u32,
-  size: Size,
   fetch: fn(Size, Size) -> List<u8> fails E,
 ) -> Feed fails Damaged | E {
-  require size >= ending_size
-  claim if succeeds { result.header()?.layout == last.layout }
+  require @size >= ending_size
+  claim if succeeds { result.header()?.layout == @header.layout }
 
   var label = last, section = last.section()
-  var at = size - ending_size
+  var at = @size - ending_size
   while section > wanted {
     decreases section
 
@@ -176,12 +178,10 @@ fn find_section<E>(
     if i128(offset) + labels.block_size > at { fail Damaged.corrupt(at) }
     (section, at) = (number, Int(offset))
     label = Label.read(fetch_exactly(at, labels.block_size, fetch)) else fail Damaged.corrupt(at)
-    if not label.belongs(last.layout, memo_checksum, at) or label.section() != section {
-      fail Damaged.corrupt(at)
-    }
+    if not @owns(label, at) or label.section() != section { fail Damaged.corrupt(at) }
   }
 
-  Feed { blocks: BlockReader.resume(last.layout, at, label.checksum_before), at, size }
+  Feed { blocks: BlockReader.resume(@header.layout, at, label.checksum_before), at, size: @size }
 }
 
 // Returns the next view, or none after the last. Once it has failed as damaged, every call does. If
@@ -228,8 +228,8 @@ type Feed {
   expected: Header? = none,
 } where at <= size
 
-fn Feed.from_start(header: Header, size: Size) -> Feed {
-  Feed { blocks: BlockReader.new(), at: 0, size, expected: header }
+fn Feed.from_start(source: Source) -> Feed {
+  Feed { blocks: BlockReader.new(), at: 0, size: source.size, expected: source.header }
 }
 
 spec fn Feed.header(self) -> Header? { @expected else @blocks.header }
