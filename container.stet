@@ -214,6 +214,8 @@ pub fn BlockReader.layout(self) -> Layout? { @header?.layout }
 
 // Reads the header that these bytes start with.
 pub fn Header.read(bytes: [u8]) -> Header fails Damaged {
+  claim if succeeds { header_size(bytes) == result.size() }
+
   var reader = BlockReader.new()
   reader.push(bytes.first_items(header_size(bytes) else fail :truncated))
   reader.read_header()
@@ -355,6 +357,10 @@ fn BlockReader.read_header(edit self) fails Damaged {
   proved require @header is none
   claim @unread().size <= (old self).unread().size
   claim if succeeds and @header is none { @unread().size < max_header_size }
+  claim if succeeds and @header is some(header) {
+    header_size(old @input[old @used..]) == header.size()
+  }
+
   claim if succeeds and (old self).is_intact() { @is_intact() }
   claim every file: File {
     if (old self).is_reading(file) {

@@ -162,7 +162,7 @@ fn Rescue.consider(edit self, find: Find) -> Bool {
   var coder = @coder.take() else return true
   @ready = views_of(find.block, edit coder) else return false
   if @reached is none { @found_memo = @salvager.memo_of(find) }
-  (@coder, @reached) = (coder, find.end)
+  (@coder, @reached) = (coder, find.onward.point)
   if @end is some(end) and not may_follow(end, @reached) { @end = none }
   true
 }

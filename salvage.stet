@@ -5,7 +5,9 @@
 // searches again from there, and never trusts a size that hasn't passed a checksum.
 //
 // Counts can spell a header, a label or a block, checksum and all, that reaches over a real
-// section. So the search only moves past those once the caller has vouched for the block.
+// section. So the blocks are followed on a trail that runs ahead of the search, and the search only
+// catches up once the caller has vouched for a block. If the trail ends, the search goes on from
+// where it was left.
 
 import ./container { Block, Header, Layout, block_header_size, checksum_size }
 import ./labels { Label }
@@ -16,32 +18,30 @@ pub const max_unread = labels.block_size + container.max_block_size
 // A point between two blocks of a scan, with how many views and what checksum come before it.
 pub data Point { layout: Layout, views: Size, checksum: u32 }
 
-// An intact block. It has no views if it's the last of its scan. If it comes right after a header
-// or a label, `section_offset` is where that starts in all the input. Its checksum ends `reach`
-// bytes into the input that's yet to be searched.
-pub data Find { block: Block, start: Point, end: Point, section_offset: Size?, reach: Size }
-  where reach >= container.frame_size,
-    end.layout == start.layout,
-    end.views == start.views + block.views,
+// A scan that's being followed. Its next block should come after `point`, and start `lead` bytes
+// ahead of the search. If that's right after a header or a label, `section_offset` is where that
+// starts in all the input.
+pub data Trail { point: Point, lead: Size, section_offset: Size? = none }
+
+// An intact block, with the point and the section offset of the trail that led to it, and the trail
+// that leads on from it. It has no views if it's the last of its scan.
+pub data Find { block: Block, start: Point, section_offset: Size?, onward: Trail }
+  where onward.lead >= container.frame_size,
+    onward.section_offset is none,
+    onward.point.layout == start.layout,
+    onward.point.views == start.views + block.views,
     block.geometry == start.layout.geometry,
     block.views <= container.views_per_block(block.geometry)
 
-// The next block should be `distance` bytes into the input that's yet to be searched.
-data Trail { point: Point, section_offset: Size?, distance: Size }
-  where distance <= labels.block_size
-
-// An intact header or label, with the point after it. A label also knows the point before it. Its
-// last `tail` bytes are still searched if no good block follows.
-data Start { point: Point, size: Size, tail: Size, kind: StartKind }
-  where tail < size, tail <= labels.block_size
+// An intact header or label that the search has come to, and the trail that leads on from it. A
+// label also knows the point before it.
+data Start { kind: StartKind, onward: Trail }
 
 type StartKind = header(StoredMemo) | label(Point)
 
 type Reading<T> = intact(T) | incomplete | bad
 
-// `input[at..]` is yet to be searched. On a trail, that includes the checksum that was last
-// passed. If some of that checksum was cut out, and the next section starts with the same bytes,
-// they'll have stood in for it, and the search mustn't miss them.
+// `input[at..]` is yet to be searched. The trail is never more than a label ahead of that.
 pub type Salvager {
   input: List<u8> = [],
   at: Size = 0,
@@ -57,7 +57,10 @@ pub type Salvager {
   // The latest header's memo, and the point where that scan's first view or its end should be.
   memo: StoredMemo = [],
   memo_point: Point? = none,
-} where at <= input.size, at + (trail?.distance else 0) <= input.size
+}
+  where at <= input.size,
+    at + (trail?.lead else 0) <= input.size,
+    (trail?.lead else 0) <= labels.block_size
   claim @trail is none or @dropped + @at > 0
 
 pub fn Salvager.new() -> Salvager { Salvager {} }
@@ -87,6 +90,8 @@ pub fn Salvager.push(edit self, bytes: [u8]) {
   @input.extend(bytes)
 }
 
+fn Salvager.offset_of(self, index: Size) -> Size { container.offset_after(@dropped, index) }
+
 // After this, a block that's incomplete is given up on.
 pub fn Salvager.end_input(edit self) { @has_all_input = true }
 
@@ -100,7 +105,7 @@ pub fn Salvager.memo_of(self, latest: Find) -> List<u8>? {
 // goes on through that block's own bytes, unless you call `move_past`.
 pub fn Salvager.next(edit self) -> Find? {
   claim if result is some(find) {
-    @work_left() < (old self).work_left() and find.reach <= @bytes_left()
+    @work_left() < (old self).work_left() and find.onward.lead <= @bytes_left()
   }
 
   claim if result is none and @has_all_input { @is_through() }
@@ -115,7 +120,8 @@ pub fn Salvager.next(edit self) -> Find? {
     decreases @bytes_left()
 
     if @trail is some(trail) {
-      match read_block(@input[@at + trail.distance..], trail) {
+      block_at = @at + trail.lead
+      match read_block(@input[block_at..], @offset_of(block_at), trail) {
         :intact(find) => {
           @trail = none
           return find
@@ -131,11 +137,21 @@ pub fn Salvager.next(edit self) -> Find? {
 
 // Looks for the next block right after the one that `next` has just returned.
 pub fn Salvager.move_past(edit self, latest: Find) {
-  require latest.reach <= @bytes_left()
+  require latest.onward.lead <= @bytes_left()
   claim @work_left() < (old self).work_left()
 
-  @at += latest.reach - checksum_size
-  @trail = Trail { point: latest.end, section_offset: none, distance: checksum_size }
+  // The block's checksum is still searched. If some of it was cut out, and the next section starts
+  // with the same bytes, they'll have stood in for it, and the search mustn't miss them.
+  @follow(latest.onward, skipped: latest.onward.lead - checksum_size)
+}
+
+// Takes up a trail, and moves the search toward it, past bytes where no other section can start.
+fn Salvager.follow(edit self, trail: Trail, skipped: Size) {
+  proved require 0 < skipped <= trail.lead <= @bytes_left()
+  proved require trail.lead - skipped <= labels.block_size
+
+  @at += skipped
+  @trail = Trail { ..trail, lead: trail.lead - skipped }
 }
 
 // Starts a trail at the next header or label. Returns false if the input runs out first.
@@ -155,12 +171,10 @@ fn Salvager.find_section(edit self) -> Bool {
     decreases @bytes_left()
 
     @at += junk_size(@input[@at..])
-    match section_start(@input[@at..]) {
+    match section_start(@input[@at..], @offset_of(@at)) {
       :intact(start) => {
-        section_offset = container.offset_after(@dropped, @at)
-        @at += start.size - start.tail
-        @trail = Trail { point: start.point, section_offset, distance: start.tail }
-        if @first_layout is none { @first_layout = start.point.layout }
+        @follow(start.onward, skipped: start.bytes_to_skip())
+        if @first_layout is none { @first_layout = start.onward.point.layout }
         @keep_memo(start)
         return true
       }
@@ -172,11 +186,17 @@ fn Salvager.find_section(edit self) -> Bool {
   false
 }
 
+// A stored memo has no zeros, so no section can be within it, and only the checksum after it has to
+// be searched. Any other header or label is searched from its second byte.
+fn Start.bytes_to_skip(self) -> Int {
+  if @kind is :header(memo) and not memo.is_empty() { @onward.lead - checksum_size } else { 1 }
+}
+
 // A header starts a new memo. A label right after it, as in a scan with no views, carries that on.
 fn Salvager.keep_memo(edit self, start: Start) {
   match start.kind {
-    :header(memo) => (@memo, @memo_point) = (memo, start.point)
-    :label(before) => if @memo_point == before { @memo_point = start.point }
+    :header(memo) => (@memo, @memo_point) = (memo, start.onward.point)
+    :label(before) => if @memo_point == before { @memo_point = start.onward.point }
   }
 }
 
@@ -194,42 +214,42 @@ fn junk_size(bytes: [u8]) -> Size {
   end
 }
 
-// Reads the header or label that these bytes start with.
-fn section_start(bytes: [u8]) -> Reading<Start> {
-  claim if result is :intact(start) { start.size <= bytes.size }
+// Reads the header or label that these bytes start with. They're at `offset` in all the input.
+fn section_start(bytes: [u8], offset: Size) -> Reading<Start> {
+  claim if result is :intact(start) {
+    0 < start.bytes_to_skip() <= start.onward.lead <= bytes.size
+      and start.onward.lead - start.bytes_to_skip() <= labels.block_size
+  }
+
   claim if result is :incomplete { bytes.size < container.max_header_size }
 
-  if bytes.starts_with(container.magic) { return header_start(bytes) }
+  if bytes.starts_with(container.magic) { return header_start(bytes, offset) }
 
   label = Label.read(bytes) else return :bad
   views = Size.of(label.views_before) else return :bad
   before = Point { layout: label.layout, views, checksum: label.checksum_before }
   point = Point { ..before, checksum: bytes.load_le32(labels.block_size - checksum_size) }
-  :intact(Start {
-    point,
-    size: labels.block_size,
-    tail: labels.block_size - 1,
-    kind: :label(before),
-  })
+  onward = Trail { point, lead: labels.block_size, section_offset: offset }
+  :intact(Start { kind: :label(before), onward })
 }
 
-fn header_start(bytes: [u8]) -> Reading<Start> {
+fn header_start(bytes: [u8], offset: Size) -> Reading<Start> {
   size = (container.header_size(bytes) catch _ { return :bad }) else return :incomplete
   whole = bytes.slice(0, size) else return :incomplete
   header = Header.read(whole) catch _ { return :bad }
 
-  // A stored memo has no zeros, so no section can be within it, and it needn't be searched.
+  // No encoder stores a zero in a memo, and one that has any could hide a section.
   if header.memo.has(0) { return :bad }
-  has_memo = size > container.max_fields_size
-  tail = if has_memo { checksum_size } else { size - 1 }
 
   point = Point { layout: header.layout, views: 0, checksum: whole.load_le32(size - checksum_size) }
-  :intact(Start { point, size, tail, kind: :header(header.memo) })
+  onward = Trail { point, lead: size, section_offset: offset }
+  :intact(Start { kind: :header(header.memo), onward })
 }
 
-// A label counts as bad here, and is then found by the search.
-fn read_block(bytes: [u8], trail: Trail) -> Reading<Find> {
-  claim if result is :intact(find) { find.reach <= trail.distance + bytes.size }
+// Reads the block that a trail leads to. A label counts as bad, and is then found by the search.
+fn read_block(bytes: [u8], offset: Size, trail: Trail) -> Reading<Find> {
+  proved require trail.lead <= labels.block_size
+  claim if result is :intact(find) { find.onward.lead <= trail.lead + bytes.size }
 
   views = bytes.le32(0) else return :incomplete
   size = bytes.le32(4) else return :incomplete
@@ -245,9 +265,8 @@ fn read_block(bytes: [u8], trail: Trail) -> Reading<Find> {
     checksum: whole.load_le32(whole.size - checksum_size),
   }
 
-  // An offset is only for a `Damaged`, and a rescue never fails.
   payload = whole[block_header_size..whole.size - checksum_size]
-  block = Block { geometry, views, payload, offset: 0 }
-  reach = trail.distance + whole.size
-  :intact(Find { block, start, end, section_offset: trail.section_offset, reach })
+  block = Block { geometry, views, payload, offset }
+  onward = Trail { point: end, lead: trail.lead + whole.size }
+  :intact(Find { block, start, section_offset: trail.section_offset, onward })
 }

@@ -33,6 +33,8 @@ spec fn header_of(header: Header) -> [u8] {
     + (if memo.size > 0 { four_bytes(u32(memo.size)) + memo } else { [] })
 }
 
+pub spec fn Header.size(self) -> Int { fields_size(@version()) + @memo.size + checksum_size }
+
 spec fn Frame.body(self) -> [u8] {
   four_bytes(@views) + four_bytes(u32(@payload.size)) + @payload
 }
