@@ -2,7 +2,7 @@
 
 import ./block_views { fit_one_block, views_of }
 import ./container { Geometry }
-import ./salvage { Find, Point, Salvager }
+import ./salvage { FoundBlock, Point, Salvager }
 import ./views { ViewCoder }
 
 // A run of views that are missing, from `first` to `last` and including both.
@@ -117,7 +117,15 @@ pub fn Rescue.next(edit self) -> Rescued? {
     decreases @salvager.work_left()
 
     find = @salvager.next() else return if @is_finished() { @report_end() } else { none }
-    if @consider(find) { @salvager.move_past(find) }
+    match find {
+      :end(point) => @note_end(point)
+      :views(found) => match @consider(found) {
+        :taken | :skipped => @salvager.move_past(found)
+
+        // No encoder wrote it, so a real section may be within its bytes.
+        :undecodable => {}
+      }
+    }
   }
 
   number = @views_reached() - @ready.size
@@ -134,49 +142,61 @@ fn may_follow(point: Point, so_far: Point?) -> Bool {
   point.layout == reached.layout and point.views >= reached.views
 }
 
-// Takes the block's views if they come next. Returns false if its bytes should still be searched.
-fn Rescue.consider(edit self, find: Find) -> Bool {
-  proved require @ready.size == 0 and @next_number <= @views_reached()
-  proved require @salvager.is_under_way() and (@reached is none or find.section_offset != some(0))
+fn Rescue.note_end(edit self, end: Point) {
+  proved require @next_number <= @views_reached()
 
-  if not may_follow(find.start, @reached) { return find.block.views > 0 and @pass_over(find) }
-  if find.block.views == 0 {
-    if @end is none { @end = find.start }
+  if not may_follow(end, @reached) { return }
+  if @end is none { @end = end }
 
-    // A whole copy of a scan with no views has the same end, and may have a memo that was lost.
-    if @reached is none and @end == find.start and @found_memo is none {
-      @found_memo = @salvager.memo_of(find)
-    }
-
-    return false
+  // A whole copy of a scan with no views has the same end, and may have a memo that was lost.
+  if @reached is none and @end == end and @found_memo is none {
+    @found_memo = @salvager.memo_at(end)
   }
-
-  // Within a section, the checksum shows that a block follows the very ones that were decoded. So
-  // a whole copy of a damaged section can carry on from where that stopped.
-  if find.section_offset is not none {
-    @coder = ViewCoder.new(find.block.geometry)
-  } else if @reached != find.start {
-    return true
-  }
-
-  var coder = @coder.take() else return true
-  @ready = views_of(find.block, edit coder) else return false
-  if @reached is none { @found_memo = @salvager.memo_of(find) }
-  (@coder, @reached) = (coder, find.onward.point)
-  if @end is some(end) and not may_follow(end, @reached) { @end = none }
-  true
 }
 
-// Keeps the offset of the first section that's skipped. Returns false if its block can't be
-// decoded, since a new rescue wouldn't give its views either.
-fn Rescue.pass_over(edit self, find: Find) -> Bool {
-  proved require find.section_offset != some(0)
+// What became of a block. Most that are skipped were never decoded.
+type Outcome = taken | skipped | undecodable
 
-  if @first_passed_over is not none or find.section_offset is none { return true }
-  var coder = ViewCoder.new(find.block.geometry)
-  if views_of(find.block, edit coder) is none { return false }
-  @first_passed_over = find.section_offset
-  true
+// Takes the block's views if they come next.
+fn Rescue.consider(edit self, found: FoundBlock) -> Outcome {
+  proved require @ready.size == 0 and @next_number <= @views_reached()
+  proved require @salvager.is_under_way() and (@reached is none or found.section_offset != some(0))
+
+  if not may_follow(found.start, @reached) { return @pass_over(found) }
+  var coder = @take_coder_for(found) else return :skipped
+  @ready = views_of(found.block, edit coder) else return :undecodable
+
+  if @reached is none { @found_memo = @salvager.memo_at(found.start) }
+  (@coder, @reached) = (coder, found.onward.point)
+  if @end is some(end) and not may_follow(end, @reached) { @end = none }
+  :taken
+}
+
+// A section starts with a new coder. Any other block needs the one that decoded the blocks before
+// it, and the checksum shows that those were the very same. So a whole copy of a damaged section
+// can carry on from where that stopped.
+fn Rescue.take_coder_for(edit self, found: FoundBlock) -> ViewCoder? {
+  claim if result is some(coder) { coder.geometry() == found.block.geometry }
+
+  if found.section_offset is not none {
+    // The old one goes first, so that two are never kept.
+    @coder = none
+    return ViewCoder.new(found.block.geometry)
+  }
+
+  if @reached == found.start { @coder.take() } else { none }
+}
+
+// Keeps the offset of the first section that's skipped. It doesn't count if its block can't be
+// decoded, since a new rescue wouldn't give its views either.
+fn Rescue.pass_over(edit self, found: FoundBlock) -> Outcome {
+  proved require found.section_offset != some(0)
+
+  if @first_passed_over is not none or found.section_offset is none { return :skipped }
+  var coder = ViewCoder.new(found.block.geometry)
+  if views_of(found.block, edit coder) is none { return :undecodable }
+  @first_passed_over = found.section_offset
+  :skipped
 }
 
 fn Rescue.pass_gap(edit self, up_to: Size) -> Rescued {

@@ -23,15 +23,17 @@ pub data Point { layout: Layout, views: Size, checksum: u32 }
 // starts in all the input.
 pub data Trail { point: Point, lead: Size, section_offset: Size? = none }
 
-// An intact block, with the point and the section offset of the trail that led to it, and the trail
-// that leads on from it. It has no views if it's the last of its scan.
-pub data Find { block: Block, start: Point, section_offset: Size?, onward: Trail }
+// A trail leads to an intact block of views, or to the end of its scan.
+pub type Find = views(FoundBlock) | end(Point)
+
+// It has the point and the section offset of the trail that led to it, and the trail that leads on.
+pub data FoundBlock { block: Block, start: Point, section_offset: Size?, onward: Trail }
   where onward.lead >= container.frame_size,
     onward.section_offset is none,
     onward.point.layout == start.layout,
     onward.point.views == start.views + block.views,
     block.geometry == start.layout.geometry,
-    block.views <= container.views_per_block(block.geometry)
+    0 < block.views <= container.views_per_block(block.geometry)
 
 // An intact header or label that the search has come to, and the trail that leads on from it. A
 // label also knows the point before it.
@@ -95,22 +97,24 @@ fn Salvager.offset_of(self, index: Size) -> Size { container.offset_after(@dropp
 // After this, a block that's incomplete is given up on.
 pub fn Salvager.end_input(edit self) { @has_all_input = true }
 
-// Returns the memo that the latest block was packed with, if it came before any view of its scan
-// and the header was found. The checksum in its point shows that it follows that very header.
-pub fn Salvager.memo_of(self, latest: Find) -> List<u8>? {
-  if @memo_point == latest.start { memos.restore(@memo) } else { none }
+// Returns the memo of the latest find, given the point before it, if it came before any view of its
+// scan and the header was found. The point's checksum shows that it follows that very header.
+pub fn Salvager.memo_at(self, point: Point) -> List<u8>? {
+  if @memo_point == point { memos.restore(@memo) } else { none }
 }
 
-// Returns the next intact block that isn't a label, or none if the input has run out. The search
-// goes on through that block's own bytes, unless you call `move_past`.
+// Returns the next find, or none if the input has run out. The search goes on through the find's
+// own bytes, unless you call `move_past`.
 pub fn Salvager.next(edit self) -> Find? {
-  claim if result is some(find) {
-    @work_left() < (old self).work_left() and find.onward.lead <= @bytes_left()
-  }
+  claim if result is not none { @work_left() < (old self).work_left() }
+  claim if result is some(:views(found)) { found.onward.lead <= @bytes_left() }
 
   claim if result is none and @has_all_input { @is_through() }
   claim if result is not none { @is_under_way() }
-  claim if (old self).is_under_way() { @is_under_way() and result?.section_offset != some(0) }
+  claim if (old self).is_under_way() { @is_under_way() }
+  claim if (old self).is_under_way() and result is some(:views(found)) {
+    found.section_offset != some(0)
+  }
 
   // It never waits for more than one block.
   claim if result is none { @bytes_left() < max_unread }
@@ -136,7 +140,7 @@ pub fn Salvager.next(edit self) -> Find? {
 }
 
 // Looks for the next block right after the one that `next` has just returned.
-pub fn Salvager.move_past(edit self, latest: Find) {
+pub fn Salvager.move_past(edit self, latest: FoundBlock) {
   require latest.onward.lead <= @bytes_left()
   claim @work_left() < (old self).work_left()
 
@@ -147,8 +151,9 @@ pub fn Salvager.move_past(edit self, latest: Find) {
 
 // Takes up a trail, and moves the search toward it, past bytes where no other section can start.
 fn Salvager.follow(edit self, trail: Trail, skipped: Size) {
-  proved require 0 < skipped <= trail.lead <= @bytes_left()
-  proved require trail.lead - skipped <= labels.block_size
+  require 0 < skipped <= trail.lead <= @bytes_left()
+  require trail.lead - skipped <= labels.block_size
+  claim @bytes_left() < (old self).bytes_left()
 
   @at += skipped
   @trail = Trail { ..trail, lead: trail.lead - skipped }
@@ -157,12 +162,8 @@ fn Salvager.follow(edit self, trail: Trail, skipped: Size) {
 // Starts a trail at the next header or label. Returns false if the input runs out first.
 fn Salvager.find_section(edit self) -> Bool {
   require @trail is none
-  claim if result {
-    @bytes_left() < (old self).bytes_left()
-  } else {
-    @bytes_left() < container.max_header_size
-  }
-
+  claim if result { @bytes_left() < (old self).bytes_left() }
+  claim result or @bytes_left() < container.max_header_size
   claim result or not @has_all_input or @is_through()
 
   // Waiting for enough bytes keeps the answer from depending on how the input is divided.
@@ -249,7 +250,9 @@ fn header_start(bytes: [u8], offset: Size) -> Reading<Start> {
 // Reads the block that a trail leads to. A label counts as bad, and is then found by the search.
 fn read_block(bytes: [u8], offset: Size, trail: Trail) -> Reading<Find> {
   proved require trail.lead <= labels.block_size
-  claim if result is :intact(find) { find.onward.lead <= trail.lead + bytes.size }
+  claim if result is :intact(:views(found)) {
+    found.onward.lead <= trail.lead + bytes.size and found.section_offset == trail.section_offset
+  }
 
   views = bytes.le32(0) else return :incomplete
   size = bytes.le32(4) else return :incomplete
@@ -258,6 +261,7 @@ fn read_block(bytes: [u8], offset: Size, trail: Trail) -> Reading<Find> {
 
   whole = bytes.slice(0, container.frame_size + size) else return :incomplete
   if not container.is_sealed(whole, start.checksum) { return :bad }
+  if views == 0 { return :intact(:end(start)) }
 
   end = Point {
     layout: start.layout,
@@ -268,5 +272,5 @@ fn read_block(bytes: [u8], offset: Size, trail: Trail) -> Reading<Find> {
   payload = whole[block_header_size..whole.size - checksum_size]
   block = Block { geometry, views, payload, offset }
   onward = Trail { point: end, lead: trail.lead + whole.size }
-  :intact(Find { block, start, section_offset: trail.section_offset, onward })
+  :intact(:views(FoundBlock { block, start, section_offset: trail.section_offset, onward }))
 }

@@ -39,22 +39,27 @@ fn finds(input: [u8], piece_size: Int) -> Text {
 
 fn drain(edit salvager: Salvager, edit found: List<Text>) {
   while salvager.next() is some(find) {
-    star = if find.section_offset is not none { "*" } else { "" }
-    found.push("{star}{find.start.views}{find.block.payload.utf8_lossy()}")
-    if find.block.views > 0 { salvager.move_past(find) }
+    match find {
+      :views(next) => {
+        star = if next.section_offset is not none { "*" } else { "" }
+        found.push("{star}{next.start.views}{next.block.payload.utf8_lossy()}")
+        salvager.move_past(next)
+      }
+      :end(point) => found.push("end{point.views}")
+    }
   }
 }
 
 test "every block of an intact scan is found, from pieces of any size" {
-  expect finds(sample(), each(1..70)) == "*0one 1two *2six 3ten *4"
+  expect finds(sample(), each(1..70)) == "*0one 1two *2six 3ten end4"
 }
 
 test "a flipped bit loses its own block and the rest of that section" {
   (from, to, left) = each(
-    (0, 34, "*2six 3ten *4"),
-    (34, 49, "*0one *2six 3ten *4"),
-    (49, 122, "*0one 1two *4"),
-    (122, 137, "*0one 1two *2six *4"),
+    (0, 34, "*2six 3ten end4"),
+    (34, 49, "*0one *2six 3ten end4"),
+    (49, 122, "*0one 1two end4"),
+    (122, 137, "*0one 1two *2six end4"),
     (137, 207, "*0one 1two *2six 3ten"),
   )
   for bit in 8 * from..8 * to {
@@ -67,7 +72,7 @@ test "a flipped bit loses its own block and the rest of that section" {
 test "a size that reaches past the end of the input hides nothing" {
   var damaged = sample()
   damaged.store_le32(23, 1200)
-  expect finds(damaged, each(1, 1000)) == "*2six 3ten *4"
+  expect finds(damaged, each(1, 1000)) == "*2six 3ten end4"
 }
 
 test "bytes that look like the start of a header are passed over" {
