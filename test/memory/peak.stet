@@ -1,20 +1,21 @@
-// Does one job on ten turns of a scan, and prints its peak memory in bytes. test/peaks.sh runs it.
-// It starts no tasks or programs, since it would then get another allocator than most callers have.
+// Does one job on ten turns of a scan, and prints its peak memory in bytes. The system keeps track
+// of that, so a peak that comes and goes within one call is seen too.
+//
+// This is a program of its own because one that reads the gauge, or starts tasks or programs, gets
+// another allocator than most callers have. That one can hide a peak.
 
 import io
 import rayscan { Decoder, Encoder, Geometry, Rescue, ScanFile, SectionLength, ViewsPerTurn }
 import unix { Process }
-
-// The other jobs read the file that packing writes.
-const packed_path: Path = "tmp/peak.rays"
+import ../fetching { part_of }
 
 // Each job returns how many views went in or came out.
-fn pack(geometry: Geometry, section_length: SectionLength?) -> Int {
+fn pack(geometry: Geometry, section_length: SectionLength?, path: Path) -> Int {
   (view, views) = (List.filled(geometry.detectors, u16(50_000)), 10 * geometry.views_per_turn)
   var encoder = Encoder.new(geometry, none, section_length), file = List<u8>()
   for _ in 0..views { encoder.add(view, edit file) }
   encoder.finish(edit file)
-  io.save(packed_path, file)
+  io.save(path, file)
   views
 }
 
@@ -27,10 +28,6 @@ fn unpack(file: [u8]) -> Int {
 
   decoder.finish()
   views
-}
-
-fn part_of(file: [u8], at: Size, size: Size) -> List<u8> {
-  copy (file.slice(at, at + size) else [])
 }
 
 fn read_range(file: [u8]) -> Int {
@@ -54,11 +51,14 @@ fn main() -> u8 {
   [job, turn, length] = Env.args() else panic("give a job, a turn, and a section length or none")
   views_per_turn = ViewsPerTurn.of(turn.to_int() else 0) else panic("that isn't a turn")
   section_length = SectionLength.of(length.to_int() else 0)
+
+  // The other jobs read the file that packing writes.
+  path: Path = "tmp/peak-{section_length else 0}.rays"
   views = match job {
-    "pack" => pack(Geometry { detectors: 2048, views_per_turn }, section_length)
-    "unpack" => unpack(io.read(packed_path))
-    "range" => read_range(io.read(packed_path))
-    "rescue" => rescue(io.read(packed_path))
+    "pack" => pack(Geometry { detectors: 2048, views_per_turn }, section_length, path)
+    "unpack" => unpack(io.read(path))
+    "range" => read_range(io.read(path))
+    "rescue" => rescue(io.read(path))
     else => panic("that isn't a job")
   }
 
