@@ -56,8 +56,17 @@ fn rescue_stays_level() -> Bool {
   stayed_level("packing and rescuing {sections.with_commas()} sections", gauge)
 }
 
+// It frees nothing large, since a range could then grow into that memory unseen.
+fn file_of_sections() -> List<u8> {
+  var encoder = Encoder.new(narrow.geometry, section_length: 1), file = List<u8>()
+  file.reserve(150 * sections)
+  for number in 0..sections { encoder.add(narrow.view(number), edit file) }
+  encoder.finish(edit file)
+  file
+}
+
 fn range_stays_level() -> Bool {
-  file = rayscan.encode(narrow.geometry, narrow.scan(sections), section_length: 1)
+  file = file_of_sections()
   scan = ScanFile.open(file.size, (at, size) => part_of(file, at, size))
   var range = scan.range(0, sections, (at, size) => part_of(file, at, size)), gauge = section_gauge
   for number in 0..sections {
