@@ -29,7 +29,6 @@ can be taken for one.
 ## Other rules
 Prediction:
 - Rays are taken to be parallel. A fan-beam scan is restored exactly too, but gains less.
-- Motion is followed up to 32 detectors for each view. Faster motion only costs space.
 - The opposite prediction may lean on the last view, so a region can count as using the opposite view
   when the last view did the work.
 - "Recently" is a running total of a region's absolute errors, in which each view counts for three
