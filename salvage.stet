@@ -122,6 +122,7 @@ pub fn Salvager.next(edit self) -> Find? {
 
   loop {
     decreases @bytes_left()
+    invariant if (old self).is_under_way() { @is_under_way() }
 
     if @trail is some(trail) {
       block_at = @at + trail.lead
